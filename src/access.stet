@@ -1,0 +1,73 @@
+// Who is calling, and which rows they may reach. A statement takes each table from one of these
+// functions, so a handler can only touch what its kind of caller may.
+
+import error
+import json { Json }
+import keys
+import sql { Row }
+import server/auth
+import server/http { SignedIn }
+import server/row_ids { Id }
+import server/tables
+import server/verbs { NoDatabase }
+
+// ## Signing in
+
+// An approver is an engineer who may also decide on requests. An officer does neither.
+pub type Kind = engineer | approver | officer
+pub Kind is Json
+pub Kind is Row
+
+// The library knows a caller's kind by a number. These aren't ranks, so each is tested exactly.
+fn Kind.number(self) -> Int { Int(self) }
+
+// The operator isn't a person, and no person's name has a colon.
+const operator_id: Str = "setting:operator"
+const operator_number = Kind.all.size
+
+data TokenOwner is Row { name: Text, kind: Kind }
+
+// The operator's token is a setting. Every other is stored, as its hash.
+pub fn sign_in(request: http.SignInRequest, operator_token: keys.Key) -> auth.SignIn<Text> {
+  proof = auth.verify_key("OPERATOR_TOKEN", request.bearer(), operator_token) catch e {
+    return auth.key_unavailable(e)
+  }
+
+  if proof is not none {
+    return auth.by_proof_lookup(proof, _ => :found(copy operator_id, operator_number))
+  }
+
+  auth.by_hash(request.bearer(), hash => {
+    owner = People.whole().find_by_token<TokenOwner>("token_hash", hash) else return :unknown
+    :found(owner.name, owner.kind.number())
+  })
+}
+
+// ## Callers
+// A handler's first parameter is one of these.
+
+// Whoever runs the service. They add people and hand out tokens, and nothing else.
+pub check Operator {}
+
+pub Operator is verbs.Caller<Text> {
+  checks = ["operator"]
+  fn admit(take by: SignedIn<Text>, _given: (), edit _tx: NoDatabase) -> Operator {
+    if by.role != operator_number { fail error.forbidden("only the operator may do that") }
+    Operator {}
+  }
+}
+
+// ## Tables
+
+pub type People {}
+
+People is tables.Shared {
+  name = "person"
+  fixed = ["name", "kind"]
+}
+
+pub People is row_ids.Table {
+  fn column() -> row_ids.Column { People.whole().ids_in("name") }
+}
+
+pub fn people_to_manage(_: Operator) -> sql.Writable<People, sql.Everyone> { People.rows() }

@@ -1,0 +1,51 @@
+// A broker of temporary administrator roles, on Postgres. Any number of copies can share the
+// database. NOTES.md lists the rules that must always hold.
+
+import cores
+import keys
+import settings
+import system
+import server/config
+import server/db { Db }
+import server/http
+import ./access
+import ./database
+import ./people
+
+fn add_routes(edit router: http.Router<Text>) {
+  people.add_routes(edit router)
+  router.health("/healthz", () => true)
+}
+
+// HOSTS lists the names that the server answers to, and DATABASE_URL names the database.
+pub fn main() {
+  system.private_file_modes()  // so that this machine's other users can't read what it saves
+  host = settings.host("HOST") else "127.0.0.1"
+  port = settings.port("PORT") else 8080
+  operator_token =
+    Keys.get("OPERATOR_TOKEN") else fail config.invalid("OPERATOR_TOKEN", "it isn't set")
+  if not keys.has_min_size(operator_token, 16) {
+    fail config.invalid("OPERATOR_TOKEN", "it's under 16 bytes, so it could be guessed")
+  }
+
+  http_config = http.Config { max_body: 65_536 }
+
+  // Check the settings first, since a migration can't be undone.
+  http_config.validate(host)
+
+  var opened = db.open_from_settings(db.all_read_committed())
+  opened.migrate<database.Migrations>()
+
+  cores.each(config.core_count(port), _ => {
+    with Db = opened {
+      http.serve(
+        host,
+        port,
+        http_config,
+        request => access.sign_in(request, operator_token),
+        http.json_errors,
+        add_routes,
+      )
+    }
+  })
+}

@@ -1,0 +1,34 @@
+// Helpers for the tests that run the real server beside an empty database, on a simulated network
+// and clock.
+import json
+import keys { FakeKeys }
+import server/db { Schema }
+import server/scenarios { Reply, TestClient, as_user }
+import server/test_db
+import ./database
+import ./main
+
+const operator_token: Str = "the operator's token for tests"
+
+// The test database accepts any client, so its password is empty.
+pub fn test_keys() -> FakeKeys {
+  FakeKeys.with_keys([("DATABASE_URL", "".bytes), ("OPERATOR_TOKEN", operator_token.bytes)])
+}
+
+pub fn with_server(scene: fn()) { test_db.run(main.main, database.Migrations.steps, scene) }
+
+pub fn with_token(name: Str, token: Str) -> TestClient {
+  as_user(name).with_header("authorization", "Bearer {token}")
+}
+
+pub fn operator() -> TestClient { with_token("operator", operator_token) }
+
+pub fn register(name: Str, kind: Str) -> Reply {
+  operator().post("/people", json.object().put("name", name).put("kind", kind).finish())
+}
+
+// A reply's status, and its code if it's a refusal that has one, as in "409 name_taken".
+pub fn outcome(reply: Reply) -> Text {
+  if not reply.body.contains(`"code":`) { return "{reply.status()}" }
+  "{reply.status()} {reply.text_at("code")}"
+}
