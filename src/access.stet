@@ -57,6 +57,22 @@ pub Operator is verbs.Caller<Text> {
   }
 }
 
+// Anyone who's signed in, apart from the operator.
+pub check Person { pub name: Text, pub kind: Kind }
+
+pub Person is verbs.Caller<Text> {
+  checks = ["person"]
+  fn admit(take by: SignedIn<Text>, _given: (), edit _tx: NoDatabase) -> Person {
+    person_among(by, Kind.all, "the operator only manages people")
+  }
+}
+
+fn person_among(by: SignedIn<Text>, allowed: [Kind], take refusal: error.Sentence) -> Person {
+  kind = allowed.first_where(each_kind => each_kind.number() == by.role)
+    else fail error.forbidden(refusal)
+  Person { name: by.id, kind }
+}
+
 // ## Tables
 
 pub type People {}
@@ -71,3 +87,5 @@ pub People is row_ids.Table {
 }
 
 pub fn people_to_manage(_: Operator) -> sql.Writable<People, sql.Everyone> { People.rows() }
+
+pub fn people(_: Person) -> sql.Rows<People> { People.rows().read_only() }

@@ -1,6 +1,6 @@
 import keys
 import server/scenarios { anonymous }
-import ./scene { outcome, register, test_keys, with_server, with_token }
+import ./scene { hire, operator, outcome, register, test_keys, with_server, with_token }
 
 with scenarios
 with Keys, keys.KeyChecks = test_keys()
@@ -20,5 +20,32 @@ test "a stranger adds nobody" {
     expect anonymous().post("/people", body).status() == 401
     expect with_token("eve", "a guess at the operator's token").post("/people", body).status()
       == 401
+  })
+}
+
+test "a token works until it's replaced or removed" {
+  with_server(() => {
+    ann = hire("ann", "engineer")
+    expect ann.get("/people").json_at("items") == `[{"name":"ann","kind":"engineer"}]`
+
+    renewed = with_token("ann", operator().post("/people/ann/token", "").text_at("token"))
+    expect ann.get("/people").status() == 401 and renewed.get("/people").status() == 200
+
+    expect operator().delete("/people/ann/token").status() == 204
+    expect renewed.get("/people").status() == 401
+    expect operator().post("/people/nobody/token", "").status() == 404
+  })
+}
+
+test "only the operator manages people, and does nothing else" {
+  with_server(() => {
+    for kind in ["engineer", "approver", "officer"] {
+      person = hire(kind, kind)
+      expect person.post("/people", `{"name":"eve","kind":"approver"}`).status() == 403
+      expect person.post("/people/engineer/token", "").status() == 403
+      expect person.delete("/people/engineer/token").status() == 403
+    }
+
+    expect operator().get("/people").status() == 403
   })
 }

@@ -27,6 +27,12 @@ pub fn register(name: Str, kind: Str) -> Reply {
   operator().post("/people", json.object().put("name", name).put("kind", kind).finish())
 }
 
+// Adds a person, and returns a client that's signed in as them.
+pub fn hire(name: Str, kind: Str) -> TestClient {
+  expect register(name, kind).status() == 201
+  with_token(name, operator().post("/people/{name}/token", "").text_at("token"))
+}
+
 // A reply's status, and its code if it's a refusal that has one, as in "409 name_taken".
 pub fn outcome(reply: Reply) -> Text {
   if not reply.body.contains(`"code":`) { return "{reply.status()}" }
