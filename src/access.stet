@@ -67,6 +67,15 @@ pub Person is verbs.Caller<Text> {
   }
 }
 
+pub check Officer { pub person: Person }
+
+pub Officer is verbs.Caller<Text> {
+  checks = ["person", "not an engineer", "not an approver"]
+  fn admit(take by: SignedIn<Text>, _given: (), edit _tx: NoDatabase) -> Officer {
+    Officer { person: person_among(by, [:officer], "only an officer may do that") }
+  }
+}
+
 fn person_among(by: SignedIn<Text>, allowed: [Kind], take refusal: error.Sentence) -> Person {
   kind = allowed.first_where(each_kind => each_kind.number() == by.role)
     else fail error.forbidden(refusal)
@@ -89,3 +98,13 @@ pub People is row_ids.Table {
 pub fn people_to_manage(_: Operator) -> sql.Writable<People, sql.Everyone> { People.rows() }
 
 pub fn people(_: Person) -> sql.Rows<People> { People.rows().read_only() }
+
+pub type Roles {}
+Roles is tables.Shared { name = "role" }
+
+pub Roles is row_ids.Table {
+  fn column() -> row_ids.Column { Roles.whole().ids_in("name") }
+}
+
+pub fn roles(_: Person) -> sql.Rows<Roles> { Roles.rows().read_only() }
+pub fn roles_to_manage(_: Officer) -> sql.Writable<Roles, sql.Everyone> { Roles.rows() }

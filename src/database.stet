@@ -19,5 +19,13 @@ pub Migrations is db.Schema {
           token_hash bytea unique)
         """,
     ),
+    db.step(
+      "create_role",
+      """
+        create table role (
+          name text primary key,
+          max_minutes integer not null check (max_minutes > 0))
+        """,
+    ),
   ]
 }

@@ -11,9 +11,11 @@ import server/http
 import ./access
 import ./database
 import ./people
+import ./roles
 
 fn add_routes(edit router: http.Router<Text>) {
   people.add_routes(edit router)
+  roles.add_routes(edit router)
   router.health("/healthz", () => true)
 }
 
