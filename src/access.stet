@@ -10,6 +10,7 @@ import server/http { SignedIn }
 import server/row_ids { Id }
 import server/tables
 import server/verbs { NoDatabase }
+import ./clock { Turn }
 
 // ## Signing in
 
@@ -108,3 +109,17 @@ pub Roles is row_ids.Table {
 
 pub fn roles(_: Person) -> sql.Rows<Roles> { Roles.rows().read_only() }
 pub fn roles_to_manage(_: Officer) -> sql.Writable<Roles, sql.Everyone> { Roles.rows() }
+
+pub type Shifts {}
+Shifts is tables.Shared { name = "shift" }
+
+pub Shifts is row_ids.Table {
+  Key = Int
+  fn column() -> row_ids.Column { Shifts.whole().ids_in("id") }
+}
+
+pub fn shifts(_: Person) -> sql.Rows<Shifts> { Shifts.rows().read_only() }
+
+pub fn shifts_to_manage(_: Officer, _turn: Turn) -> sql.Writable<Shifts, sql.Everyone> {
+  Shifts.rows()
+}

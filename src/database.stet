@@ -27,5 +27,24 @@ pub Migrations is db.Schema {
           max_minutes integer not null check (max_minutes > 0))
         """,
     ),
+    db.step(
+      "create_clock",
+      """
+        create table clock (
+          is_the_row boolean primary key default true check (is_the_row),
+          at timestamptz not null);
+        insert into clock (at) values ('epoch')
+        """,
+    ),
+    db.step(
+      "create_shift",
+      """
+        create table shift (
+          id bigserial primary key,
+          name text not null,
+          starts_at timestamptz not null unique,
+          added_by text not null references person)
+        """,
+    ),
   ]
 }

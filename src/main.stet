@@ -12,10 +12,12 @@ import ./access
 import ./database
 import ./people
 import ./roles
+import ./shifts
 
 fn add_routes(edit router: http.Router<Text>) {
   people.add_routes(edit router)
   roles.add_routes(edit router)
+  shifts.add_routes(edit router)
   router.health("/healthz", () => true)
 }
 
@@ -35,6 +37,7 @@ pub fn main() {
   // Check the settings first, since a migration can't be undone.
   http_config.validate(host)
 
+  // Changes are kept apart by a lock, which needs this level (see clock.stet).
   var opened = db.open_from_settings(db.all_read_committed())
   opened.migrate<database.Migrations>()
 
