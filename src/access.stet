@@ -68,6 +68,25 @@ pub Person is verbs.Caller<Text> {
   }
 }
 
+// Someone who may hold a role, which includes approvers.
+pub check Engineer { pub person: Person }
+
+pub Engineer is verbs.Caller<Text> {
+  checks = ["person", "not an officer"]
+  fn admit(take by: SignedIn<Text>, _given: (), edit _tx: NoDatabase) -> Engineer {
+    Engineer { person: person_among(by, [:engineer, :approver], "only an engineer may do that") }
+  }
+}
+
+pub check Approver { pub person: Person }
+
+pub Approver is verbs.Caller<Text> {
+  checks = ["person", "not an engineer", "not an officer"]
+  fn admit(take by: SignedIn<Text>, _given: (), edit _tx: NoDatabase) -> Approver {
+    Approver { person: person_among(by, [:approver], "only an approver may do that") }
+  }
+}
+
 pub check Officer { pub person: Person }
 
 pub Officer is verbs.Caller<Text> {
@@ -122,4 +141,32 @@ pub fn shifts(_: Person) -> sql.Rows<Shifts> { Shifts.rows().read_only() }
 
 pub fn shifts_to_manage(_: Officer, _turn: Turn) -> sql.Writable<Shifts, sql.Everyone> {
   Shifts.rows()
+}
+
+pub type Requests {}
+
+Requests is tables.Shared {
+  name = "request"
+  fixed = ["role", "requester", "minutes", "reason", "requested_at"]
+}
+
+pub Requests is row_ids.Table {
+  Key = Int
+  fn column() -> row_ids.Column { Requests.whole().ids_in("id") }
+}
+
+// Approvers and officers see every request, and other engineers only their own.
+pub fn visible_requests(person: Person) -> sql.Rows<Requests> {
+  match person.kind {
+    :approver | :officer => Requests.rows().read_only()
+    :engineer => Requests.rows().where("requester = {person.name}").read_only()
+  }
+}
+
+pub fn own_requests(engineer: Engineer, _turn: Turn) -> sql.Writable<Requests, sql.Everyone> {
+  Requests.rows().restrict_to("requester = {engineer.person.name}")
+}
+
+pub fn requests_to_decide(_: Approver, _turn: Turn) -> sql.Writable<Requests, sql.Everyone> {
+  Requests.rows()
 }

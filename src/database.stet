@@ -1,5 +1,6 @@
 // The tables, and the rules that the database itself keeps about their rows.
 import server/db
+import server/db_rules
 import server/idempotency_sql
 
 pub type Migrations {}
@@ -44,6 +45,35 @@ pub Migrations is db.Schema {
           name text not null,
           starts_at timestamptz not null unique,
           added_by text not null references person)
+        """,
+    ),
+    db.step(
+      "create_request",
+      """
+        create table request (
+          id bigserial primary key,
+          role text not null references role,
+          requester text not null references person,
+          minutes integer not null check (minutes > 0),
+          reason text not null,
+          requested_at timestamptz not null,
+          state text not null default 'pending'
+            check (state in ('pending', 'approved', 'refused', 'withdrawn')),
+          closed_by text references person,
+          closed_at timestamptz,
+          check (num_nulls(closed_by, closed_at) = case state when 'pending' then 2 else 0 end));
+        create index request_by_requester on request (requester, id);
+        create index request_by_state on request (state, id)
+        """,
+    ),
+    db_rules.on_delete("request_is_kept", "request", "false"),
+    db_rules.on_update(
+      "request_is_closed_once",
+      "request",
+      """
+        old.state = 'pending'
+          and (new.id, new.role, new.requester, new.minutes, new.reason, new.requested_at)
+            = (old.id, old.role, old.requester, old.minutes, old.reason, old.requested_at)
         """,
     ),
   ]

@@ -11,6 +11,7 @@ import server/http
 import ./access
 import ./database
 import ./people
+import ./requests
 import ./roles
 import ./shifts
 
@@ -18,6 +19,7 @@ fn add_routes(edit router: http.Router<Text>) {
   people.add_routes(edit router)
   roles.add_routes(edit router)
   shifts.add_routes(edit router)
+  requests.add_routes(edit router)
   router.health("/healthz", () => true)
 }
 

@@ -19,7 +19,8 @@ pub fn add_routes(edit router: http.Router<Text>) {
 pub type Minutes = Int where 1 <= it <= 366 * 24 * 60
 
 data NewRole is Json { name: Name, max_minutes: Minutes }
-pub data Role is Json, Row { name: Id<Roles>, max_minutes: Minutes }
+pub data Role is Json { name: Id<Roles>, max_minutes: Minutes }
+pub Role is Row { keyed_by = ["name"] }
 
 fn add_role(officer: Officer, edit tx: Tx, new: NewRole) -> Created<Role> {
   added = tx.execute_one<Role>("""

@@ -33,6 +33,20 @@ pub fn hire(name: Str, kind: Str) -> TestClient {
   with_token(name, operator().post("/people/{name}/token", "").text_at("token"))
 }
 
+// Adds the role "dba", which lasts up to 8 hours, and starts a shift. Returns the officer who did.
+pub fn open_office() -> TestClient {
+  olga = hire("olga", "officer")
+  expect olga.post("/roles", `{"name":"dba","max_minutes":480}`).status() == 201
+  expect olga.post("/shifts", `{"name":"day"}`).status() == 201
+  olga
+}
+
+// Returns the request's id.
+pub fn ask(client: TestClient, minutes: Int = 60, role: Str = "dba") -> Int {
+  body = json.object().put("role", role).put("minutes", minutes).put("reason", "an outage")
+  client.post("/requests", body.finish()).int_at("id")
+}
+
 // A reply's status, and its code if it's a refusal that has one, as in "409 name_taken".
 pub fn outcome(reply: Reply) -> Text {
   if not reply.body.contains(`"code":`) { return "{reply.status()}" }
