@@ -11,6 +11,7 @@ import server/row_ids { Id }
 import server/tables
 import server/verbs { NoDatabase }
 import ./clock { Turn }
+import ./policy { Permit }
 
 // ## Signing in
 
@@ -170,3 +171,29 @@ pub fn own_requests(engineer: Engineer, _turn: Turn) -> sql.Writable<Requests, s
 pub fn requests_to_decide(_: Approver, _turn: Turn) -> sql.Writable<Requests, sql.Everyone> {
   Requests.rows()
 }
+
+pub type Approvals {}
+Approvals is tables.Shared { name = "approval" }
+
+// Even reading these takes a turn, since a circle could be closed by one that isn't saved yet.
+pub fn approvals(_: Approver, _turn: Turn) -> sql.Writable<Approvals, sql.Everyone> {
+  Approvals.rows()
+}
+
+pub type Grants {}
+Grants is tables.Shared { name = "role_grant" }
+
+pub Grants is row_ids.Table {
+  Key = Int
+  fn column() -> row_ids.Column { Grants.whole().ids_in("id") }
+}
+
+// Approvers and officers see every grant, and other engineers only their own.
+pub fn visible_grants(person: Person) -> sql.Rows<Grants> {
+  match person.kind {
+    :approver | :officer => Grants.rows().read_only()
+    :engineer => Grants.rows().where("holder = {person.name}").read_only()
+  }
+}
+
+pub fn grants_to_issue(_: Permit) -> sql.Writable<Grants, sql.Everyone> { Grants.rows() }

@@ -35,6 +35,7 @@ pub spec fn has_circle(links: [Link]) -> Bool {
 pub fn closes_circle(earlier: [Link], new: Link) -> Bool {
   claim if result { has_circle(earlier + [new]) }
   claim if not result and not has_circle(earlier) { not has_circle(earlier + [new]) }
+  claim if new.approver == new.requester or new.approver == new.recipient { result }
 
   approved_by = group_by_approver(earlier)
   downstream = graph.reachable<Text>(

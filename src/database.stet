@@ -76,5 +76,49 @@ pub Migrations is db.Schema {
             = (old.id, old.role, old.requester, old.minutes, old.reason, old.requested_at)
         """,
     ),
+    db.step(
+      "create_approval",
+      """
+        create table approval (
+          request_id bigint primary key references request,
+          shift_id bigint not null references shift,
+          approver text not null references person,
+          requester text not null references person,
+          recipient text not null references person,
+          constraint approver_is_a_peer check (approver not in (requester, recipient)));
+        create index approval_by_shift on approval (shift_id)
+        """,
+    ),
+    db_rules.on_delete("approval_is_kept", "approval", "false"),
+    db_rules.on_update("approval_is_final", "approval", "false"),
+    db.step(
+      "create_grant",
+      """
+        create table role_grant (
+          id bigserial primary key,
+          request_id bigint not null unique references approval,
+          role text not null references role,
+          holder text not null references person,
+          approved_by text not null references person,
+          starts_at timestamptz not null,
+          expires_at timestamptz not null check (expires_at > starts_at));
+        create index grant_by_holder on role_grant (holder, id)
+        """,
+    ),
+    db_rules.on_insert(
+      "grant_is_what_was_approved",
+      "role_grant",
+      """
+        exists (
+          select 1 from request join approval on approval.request_id = request.id
+          where request.id = new.request_id and request.state = 'approved'
+            and (request.role, request.requester, request.closed_by, request.closed_at)
+              = (new.role, new.holder, new.approved_by, new.starts_at)
+            and (approval.approver, approval.requester, approval.recipient)
+              = (new.approved_by, request.requester, new.holder)
+            and new.expires_at <= new.starts_at + request.minutes * interval '1 minute')
+        """,
+    ),
+    db_rules.on_delete("grant_is_kept", "role_grant", "false"),
   ]
 }

@@ -9,7 +9,9 @@ import server/config
 import server/db { Db }
 import server/http
 import ./access
+import ./approvals
 import ./database
+import ./grants
 import ./people
 import ./requests
 import ./roles
@@ -20,6 +22,8 @@ fn add_routes(edit router: http.Router<Text>) {
   roles.add_routes(edit router)
   shifts.add_routes(edit router)
   requests.add_routes(edit router)
+  approvals.add_routes(edit router)
+  grants.add_routes(edit router)
   router.health("/healthz", () => true)
 }
 

@@ -2,6 +2,7 @@
 // and clock.
 import json
 import keys { FakeKeys }
+import time
 import server/db { Schema }
 import server/scenarios { Reply, TestClient, as_user }
 import server/test_db
@@ -47,8 +48,16 @@ pub fn ask(client: TestClient, minutes: Int = 60, role: Str = "dba") -> Int {
   client.post("/requests", body.finish()).int_at("id")
 }
 
+pub fn approve(client: TestClient, request_id: Int) -> Reply {
+  client.post("/requests/{request_id}/approve", "")
+}
+
 // A reply's status, and its code if it's a refusal that has one, as in "409 name_taken".
 pub fn outcome(reply: Reply) -> Text {
   if not reply.body.contains(`"code":`) { return "{reply.status()}" }
   "{reply.status()} {reply.text_at("code")}"
+}
+
+pub fn moment_at(reply: Reply, path: Str) -> Moment {
+  time.parse(reply.text_at(path)) else panic("that field isn't a time")
 }

@@ -1,0 +1,57 @@
+// Approving a request, which is the only way that a grant is made.
+import error
+import server/db { Tx }
+import server/http { Created }
+import server/row
+import server/verbs { Verbs }
+import ./access { Approver }
+import ./circles { Link }
+import ./clock
+import ./grants { Grant }
+import ./policy { Refusal }
+import ./requests
+import ./shifts
+
+pub fn add_routes(edit router: http.Router<Text>) {
+  router.change("POST /requests/:id/approve", approve_request)
+}
+
+// A refusal rolls the transaction back, so the request stays pending for another approver.
+fn approve_request(approver: Approver, edit tx: Tx, id: Int) -> Created<Grant> {
+  turn = clock.take_turn(edit tx)
+  me = approver.person
+  request =
+    requests.close(edit tx, turn, access.requests_to_decide(approver, turn), id, me, :approved)
+  shift = shifts.shift_at(edit tx, me, turn.now)
+    else fail error.conflict("the first shift hasn't started", code: "no_shift")
+
+  approvals = access.approvals(approver, turn)
+  earlier = tx.all<Link>(
+    "select distinct approver, requester, recipient from {approvals} where shift_id = {shift.id}"
+  )
+  link = Link { approver: me.name, requester: request.requester, recipient: request.requester }
+  permit = policy.decide(link, request.minutes, earlier, turn.now) catch refusal {
+    fail explain(refusal)
+  }
+
+  tx.execute("""
+    insert into {approvals} (request_id, shift_id, approver, requester, recipient)
+    values ({id}, {shift.id}, {link.approver}, {link.requester}, {link.recipient})
+    """)
+  grant_id = row.required(tx.execute_one<Int>("""
+    insert into {access.grants_to_issue(permit)}
+      (request_id, role, holder, approved_by, starts_at, expires_at)
+    values ({id}, {request.role}, {permit.link.recipient}, {permit.link.approver},
+      {permit.starts_at}, {permit.expires_at})
+    returning id
+    """))
+  Created(grants.find(edit tx, me, grant_id, turn.now))
+}
+
+fn explain(refusal: Refusal) -> error.Error {
+  match refusal {
+    :own_request => error.conflict("nobody may approve themselves", code: "own_request")
+    :circle =>
+      error.conflict("that would close a circle of approvals in this shift", code: "circle")
+  }
+}

@@ -1,0 +1,69 @@
+import keys
+import tasks
+import server/scenarios { move_clock }
+import ./scene { approve, ask, hire, open_office, outcome, test_keys, with_server }
+
+with scenarios
+with Keys, keys.KeyChecks = test_keys()
+
+test "only an approver approves, once, and only during a shift" {
+  with_server(() => {
+    (olga, bo) = (hire("olga", "officer"), hire("bo", "approver"))
+    (ann, eve) = (hire("ann", "engineer"), hire("eve", "engineer"))
+    _ = olga.post("/roles", `{"name":"dba","max_minutes":480}`)
+    (id, refused) = (ask(ann), ask(ann))
+    expect outcome(approve(bo, id)) == "409 no_shift"
+
+    _ = olga.post("/shifts", `{"name":"day"}`)
+    for client in [ann, eve, olga] { expect approve(client, id).status() == 403 }
+    expect approve(bo, id).status() == 201
+    expect ann.get("/requests/{id}").text_at("state") == "approved"
+    expect outcome(approve(bo, id)) == "409 already_closed"
+
+    _ = bo.post("/requests/{refused}/refuse", "")
+    expect outcome(approve(bo, refused)) == "409 already_closed"
+    expect olga.get("/grants").int_at("items.size") == 1
+  })
+}
+
+test "a circle of any size is refused, and its request waits for another approver" {
+  size = each(1..=4)
+  with_server(() => {
+    _ = open_office()
+    ring = List.filled_by(size, i => hire("p{i}", "approver"))
+    for i in 1..size { expect approve(ring[i - 1], ask(ring[i])).status() == 201 }
+
+    last = ask(ring[0])
+    refusal = if size == 1 { "409 own_request" } else { "409 circle" }
+    expect outcome(approve(ring[size - 1], last)) == refusal
+    expect approve(hire("outsider", "approver"), last).status() == 201
+  })
+}
+
+test "an approval counts for the rest of its shift, even once its grant has expired" {
+  with_server(() => {
+    (olga, ann, bo) = (open_office(), hire("ann", "approver"), hire("bo", "approver"))
+    _ = olga.post("/shifts", `{"name":"late","starts_at":"2027-03-01T14:00:00Z"}`)
+    expect approve(ann, ask(bo, minutes: 10)).status() == 201
+    in_return = ask(ann)
+    move_clock(4h)
+    expect outcome(approve(bo, in_return)) == "409 circle"
+    move_clock(1h)
+    expect approve(bo, in_return).status() == 201
+  })
+}
+
+test "when a circle's approvals arrive together, exactly one is refused" {
+  size = each(2, 3)
+  with_server(() => {
+    olga = open_office()
+    ring = List.filled_by(size, i => hire("p{i}", "approver"))
+    ids = ring.map(client => ask(client))
+    outcomes = simulate(
+      only: [],
+      () => tasks.map_index(size, i => outcome(approve(ring[i], ids[(i + 1) % size]))),
+    )
+    expect outcomes.sorted() == List.filled_by<Text>(size - 1, _ => "201") + ["409 circle"]
+    expect olga.get("/grants").int_at("items.size") == size - 1
+  })
+}
