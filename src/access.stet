@@ -148,7 +148,7 @@ pub type Requests {}
 
 Requests is tables.Shared {
   name = "request"
-  fixed = ["role", "requester", "minutes", "reason", "requested_at"]
+  fixed = ["role", "requester", "recipient", "parent_id", "minutes", "reason", "requested_at"]
 }
 
 pub Requests is row_ids.Table {
@@ -156,11 +156,14 @@ pub Requests is row_ids.Table {
   fn column() -> row_ids.Column { Requests.whole().ids_in("id") }
 }
 
-// Approvers and officers see every request, and other engineers only their own.
+// Approvers and officers see every request, and other engineers those that they made or would gain
+// by.
 pub fn visible_requests(person: Person) -> sql.Rows<Requests> {
   match person.kind {
     :approver | :officer => Requests.rows().read_only()
-    :engineer => Requests.rows().where("requester = {person.name}").read_only()
+    :engineer => Requests.rows()
+      .where_any(["requester = {person.name}", "recipient = {person.name}"])
+      .read_only()
   }
 }
 
@@ -188,12 +191,21 @@ pub Grants is row_ids.Table {
   fn column() -> row_ids.Column { Grants.whole().ids_in("id") }
 }
 
-// Approvers and officers see every grant, and other engineers only their own.
+// Approvers and officers see every grant, and other engineers those that they got or passed on.
 pub fn visible_grants(person: Person) -> sql.Rows<Grants> {
   match person.kind {
     :approver | :officer => Grants.rows().read_only()
-    :engineer => Grants.rows().where("holder = {person.name}").read_only()
+    :engineer => Grants.rows()
+      .where_any(["holder = {person.name}", "requested_by = {person.name}"])
+      .read_only()
   }
+}
+
+pub data GrantEnd is Row { id: Int, ends_at: Moment }
+
+// Whoever sees a request to pass a grant on learns whether that has ended, and no more about it.
+pub fn grant_ends() -> sql.Rows<GrantEnd> {
+  "select id, expires_at as ends_at from {Grants.rows()}"
 }
 
 pub fn grants_to_issue(_: Permit) -> sql.Writable<Grants, sql.Everyone> { Grants.rows() }

@@ -25,12 +25,21 @@ fn approve_request(approver: Approver, edit tx: Tx, id: Int) -> Created<Grant> {
   shift = shifts.shift_at(edit tx, me, turn.now)
     else fail error.conflict("the first shift hasn't started", code: "no_shift")
 
+  var parent: Grant? = none
+  if request.parent_id is some(parent_id) { parent = grants.find(edit tx, me, parent_id, turn.now) }
+
   approvals = access.approvals(approver, turn)
   earlier = tx.all<Link>(
     "select distinct approver, requester, recipient from {approvals} where shift_id = {shift.id}"
   )
-  link = Link { approver: me.name, requester: request.requester, recipient: request.requester }
-  permit = policy.decide(link, request.minutes, earlier, turn.now) catch refusal {
+  link = Link { approver: me.name, requester: request.requester, recipient: request.recipient }
+  permit = policy.decide(
+    link,
+    request.minutes,
+    parent?.ends_at(),
+    earlier,
+    turn.now,
+  ) catch refusal {
     fail explain(refusal)
   }
 
@@ -38,11 +47,12 @@ fn approve_request(approver: Approver, edit tx: Tx, id: Int) -> Created<Grant> {
     insert into {approvals} (request_id, shift_id, approver, requester, recipient)
     values ({id}, {shift.id}, {link.approver}, {link.requester}, {link.recipient})
     """)
+  depth = parent.map(grant => grant.depth + 1) else 0
   grant_id = row.required(tx.execute_one<Int>("""
     insert into {access.grants_to_issue(permit)}
-      (request_id, role, holder, approved_by, starts_at, expires_at)
-    values ({id}, {request.role}, {permit.link.recipient}, {permit.link.approver},
-      {permit.starts_at}, {permit.expires_at})
+      (request_id, role, holder, parent_id, depth, requested_by, approved_by, starts_at, expires_at)
+    values ({id}, {request.role}, {permit.link.recipient}, {request.parent_id}, {depth},
+      {permit.link.requester}, {permit.link.approver}, {permit.starts_at}, {permit.expires_at})
     returning id
     """))
   Created(grants.find(edit tx, me, grant_id, turn.now))
@@ -51,6 +61,7 @@ fn approve_request(approver: Approver, edit tx: Tx, id: Int) -> Created<Grant> {
 fn explain(refusal: Refusal) -> error.Error {
   match refusal {
     :own_request => error.conflict("nobody may approve themselves", code: "own_request")
+    :parent_ended => requests.parent_ended()
     :circle =>
       error.conflict("that would close a circle of approvals in this shift", code: "circle")
   }

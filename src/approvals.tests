@@ -1,7 +1,9 @@
 import keys
 import tasks
 import server/scenarios { move_clock }
-import ./scene { approve, ask, hire, open_office, outcome, test_keys, with_server }
+import ./scene {
+  approve, ask, hire, moment_at, offer, open_office, outcome, test_keys, with_server,
+}
 
 with scenarios
 with Keys, keys.KeyChecks = test_keys()
@@ -65,5 +67,31 @@ test "when a circle's approvals arrive together, exactly one is refused" {
     )
     expect outcomes.sorted() == List.filled_by<Text>(size - 1, _ => "201") + ["409 circle"]
     expect olga.get("/grants").int_at("items.size") == size - 1
+  })
+}
+
+test "a child is passed on in turn, and is cut short to end with its parent" {
+  with_server(() => {
+    (_, bo) = (open_office(), hire("bo", "approver"))
+    (ann, cy, di) = (hire("ann", "engineer"), hire("cy", "engineer"), hire("di", "engineer"))
+    root = approve(bo, ask(ann, minutes: 120))
+    child = approve(bo, offer(ann, root.int_at("id"), "cy", minutes: 30).int_at("id"))
+    expect moment_at(child, "expires_at") - moment_at(child, "starts_at") == 30m
+
+    grandchild = approve(bo, offer(cy, child.int_at("id"), "di", minutes: 60).int_at("id"))
+    expect grandchild.text_at("expires_at") == child.text_at("expires_at")
+    expect grandchild.int_at("parent_id") == child.int_at("id") and grandchild.int_at("depth") == 2
+    expect di.get("/grants?holder=di&state=active").json_at("items.0") == grandchild.body
+  })
+}
+
+test "neither side of a delegation approves it, and its approval counts for both" {
+  with_server(() => {
+    (_, bo, ed) = (open_office(), hire("bo", "approver"), hire("ed", "approver"))
+    (ann, cy) = (hire("ann", "approver"), hire("cy", "approver"))
+    id = offer(ann, approve(bo, ask(ann)).int_at("id"), "cy").int_at("id")
+    for side in [ann, cy] { expect outcome(approve(side, id)) == "409 own_request" }
+    expect approve(ed, id).status() == 201
+    for side in [ann, cy] { expect outcome(approve(side, ask(ed))) == "409 circle" }
   })
 }

@@ -54,6 +54,8 @@ pub Migrations is db.Schema {
           id bigserial primary key,
           role text not null references role,
           requester text not null references person,
+          recipient text not null references person,
+          parent_id bigint,
           minutes integer not null check (minutes > 0),
           reason text not null,
           requested_at timestamptz not null,
@@ -61,8 +63,10 @@ pub Migrations is db.Schema {
             check (state in ('pending', 'approved', 'refused', 'withdrawn')),
           closed_by text references person,
           closed_at timestamptz,
+          check ((parent_id is null) = (recipient = requester)),
           check (num_nulls(closed_by, closed_at) = case state when 'pending' then 2 else 0 end));
         create index request_by_requester on request (requester, id);
+        create index request_by_recipient on request (recipient, id);
         create index request_by_state on request (state, id)
         """,
     ),
@@ -72,8 +76,9 @@ pub Migrations is db.Schema {
       "request",
       """
         old.state = 'pending'
-          and (new.id, new.role, new.requester, new.minutes, new.reason, new.requested_at)
-            = (old.id, old.role, old.requester, old.minutes, old.reason, old.requested_at)
+          and (new.id, new.role, new.requester, new.recipient, new.minutes, new.requested_at)
+            = (old.id, old.role, old.requester, old.recipient, old.minutes, old.requested_at)
+          and new.reason = old.reason and new.parent_id is not distinct from old.parent_id
         """,
     ),
     db.step(
@@ -99,10 +104,18 @@ pub Migrations is db.Schema {
           request_id bigint not null unique references approval,
           role text not null references role,
           holder text not null references person,
+          parent_id bigint references role_grant,
+          depth integer not null,
+          requested_by text not null references person,
           approved_by text not null references person,
           starts_at timestamptz not null,
-          expires_at timestamptz not null check (expires_at > starts_at));
-        create index grant_by_holder on role_grant (holder, id)
+          expires_at timestamptz not null check (expires_at > starts_at),
+          unique (id, role, holder));
+        create index grant_by_holder on role_grant (holder, id);
+        create index grant_by_requester on role_grant (requested_by, id);
+        create index grant_by_parent on role_grant (parent_id);
+        alter table request add constraint only_a_holder_passes_on
+          foreign key (parent_id, role, requester) references role_grant (id, role, holder)
         """,
     ),
     db_rules.on_insert(
@@ -112,13 +125,26 @@ pub Migrations is db.Schema {
         exists (
           select 1 from request join approval on approval.request_id = request.id
           where request.id = new.request_id and request.state = 'approved'
-            and (request.role, request.requester, request.closed_by, request.closed_at)
-              = (new.role, new.holder, new.approved_by, new.starts_at)
+            and (request.role, request.requester, request.recipient)
+              = (new.role, new.requested_by, new.holder)
+            and (request.closed_by, request.closed_at) = (new.approved_by, new.starts_at)
+            and request.parent_id is not distinct from new.parent_id
             and (approval.approver, approval.requester, approval.recipient)
-              = (new.approved_by, request.requester, new.holder)
+              = (new.approved_by, new.requested_by, new.holder)
             and new.expires_at <= new.starts_at + request.minutes * interval '1 minute')
         """,
     ),
     db_rules.on_delete("grant_is_kept", "role_grant", "false"),
+    db_rules.always(
+      "child_is_within_parent",
+      "role_grant",
+      """
+        parent_id is null or exists (
+          select 1 from role_grant parent
+          where parent.id = role_grant.parent_id and parent.depth + 1 = role_grant.depth
+            and parent.starts_at < role_grant.starts_at
+            and role_grant.expires_at <= parent.expires_at)
+        """,
+    ),
   ]
 }

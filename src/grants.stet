@@ -25,6 +25,9 @@ pub data Grant is Row {
   request_id: Int,
   role: Text,
   holder: Text,
+  parent_id: Int?,  // the grant that it was passed on from
+  depth: Int,       // how many times it was passed on
+  requested_by: Text,
   approved_by: Text,
   starts_at: Moment,
   expires_at: Moment,
@@ -32,6 +35,8 @@ pub data Grant is Row {
 }
 
 pub Grant is Json { writes_null = true }
+
+pub fn Grant.ends_at(self) -> Moment { @expires_at }
 
 // Adds the state that each grant has now. One has ended at the very moment of its end.
 fn with_state(grants: sql.Rows<Grants>, now: Moment) -> sql.Rows<Grant> {

@@ -1,4 +1,5 @@
-// Requests for roles. Each is closed once, when it's approved, refused or withdrawn.
+// Requests to get a role, or to pass one on. Each is closed once, when it's approved, refused or
+// withdrawn.
 import error
 import json { Json }
 import sql { Row }
@@ -8,20 +9,23 @@ import server/owned
 import server/row
 import server/row_ids { Id }
 import server/verbs { Verbs }
-import ./access { Approver, Engineer, Person, Requests, Roles }
+import ./access { Approver, Engineer, Kind, Person, Requests, Roles }
 import ./clock { Turn }
+import ./grants
 import ./names { Name }
 import ./roles { Minutes, Role }
 
 pub fn add_routes(edit router: http.Router<Text>) {
   router.change("POST /requests", request_role)
+  router.change("POST /grants/:id/pass-on", pass_on)
   router.query("GET /requests", list_requests)
   router.query("GET /requests/:id", show_request)
   router.change("POST /requests/:id/refuse", refuse)
   router.change("POST /requests/:id/withdraw", withdraw)
 }
 
-pub type State = pending | approved | refused | withdrawn
+// A request to pass a grant on lapses if that ends first.
+pub type State = pending | approved | refused | withdrawn | lapsed
 pub State is Json
 pub State is Row
 
@@ -32,6 +36,8 @@ pub data Request is Row {
   id: Id<Requests>,
   role: Text,
   requester: Text,
+  recipient: Text,  // the requester, unless they're passing on the grant `parent_id`
+  parent_id: Int?,
   minutes: Minutes,
   reason: Text,
   requested_at: Moment,
@@ -42,12 +48,62 @@ pub data Request is Row {
 
 pub Request is Json { writes_null = true }
 
+// Marks the requests that have lapsed, which isn't stored, since a grant can end with no write.
+fn as_of(requests: sql.Rows<Requests>, now: Moment) -> sql.Rows<Request> {
+  """
+    select request.id, role, requester, recipient, parent_id, minutes, reason, requested_at,
+      case when state = 'pending' and parent.ends_at <= {now} then 'lapsed' else state end as state,
+      closed_by, closed_at
+    from {requests} left join {access.grant_ends()} parent on parent.id = request.parent_id
+    """
+}
+
+pub fn parent_ended() -> error.Error {
+  error.conflict("the grant to be passed on has ended", code: "parent_ended")
+}
+
 // ## Asking
 
 data NewRequest is Json { role: Name, minutes: Minutes, reason: Reason }
 
 fn request_role(engineer: Engineer, edit tx: Tx, new: NewRequest) -> Created<Request> {
   turn = clock.take_turn(edit tx)
+  add(edit tx, turn, engineer, new, recipient: engineer.person.name, parent_id: none)
+}
+
+// How many times over a role can be passed on. It keeps the audit's chains to a size that it can
+// send.
+const max_depth = 100
+
+data Delegation is Json { to: Name, minutes: Minutes, reason: Reason }
+
+fn pass_on(engineer: Engineer, edit tx: Tx, id: Int, new: Delegation) -> Created<Request> {
+  turn = clock.take_turn(edit tx)
+  me = engineer.person
+  parent = grants.find(edit tx, me, id, turn.now)
+  if parent.holder != me.name { fail error.forbidden("only its holder may pass a grant on") }
+  if parent.state != :active { fail parent_ended() }
+  if parent.depth >= max_depth {
+    fail error.conflict("that has been passed on {max_depth} times", code: "chain_too_long")
+  }
+
+  kind = tx.one<Kind>("select kind from {access.people(me)} where name = {new.to}")
+  if new.to == me.name or kind is none or kind == :officer {
+    fail error.bad_request("a role can only be passed to another engineer", code: "not_a_colleague")
+  }
+
+  wanted = NewRequest { role: parent.role, minutes: new.minutes, reason: new.reason }
+  add(edit tx, turn, engineer, wanted, recipient: new.to, parent_id: id)
+}
+
+fn add(
+  edit tx: Tx,
+  turn: Turn,
+  engineer: Engineer,
+  new: NewRequest,
+  recipient: Str,
+  parent_id: Int?,
+) -> Created<Request> {
   role = error.check_field(
     "role",
     tx.find<Role>(access.roles(engineer.person), Id<Roles>(new.role)),
@@ -58,8 +114,10 @@ fn request_role(engineer: Engineer, edit tx: Tx, new: NewRequest) -> Created<Req
   }
 
   Created(row.required(tx.execute_one<Request>("""
-    insert into {access.own_requests(engineer, turn)} (role, requester, minutes, reason, requested_at)
-    values ({new.role}, {engineer.person.name}, {new.minutes}, {new.reason}, {turn.now})
+    insert into {access.own_requests(engineer, turn)}
+      (role, requester, recipient, parent_id, minutes, reason, requested_at)
+    values ({new.role}, {engineer.person.name}, {recipient}, {parent_id}, {new.minutes},
+      {new.reason}, {turn.now})
     returning *
     """)))
 }
@@ -74,13 +132,20 @@ fn list_requests(
   filter: Filter,
   paging: owned.Wanted<100>,
 ) -> Page<Request> {
-  var rows = access.visible_requests(person)
+  var stored = access.visible_requests(person)
+  if filter.state is some(state) {
+    // This only narrows the search, by what an index holds.
+    stored = stored.where("state = {if state == :lapsed { State.pending } else { state }}")
+  }
+
+  var rows = as_of(stored, clock.now(edit tx))
   if filter.state is some(state) { rows = rows.where("state = {state}") }
   tx.page<Request>(rows, "id desc", paging.page())
 }
 
 fn show_request(person: Person, edit tx: Tx, id: Int) -> Request {
-  error.found(tx.find<Request>(access.visible_requests(person), id))
+  rows = as_of(access.visible_requests(person), clock.now(edit tx))
+  error.found(tx.find<Request>(rows, id))
 }
 
 // ## Closing
@@ -104,7 +169,8 @@ pub fn close(
   by: Person,
   state: State,
 ) -> Request {
-  pending = error.found(tx.find<Request>(requests, id))
+  pending = error.found(tx.find<Request>(as_of(requests.read_only(), turn.now), id))
+  if pending.state == :lapsed { fail parent_ended() }
   if pending.state != :pending {
     fail error.conflict("that request is already {pending.state}", code: "already_closed")
   }

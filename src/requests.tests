@@ -1,6 +1,6 @@
 import keys
-import server/scenarios
-import ./scene { ask, hire, open_office, outcome, test_keys, with_server }
+import server/scenarios { move_clock }
+import ./scene { approve, ask, hire, offer, open_office, outcome, test_keys, with_server }
 
 with scenarios
 with Keys, keys.KeyChecks = test_keys()
@@ -51,5 +51,37 @@ test "a request is refused by an approver or withdrawn by its requester, once" {
 
     queue = bo.get("/requests?state=pending")
     expect queue.int_at("items.size") == 1 and queue.int_at("items.0.id") == third
+  })
+}
+
+test "only a grant's holder offers it, to another engineer, and that alone grants nothing" {
+  with_server(() => {
+    (_, bo) = (open_office(), hire("bo", "approver"))
+    (ann, cy) = (hire("ann", "engineer"), hire("cy", "engineer"))
+    grant_id = approve(bo, ask(ann)).int_at("id")
+    expect offer(bo, grant_id, "cy").status() == 403 and offer(cy, grant_id, "bo").status() == 404
+    for to in ["ann", "olga", "nobody"] {
+      expect outcome(offer(ann, grant_id, to)) == "400 not_a_colleague"
+    }
+
+    expect outcome(offer(ann, grant_id, "cy", minutes: 481)) == "400 too_long"
+    offered = offer(ann, grant_id, "cy")
+    expect offered.text_at("role") == "dba" and offered.int_at("parent_id") == grant_id
+    expect cy.get("/requests").json_at("items.0") == offered.body
+    expect cy.get("/grants").int_at("items.size") == 0
+  })
+}
+
+test "an offer lapses when its grant expires" {
+  with_server(() => {
+    (_, ann, bo) = (open_office(), hire("ann", "engineer"), hire("bo", "approver"))
+    _ = hire("cy", "engineer")
+    grant_id = approve(bo, ask(ann)).int_at("id")
+    id = offer(ann, grant_id, "cy").int_at("id")
+    move_clock(1h)
+    expect bo.get("/requests?state=pending").int_at("items.size") == 0
+    expect bo.get("/requests?state=lapsed").int_at("items.0.id") == id
+    expect outcome(approve(bo, id)) == "409 parent_ended"
+    expect outcome(offer(ann, grant_id, "cy")) == "409 parent_ended"
   })
 }

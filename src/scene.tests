@@ -48,6 +48,11 @@ pub fn ask(client: TestClient, minutes: Int = 60, role: Str = "dba") -> Int {
   client.post("/requests", body.finish()).int_at("id")
 }
 
+pub fn offer(holder: TestClient, grant_id: Int, to: Str, minutes: Int = 60) -> Reply {
+  body = json.object().put("to", to).put("minutes", minutes).put("reason", "a handover")
+  holder.post("/grants/{grant_id}/pass-on", body.finish())
+}
+
 pub fn approve(client: TestClient, request_id: Int) -> Reply {
   client.post("/requests/{request_id}/approve", "")
 }
