@@ -204,8 +204,22 @@ pub fn visible_grants(person: Person) -> sql.Rows<Grants> {
 pub data GrantEnd is Row { id: Int, ends_at: Moment }
 
 // Whoever sees a request to pass a grant on learns whether that has ended, and no more about it.
-pub fn grant_ends() -> sql.Rows<GrantEnd> {
-  "select id, expires_at as ends_at from {Grants.rows()}"
-}
+pub fn grant_ends() -> sql.Rows<GrantEnd> { "select id, ends_at from {Grants.rows()}" }
 
 pub fn grants_to_issue(_: Permit) -> sql.Writable<Grants, sql.Everyone> { Grants.rows() }
+
+// The grant `id` and its descendants, leaving out those that have ended. There are none unless the
+// person is an officer, or holds, passed on or approved that grant.
+pub fn grants_to_revoke(person: Person, turn: Turn, id: Int) -> sql.Writable<Grants, sql.Everyone> {
+  live = Grants.rows().where("ends_at > {turn.now}")
+  live.where("""
+    id in (
+      with recursive family as (
+        select id from {live}
+        where id = {id}
+          and ({person.kind == :officer} or {person.name} in (holder, requested_by, approved_by))
+        union all
+        select child.id from {live} child join family on child.parent_id = family.id)
+      select id from family)
+    """)
+}

@@ -33,13 +33,7 @@ fn approve_request(approver: Approver, edit tx: Tx, id: Int) -> Created<Grant> {
     "select distinct approver, requester, recipient from {approvals} where shift_id = {shift.id}"
   )
   link = Link { approver: me.name, requester: request.requester, recipient: request.recipient }
-  permit = policy.decide(
-    link,
-    request.minutes,
-    parent?.ends_at(),
-    earlier,
-    turn.now,
-  ) catch refusal {
+  permit = policy.decide(link, request.minutes, parent?.ends_at, earlier, turn.now) catch refusal {
     fail explain(refusal)
   }
 

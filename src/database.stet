@@ -110,6 +110,11 @@ pub Migrations is db.Schema {
           approved_by text not null references person,
           starts_at timestamptz not null,
           expires_at timestamptz not null check (expires_at > starts_at),
+          revoked_at timestamptz check (revoked_at > starts_at and revoked_at < expires_at),
+          revoked_by text references person,
+          revoked_with bigint references role_grant,
+          ends_at timestamptz not null generated always as (coalesce(revoked_at, expires_at)) stored,
+          check (num_nulls(revoked_at, revoked_by, revoked_with) in (0, 3)),
           unique (id, role, holder));
         create index grant_by_holder on role_grant (holder, id);
         create index grant_by_requester on role_grant (requested_by, id);
@@ -135,6 +140,17 @@ pub Migrations is db.Schema {
         """,
     ),
     db_rules.on_delete("grant_is_kept", "role_grant", "false"),
+    db_rules.on_update(
+      "grant_is_only_revoked_once",
+      "role_grant",
+      """
+        old.revoked_at is null
+          and (new.id, new.request_id, new.role, new.holder, new.requested_by, new.approved_by)
+            = (old.id, old.request_id, old.role, old.holder, old.requested_by, old.approved_by)
+          and (new.depth, new.starts_at, new.expires_at) = (old.depth, old.starts_at, old.expires_at)
+          and new.parent_id is not distinct from old.parent_id
+        """,
+    ),
     db_rules.always(
       "child_is_within_parent",
       "role_grant",
@@ -143,7 +159,7 @@ pub Migrations is db.Schema {
           select 1 from role_grant parent
           where parent.id = role_grant.parent_id and parent.depth + 1 = role_grant.depth
             and parent.starts_at < role_grant.starts_at
-            and role_grant.expires_at <= parent.expires_at)
+            and role_grant.expires_at <= parent.expires_at and role_grant.ends_at <= parent.ends_at)
         """,
     ),
   ]

@@ -14,9 +14,10 @@ import ./names { Name }
 pub fn add_routes(edit router: http.Router<Text>) {
   router.query("GET /grants", list_grants)
   router.query("GET /grants/:id", show_grant)
+  router.change("POST /grants/:id/revoke", revoke_grant)
 }
 
-pub type State = active | expired
+pub type State = active | expired | revoked
 pub State is Json
 pub State is Row
 
@@ -31,17 +32,20 @@ pub data Grant is Row {
   approved_by: Text,
   starts_at: Moment,
   expires_at: Moment,
+  ends_at: Moment,  // when it was revoked, or else when it expires
+  revoked_by: Text?,
+  revoked_with: Int?,  // the grant that was named: this one, or one that it descends from
   state: State,
 }
 
 pub Grant is Json { writes_null = true }
 
-pub fn Grant.ends_at(self) -> Moment { @expires_at }
-
 // Adds the state that each grant has now. One has ended at the very moment of its end.
 fn with_state(grants: sql.Rows<Grants>, now: Moment) -> sql.Rows<Grant> {
   """
-    select *, case when expires_at > {now} then 'active' else 'expired' end as state
+    select *,
+      case when revoked_at is not null then 'revoked' when ends_at <= {now} then 'expired'
+        else 'active' end as state
     from {grants}
     """
 }
@@ -72,4 +76,25 @@ fn list_grants(
   if filter.role is some(role) { rows = rows.where("role = {role}") }
   if filter.state is some(state) { rows = rows.where("state = {state}") }
   tx.page<Grant>(rows, "id desc", paging.page())
+}
+
+data Revocation is Json { grant: Grant, descendants_ended: Int }
+
+// An approval of a child either had its turn before this one, and its grant is ended here, or has
+// it afterward, and finds that its parent has ended.
+fn revoke_grant(person: Person, edit tx: Tx, id: Int) -> Revocation {
+  turn = clock.take_turn(edit tx)
+  if find(edit tx, person, id, turn.now).state != :active {
+    fail error.conflict("that grant has already ended", code: "already_ended")
+  }
+
+  ended = tx.execute_and_count("""
+    update {access.grants_to_revoke(person, turn, id)}
+    set revoked_at = {turn.now}, revoked_by = {person.name}, revoked_with = {id}
+    """)
+  if ended == 0 {
+    fail error.forbidden("only an officer or a party to a grant may revoke it")
+  }
+
+  Revocation { grant: find(edit tx, person, id, turn.now), descendants_ended: ended - 1 }
 }

@@ -1,6 +1,10 @@
 import keys
+import tasks
 import server/scenarios { move_clock }
-import ./scene { approve, ask, hire, moment_at, open_office, test_keys, with_server }
+import ./scene {
+  approve, ask, delegate, hire, moment_at, offer, open_office, outcome, revoke, test_keys,
+  with_server,
+}
 
 with scenarios
 with Keys, keys.KeyChecks = test_keys()
@@ -32,5 +36,77 @@ test "an engineer doesn't see a colleague's grant, and a filter matches exactly"
     expect olga.get("/grants?holder=eve").int_at("items.size") == 0
     expect olga.get("/grants?role=root").int_at("items.size") == 0
     expect olga.get("/grants?holder=").status() == 400
+  })
+}
+
+test "revoking a grant ends its descendants at the same moment, and nothing else" {
+  with_server(() => {
+    (olga, bo) = (open_office(), hire("bo", "approver"))
+    (ann, cy, di) = (hire("ann", "engineer"), hire("cy", "engineer"), hire("di", "engineer"))
+    root = approve(bo, ask(ann)).int_at("id")
+    (child, sibling) = (delegate(ann, root, "cy", bo), delegate(ann, root, "di", bo))
+    grandchild = delegate(cy, child, "di", bo)
+    great_grandchild = delegate(di, grandchild, "ann", bo)
+    pending = offer(di, grandchild, "cy").int_at("id")
+
+    revoked = revoke(ann, child)
+    expect revoked.int_at("descendants_ended") == 2
+    for id in [child, grandchild, great_grandchild] {
+      grant = olga.get("/grants/{id}")
+      expect grant.text_at("state") == "revoked" and grant.int_at("revoked_with") == child
+      expect grant.text_at("ends_at") == revoked.text_at("grant.ends_at")
+    }
+
+    expect olga.get("/requests/{pending}").text_at("state") == "lapsed"
+    expect outcome(approve(bo, pending)) == "409 parent_ended"
+    for id in [root, sibling] { expect olga.get("/grants/{id}").text_at("state") == "active" }
+
+    // What had already ended keeps the record of how it did.
+    expect revoke(olga, root).int_at("descendants_ended") == 1
+    expect olga.get("/grants/{child}").body == revoked.json_at("grant")
+    expect outcome(revoke(olga, root)) == "409 already_ended"
+  })
+}
+
+test "a grant is revoked by an officer, its holder or its approver, and not by a bystander" {
+  with_server(() => {
+    (olga, ann, bo) = (open_office(), hire("ann", "engineer"), hire("bo", "approver"))
+    (eve, ed) = (hire("eve", "engineer"), hire("ed", "approver"))
+    for client in [olga, ann, bo] {
+      id = approve(bo, ask(ann)).int_at("id")
+      expect revoke(eve, id).status() == 404 and revoke(ed, id).status() == 403
+      expect revoke(client, id).status() == 200
+    }
+  })
+}
+
+test "a revoked grant stays ended when the clock is set back" {
+  with_server(() => {
+    (olga, ann, bo) = (open_office(), hire("ann", "engineer"), hire("bo", "approver"))
+    id = approve(bo, ask(ann)).int_at("id")
+    pending = offer(ann, id, "bo").int_at("id")
+    move_clock(10s)
+    _ = revoke(olga, id)
+    move_clock(-5s)
+    expect outcome(approve(hire("ed", "approver"), pending)) == "409 parent_ended"
+  })
+}
+
+test "descendants that are being approved as their root is revoked end with it" {
+  with_server(() => {
+    (olga, bo) = (open_office(), hire("bo", "approver"))
+    (ann, cy, _) = (hire("ann", "engineer"), hire("cy", "engineer"), hire("di", "engineer"))
+    root = approve(bo, ask(ann)).int_at("id")
+    child = delegate(ann, root, "cy", bo)
+    offers = [offer(ann, root, "di").int_at("id"), offer(cy, child, "di").int_at("id")]
+
+    replies = simulate(only: [], () => {
+      tasks.map_index(3, i => if i == 1 { revoke(olga, root) } else { approve(bo, offers[i / 2]) })
+    })
+
+    approvals = [outcome(replies[0]), outcome(replies[2])]
+    expect approvals.all(answer => answer == "201" or answer == "409 parent_ended")
+    expect replies[1].int_at("descendants_ended") == 1 + approvals.count(answer => answer == "201")
+    expect olga.get("/grants?state=active").int_at("items.size") == 0
   })
 }

@@ -57,6 +57,15 @@ pub fn approve(client: TestClient, request_id: Int) -> Reply {
   client.post("/requests/{request_id}/approve", "")
 }
 
+// Has a grant passed on and approved, and returns the child's id.
+pub fn delegate(holder: TestClient, grant_id: Int, to: Str, approver: TestClient) -> Int {
+  approve(approver, offer(holder, grant_id, to).int_at("id")).int_at("id")
+}
+
+pub fn revoke(client: TestClient, grant_id: Int) -> Reply {
+  client.post("/grants/{grant_id}/revoke", "")
+}
+
 // A reply's status, and its code if it's a refusal that has one, as in "409 name_taken".
 pub fn outcome(reply: Reply) -> Text {
   if not reply.body.contains(`"code":`) { return "{reply.status()}" }
