@@ -162,5 +162,9 @@ pub Migrations is db.Schema {
             and role_grant.expires_at <= parent.expires_at and role_grant.ends_at <= parent.ends_at)
         """,
     ),
+    db.step(
+      "index_grant_by_time",
+      "create index grant_by_time on role_grant using gist (tstzrange(starts_at, ends_at))",
+    ),
   ]
 }

@@ -41,7 +41,7 @@ pub data Grant is Row {
 pub Grant is Json { writes_null = true }
 
 // Adds the state that each grant has now. One has ended at the very moment of its end.
-fn with_state(grants: sql.Rows<Grants>, now: Moment) -> sql.Rows<Grant> {
+pub fn with_state(grants: sql.Rows<Grants>, now: Moment) -> sql.Rows<Grant> {
   """
     select *,
       case when revoked_at is not null then 'revoked' when ends_at <= {now} then 'expired'

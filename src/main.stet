@@ -10,6 +10,7 @@ import server/db { Db }
 import server/http
 import ./access
 import ./approvals
+import ./audit
 import ./database
 import ./grants
 import ./people
@@ -23,6 +24,7 @@ fn add_routes(edit router: http.Router<Text>) {
   shifts.add_routes(edit router)
   requests.add_routes(edit router)
   approvals.add_routes(edit router)
+  audit.add_routes(edit router)
   grants.add_routes(edit router)
   router.health("/healthz", () => true)
 }

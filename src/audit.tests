@@ -1,0 +1,73 @@
+import keys
+import time
+import server/scenarios { Reply, TestClient, move_clock }
+import ./scene {
+  approve, ask, delegate, hire, moment_at, open_office, outcome, revoke, test_keys, with_server,
+}
+
+with scenarios
+with Keys, keys.KeyChecks = test_keys()
+
+// Each holder's chain, as in "ann by bo > cy by ed".
+fn chains(reply: Reply) -> List<Text> {
+  List.filled_by(reply.int_at("items.size"), i => {
+    List
+      .filled_by(reply.int_at("items.{i}.chain.size"), depth => {
+        link = "items.{i}.chain.{depth}"
+        "{reply.text_at("{link}.holder")} by {reply.text_at("{link}.approved_by")}"
+      })
+      .join(" > ")
+  })
+}
+
+fn chains_at(officer: TestClient, at: Moment) -> List<Text> {
+  chains(officer.get("/roles/dba/holders?at={time.format(at)}"))
+}
+
+test "an officer learns who held a role, through whom and on whose approval, even once it's revoked" {
+  with_server(() => {
+    (olga, bo, ed) = (open_office(), hire("bo", "approver"), hire("ed", "approver"))
+    (ann, cy, _) = (hire("ann", "engineer"), hire("cy", "engineer"), hire("di", "engineer"))
+    _ = olga.post("/roles", `{"name":"root","max_minutes":60}`)
+    _ = approve(bo, ask(cy, role: "root"))
+    root = approve(bo, ask(ann))
+    move_clock(10m)
+    child = delegate(ann, root.int_at("id"), "cy", ed)
+    _ = delegate(cy, child, "di", bo)
+    everyone = chains(olga.get("/roles/dba/holders"))
+    expect everyone == ["ann by bo", "ann by bo > cy by ed", "ann by bo > cy by ed > di by bo"]
+
+    move_clock(10m)
+    revoked_at = moment_at(revoke(olga, child), "grant.ends_at")
+    move_clock(24h)
+    (start, end) = (moment_at(root, "starts_at"), moment_at(root, "expires_at"))
+    expect chains_at(olga, start - 1us).is_empty() and chains_at(olga, start) == ["ann by bo"]
+    expect chains_at(olga, revoked_at - 1us) == everyone
+    expect chains_at(olga, revoked_at) == ["ann by bo"]
+    expect chains_at(olga, end - 1us) == ["ann by bo"] and chains_at(olga, end).is_empty()
+  })
+}
+
+test "a chain is whole even if its start is on an earlier page" {
+  with_server(() => {
+    (olga, ann, bo) = (open_office(), hire("ann", "engineer"), hire("bo", "approver"))
+    (cy, _) = (hire("cy", "engineer"), hire("di", "engineer"))
+    _ = delegate(cy, delegate(ann, approve(bo, ask(ann)).int_at("id"), "cy", bo), "di", bo)
+    first = olga.get("/roles/dba/holders?limit=2")
+    rest = olga.get("/roles/dba/holders?at={first.text_at("at")}&after={first.text_at("next")}")
+    expect chains(rest) == ["ann by bo > cy by bo > di by bo"]
+  })
+}
+
+test "only an officer asks, and a mistaken question isn't answered with nobody" {
+  with_server(() => {
+    olga = open_office()
+    for kind in ["engineer", "approver"] {
+      expect hire(kind, kind).get("/roles/dba/holders").status() == 403
+    }
+
+    expect olga.get("/roles/dab/holders").status() == 404
+    expect olga.get("/roles/dba/holders?at=yesterday").status() == 400
+    expect outcome(olga.get("/roles/dba/holders?at=2030-01-01T00:00:00Z")) == "400 in_the_future"
+  })
+}
