@@ -19,6 +19,11 @@ pub fn add_routes(edit router: http.Router<Text>) {
 // A refusal rolls the transaction back, so the request stays pending for another approver.
 fn approve_request(approver: Approver, edit tx: Tx, id: Int) -> Created<Grant> {
   turn = clock.take_turn(edit tx)
+  if turn.ahead_of_database > 1m {
+    // The grant's time wouldn't start to run out until the clock had caught up.
+    fail error.unavailable("the database's clock has been set back", code: "clock_set_back")
+  }
+
   me = approver.person
   request =
     requests.close(edit tx, turn, access.requests_to_decide(approver, turn), id, me, :approved)

@@ -2,7 +2,7 @@ import keys
 import tasks
 import server/scenarios { move_clock }
 import ./scene {
-  approve, ask, hire, moment_at, offer, open_office, outcome, test_keys, with_server,
+  approve, ask, hire, moment_at, offer, open_office, outcome, revoke, test_keys, with_server,
 }
 
 with scenarios
@@ -93,5 +93,17 @@ test "neither side of a delegation approves it, and its approval counts for both
     for side in [ann, cy] { expect outcome(approve(side, id)) == "409 own_request" }
     expect approve(ed, id).status() == 201
     for side in [ann, cy] { expect outcome(approve(side, ask(ed))) == "409 circle" }
+  })
+}
+
+test "while the clock is set far back, nothing is approved, but grants can be revoked" {
+  with_server(() => {
+    (olga, ann, bo) = (open_office(), hire("ann", "engineer"), hire("bo", "approver"))
+    (grant_id, request_id) = (approve(bo, ask(ann)).int_at("id"), ask(ann))
+    move_clock(-24h)
+    expect approve(bo, request_id).status() == 503
+    expect revoke(olga, grant_id).status() == 200
+    move_clock(24h)
+    expect approve(bo, request_id).status() == 201
   })
 }
