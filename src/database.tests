@@ -1,0 +1,83 @@
+// No route sends these statements. They show that the database would refuse a route's mistake.
+import error
+import keys
+import sql
+import server/scenarios
+import server/test_db
+import ./scene { approve, ask, delegate, hire, open_office, revoke, test_keys, with_server }
+
+with scenarios
+with Keys, keys.KeyChecks = test_keys()
+
+// Ann holds grant 1, and passed it to Cy as grant 2. Grant 3 is revoked. Request 4 is pending.
+fn with_history(scene: fn()) {
+  with_server(() => {
+    (olga, ann, bo) = (open_office(), hire("ann", "engineer"), hire("bo", "approver"))
+    _ = hire("cy", "engineer")
+    _ = delegate(ann, approve(bo, ask(ann)).int_at("id"), "cy", bo)
+    _ = revoke(olga, approve(bo, ask(ann)).int_at("id"))
+    _ = ask(ann)
+    scene()
+  })
+}
+
+// Runs the statements in one transaction, and expects the rule or constraint `by` to refuse them.
+fn expect_refused(by: Str, statements: [Sql]) {
+  with db.Pool = db.new_pool(), db.Db = test_db.of_scene() {
+    expect db.transaction(tx => {
+      for statement in statements { tx.execute(db.unchecked(statement)) }
+    }) fails error.Error(e) and e.operator_message().contains(by)
+  }
+}
+
+test "history can't be deleted or rewritten" {
+  with_history(() => {
+    expect_refused("grant_is_kept", ["delete from role_grant where id = 2"])
+    expect_refused("request_is_kept", ["delete from request where id = 4"])
+    expect_refused("approval_is_final", ["update approval set approver = 'olga'"])
+    expect_refused("request_is_closed_once", ["update request set closed_by = 'olga' where id = 1"])
+    expect_refused("request_is_closed_once", ["update request set minutes = 480 where id = 4"])
+    expect_refused("grant_is_only_revoked_once", [
+      "update role_grant set expires_at = expires_at + interval '1 hour' where id = 1",
+    ])
+    expect_refused("grant_is_only_revoked_once", [
+      "update role_grant set revoked_at = null, revoked_by = null, revoked_with = null where id = 3",
+    ])
+  })
+}
+
+test "a parent can't be revoked without its child" {
+  with_history(() => {
+    expect_refused("child_is_within_parent", [
+      """
+        update role_grant set revoked_at = now() + interval '1 minute', revoked_by = 'olga',
+          revoked_with = 1
+        where id = 1
+        """,
+    ])
+  })
+}
+
+test "a grant has to be the one that a peer approved" {
+  close: Sql =
+    "update request set state = 'approved', closed_by = 'bo', closed_at = now() where id = 4"
+  approval: Sql = "insert into approval values (4, 1, 'bo', 'ann', 'ann')"
+  too_long: Sql = """
+    insert into role_grant
+      (request_id, role, holder, depth, requested_by, approved_by, starts_at, expires_at)
+    values (4, 'dba', 'ann', 0, 'ann', 'bo', now(), now() + interval '61 minutes')
+    """
+  with_history(() => {
+    expect_refused("approver_is_a_peer", [
+      "insert into approval values (4, 1, 'ann', 'ann', 'ann')",
+    ])
+    expect_refused("role_grant_request_id_fkey", [close, too_long])
+    expect_refused("grant_is_what_was_approved", [close, approval, too_long])
+    expect_refused("only_a_holder_passes_on", [
+      """
+        insert into request (role, requester, recipient, parent_id, minutes, reason, requested_at)
+        values ('dba', 'cy', 'bo', 1, 60, 'not mine to give', now())
+        """,
+    ])
+  })
+}
