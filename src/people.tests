@@ -1,6 +1,8 @@
 import keys
-import server/scenarios { anonymous }
-import ./scene { hire, operator, outcome, register, test_keys, with_server, with_token }
+import server/scenarios { anonymous, wait, write }
+import ./scene {
+  hire, open_office, operator, outcome, register, test_keys, with_server, with_token,
+}
 
 with scenarios
 with Keys, keys.KeyChecks = test_keys()
@@ -47,5 +49,22 @@ test "only the operator manages people, and does nothing else" {
     }
 
     expect operator().get("/people").status() == 403
+  })
+}
+
+test "a request can't be held open to use a token long after it's removed" {
+  with_server(() => {
+    olga = open_office()
+    _ = register("eve", "engineer")
+    token = operator().post("/people/eve/token", "").text_at("token")
+    body = `{"role":"dba","minutes":60,"reason":"an outage"}`
+    head = "POST /requests HTTP/1.1\r\nhost: localhost\r\nauthorization: Bearer {token}\r\n"
+      + "content-type: application/json\r\ncontent-length: {body.size}\r\n\r\n"
+    _ = write("eve", head, 1s)
+    expect operator().delete("/people/eve/token").status() == 204
+
+    wait(15s)
+    _ = write("eve", body, 1s)
+    expect olga.get("/requests").int_at("items.size") == 0
   })
 }
