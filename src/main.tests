@@ -1,0 +1,135 @@
+// Tests of the whole service: against a plain model, under faults, and with every kind of caller.
+import keys
+import random
+import time
+import server/scenarios { TestClient, checkpoint, move_clock }
+import ./scene { approve, ask, hire, offer, open_office, outcome, revoke, test_keys, with_server }
+
+with scenarios
+with Keys, keys.KeyChecks = test_keys()
+
+// ## A model, written from the spec's words
+// People are numbered from 0, and rows in the order in which they were made. A step is a minute.
+
+data Asked { requester: Int, recipient: Int, parent: Int?, minutes: Int, id: Int }
+data Held { holder: Int, parent: Int?, from: Int, until: Int, id: Int }
+
+data Model {
+  minute: Int = 0,
+  pending: List<Asked> = [],
+  grants: List<Held> = [],
+  approved_this_shift: List<(Int, Int)> = [],
+}
+
+// A grant is held while its own time lasts and its parent is held.
+fn Model.is_held(self, index: Int, minute: Int) -> Bool {
+  grant = @grants[index]
+  grant.from <= minute < grant.until
+    and (grant.parent.map(parent => @is_held(parent, minute)) else true)
+}
+
+fn Model.held_at(self, minute: Int) -> List<Int> {
+  List.filled_by(@grants.size, index => index).filter(index => @is_held(index, minute))
+}
+
+fn Model.leads(self, from: Int, to: Int) -> Bool {
+  from == to or @approved_this_shift.any(pair => pair.0 == from and @leads(pair.1, to))
+}
+
+fn Model.answer(self, approver: Int, asked: Asked) -> Text {
+  sides = [asked.requester, asked.recipient]
+  if asked.parent is some(parent) and not @is_held(parent, @minute) { return "409 parent_ended" }
+  if sides.has(approver) { return "409 own_request" }
+  if sides.any(side => @leads(side, approver)) { "409 circle" } else { "201" }
+}
+
+const staff_size = 5
+
+fn take_step(edit model: Model, edit rng: random.Rng, olga: TestClient, staff: [TestClient]) {
+  (person, minutes) = (rng.below(staff_size), 1 + rng.below(40))
+  live = model.held_at(model.minute)
+  match rng.below(16) {
+    0..=1 => {
+      id = ask(staff[person], minutes)
+      model.pending.push(Asked { requester: person, recipient: person, parent: none, minutes, id })
+    }
+    2..=5 => if rng.choice(live.last_items(3)) is some(parent) {
+      requester = model.grants[parent].holder
+      recipient = (requester + 1 + rng.below(staff_size - 1)) % staff_size
+      id = offer(staff[requester], model.grants[parent].id, "p{recipient}", minutes).int_at("id")
+      model.pending.push(Asked { requester, recipient, parent, minutes, id })
+    }
+    6..=13 => if not model.pending.is_empty() {
+      index = rng.below(model.pending.size)
+      try_approving(edit model, person, staff[person], index)
+    }
+    14 => if rng.choice(live) is some(index) {
+      ended = revoke(olga, model.grants[index].id).int_at("descendants_ended")
+      model.grants[index].until = model.minute
+      expect ended + 1 == live.size - model.held_at(model.minute).size
+    }
+    else => {
+      expect olga.post("/shifts", `{"name":"next"}`).status() == 201
+      model.approved_this_shift.clear()
+    }
+  }
+}
+
+fn try_approving(edit model: Model, approver: Int, client: TestClient, index: Int) {
+  asked = copy model.pending[index]
+  (reply, expected) = (approve(client, asked.id), model.answer(approver, asked))
+  expect outcome(reply) == expected
+  if expected == "409 parent_ended" { model.pending.remove(index) }
+  if expected != "201" { return }
+
+  model.pending.remove(index)
+  model.approved_this_shift.extend([(approver, asked.requester), (approver, asked.recipient)])
+  model.grants.push(Held {
+    holder: asked.recipient,
+    parent: asked.parent,
+    from: model.minute,
+    until: model.minute + asked.minutes,
+    id: reply.int_at("id"),
+  })
+}
+
+fn Model.chain(self, index: Int) -> List<Int> {
+  grant = @grants[index]
+  (grant.parent.map(parent => @chain(parent)) else []) + [grant.id]
+}
+
+fn audited_chains(olga: TestClient, at: Moment) -> List<List<Int>> {
+  reply = olga.get("/roles/dba/holders?at={time.format(at)}")
+  List.filled_by(reply.int_at("items.size"), i => {
+    List.filled_by(
+      reply.int_at("items.{i}.chain.size"),
+      j => reply.int_at("items.{i}.chain.{j}.id"),
+    )
+  })
+}
+
+test "the service agrees with a plain model, about each approval and about every past minute" {
+  set_time_limit(120s)
+  var rng = random.new(each(1..=12))
+  with_server(() => {
+    olga = open_office()
+    staff = List.filled_by(staff_size, i => hire("p{i}", "approver"))
+    start = Moment.from_ms(checkpoint().at) + 1m
+    var model = Model {}
+    for minute in 0..100 {
+      // Each step is a little later in its minute than the last, so that a grant which ends in
+      // this minute has ended by the time of the step.
+      set_clock(start + 1m * minute + 200ms * minute)
+      model.minute = minute
+      take_step(edit model, edit rng, olga, staff)
+    }
+
+    move_clock(24h)
+    for minute in 0..140 {
+      expect audited_chains(olga, start + 1m * minute + 30s)
+        == model.held_at(minute).map(index => model.chain(index))
+    }
+  })
+}
+
+fn set_clock(to: Moment) { move_clock(to - Moment.from_ms(checkpoint().at)) }
