@@ -1,9 +1,15 @@
 // Tests of the whole service: against a plain model, under faults, and with every kind of caller.
 import keys
 import random
+import tasks
 import time
+import server/access_test { Customer }
+import server/request_search
 import server/scenarios { TestClient, checkpoint, move_clock }
-import ./scene { approve, ask, hire, offer, open_office, outcome, revoke, test_keys, with_server }
+import server/test_db
+import ./scene {
+  approve, ask, delegate, hire, offer, open_office, outcome, revoke, test_keys, with_server,
+}
 
 with scenarios
 with Keys, keys.KeyChecks = test_keys()
@@ -133,3 +139,82 @@ test "the service agrees with a plain model, about each approval and about every
 }
 
 fn set_clock(to: Moment) { move_clock(to - Moment.from_ms(checkpoint().at)) }
+
+// ## Faults
+
+test "whatever fails, a revocation is all or nothing, and a retry doesn't grant twice" {
+  set_time_limit(120s)
+  with_server(() => {
+    (olga, bo) = (open_office(), hire("bo", "approver"))
+    (ann, cy) = (hire("ann", "engineer"), hire("cy", "engineer"))
+    root = approve(bo, ask(ann)).int_at("id")
+    _ = delegate(ann, root, "cy", bo)
+    (request_id, retrying_bo) = (ask(cy), bo.with_header("idempotency-key", "k"))
+
+    (revoked, _) =
+      simulate(() => tasks.all(() => revoke(olga, root), () => approve(retrying_bo, request_id)))
+
+    expect approve(retrying_bo, request_id).status() == 201
+    expect olga.get("/grants").int_at("items.size") == 3
+    ended = olga.get("/grants?state=revoked").int_at("items.size")
+    expect ended == 2 or (ended == 0 and revoked.end is not :status(200))
+  })
+}
+
+// ## Every route, as every kind of caller
+
+fn with_office(scene: fn()) {
+  with_server(() => {
+    _ = open_office()
+    scene()
+  })
+}
+
+// An engineer with a grant, a colleague that they passed it to, and requests that are still open.
+fn set_up_team(name: Str) -> Customer {
+  (engineer, colleague) = (hire(name, "engineer"), hire("{name}-colleague", "engineer"))
+  (approver, officer) = (hire("{name}-approver", "approver"), hire("{name}-officer", "officer"))
+  grant_id = approve(approver, ask(engineer)).int_at("id")
+  _ = delegate(engineer, grant_id, "{name}-colleague", approver)
+  _ = offer(engineer, grant_id, "{name}-colleague")
+  _ = ask(engineer)
+
+  // A shift that's canceled, and one that still can be.
+  next_shift =
+    `{"name":"next","starts_at":"YEAR-01-01T00:00:00Z"}`.replace("YEAR", "{2030 + grant_id}")
+  _ = officer.delete("/shifts/{officer.post("/shifts", next_shift).int_at("id")}")
+  _ = officer.post("/shifts", next_shift)
+  Customer {
+    people: [engineer, colleague],
+    staff: [officer, approver],
+    staff_only: [
+      "POST /roles",
+      "GET /roles/:role/holders",
+      "POST DELETE /shifts/*",
+      "POST /requests/:id/approve",
+      "POST /requests/:id/refuse",
+    ],
+    never_changes: [
+      ([engineer, colleague, officer], "select id, holder, role, expires_at from role_grant"),
+      ([engineer, colleague, approver], "select name from role union select name from shift"),
+    ],
+  }
+}
+
+test "no route shows or changes another engineer's requests and grants" {
+  set_time_limit(5m)
+  access_test.run(with_office, set_up_team, read_rows: test_db.rows, except: [
+    :shared("GET /people"),
+    :shared("GET /roles"),
+    :shared("GET /shifts/*"),
+    :shared_input("POST /grants/:id/pass-on", "to"),
+    :untested("POST DELETE /people/*"),  // people.tests has the operator's routes.
+  ])
+}
+
+test "no sequence of requests breaks one of the database's rules, or gets a 500" (
+  seed: request_search.Seed,
+) {
+  set_time_limit(5m)
+  request_search.run(with_office, seed, set_up_team, requests: 400)
+}
