@@ -1,0 +1,83 @@
+"""Starts the built program, and calls it, for the scripts beside this file."""
+import contextlib
+import json
+import os
+import subprocess
+import time
+import urllib.error
+import urllib.request
+
+OPERATOR = "the-operators-token-for-scripts"
+PORT = int(os.environ["PORT"])
+
+
+def call(token, method, path, body=None, copy=0):
+    """Returns the status and the JSON of the reply from one copy of the server."""
+    request = urllib.request.Request(
+        f"http://127.0.0.1:{PORT + copy}{path}",
+        data=None if body is None else json.dumps(body).encode(),
+        method=method,
+        headers={"authorization": f"Bearer {token}", "content-type": "application/json"},
+    )
+    try:
+        reply = urllib.request.urlopen(request, timeout=40)
+    except urllib.error.HTTPError as refusal:
+        reply = refusal
+    with reply:
+        return reply.status, json.loads(reply.read() or "null")
+
+
+def must(token, method, path, body=None):
+    status, reply = call(token, method, path, body)
+    assert status < 300, (method, path, status, reply)
+    return reply
+
+
+@contextlib.contextmanager
+def serving(copies):
+    servers = []
+    try:
+        for copy in range(copies):
+            settings = dict(os.environ, PORT=str(PORT + copy), OPERATOR_TOKEN=OPERATOR)
+            with open(f"server{copy}.log", "w") as log:
+                servers.append(subprocess.Popen([os.environ["PROGRAM"]], env=settings, stderr=log))
+        for copy in range(copies):
+            wait_until_ready(copy)
+        yield
+    finally:
+        for server in servers:
+            server.kill()
+            server.wait()
+
+
+def wait_until_ready(copy):
+    for _ in range(300):
+        with contextlib.suppress(OSError):
+            return urllib.request.urlopen(f"http://127.0.0.1:{PORT + copy}/healthz").close()
+        time.sleep(0.1)
+    raise AssertionError("the server didn't start:\n" + open(f"server{copy}.log").read())
+
+
+def hire(name, kind):
+    must(OPERATOR, "POST", "/people", {"name": name, "kind": kind})
+    return must(OPERATOR, "POST", f"/people/{name}/token")["token"]
+
+
+def open_office():
+    officer = hire("olga", "officer")
+    must(officer, "POST", "/roles", {"name": "dba", "max_minutes": 480})
+    must(officer, "POST", "/shifts", {"name": "day"})
+    return officer
+
+
+def ask(token):
+    return must(token, "POST", "/requests", {"role": "dba", "minutes": 60, "reason": "an outage"})["id"]
+
+
+def offer(token, grant, to):
+    body = {"to": to, "minutes": 60, "reason": "a handover"}
+    return must(token, "POST", f"/grants/{grant}/pass-on", body)["id"]
+
+
+def approve(token, request):
+    return must(token, "POST", f"/requests/{request}/approve")["id"]

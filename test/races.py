@@ -1,0 +1,64 @@
+#!/usr/bin/env python3
+"""Races approvals and revocations across two real copies of the server on one database."""
+import threading
+from concurrent.futures import ThreadPoolExecutor
+
+from broker import approve, ask, call, hire, must, offer, open_office, serving
+
+
+def post_together(calls):
+    """Sends each (token, path) at the same moment, to the two copies in turn."""
+    start = threading.Barrier(len(calls))
+
+    def post(index):
+        token, path = calls[index]
+        start.wait()
+        return call(token, "POST", path, copy=index % 2)
+
+    with ThreadPoolExecutor(len(calls)) as pool:
+        return list(pool.map(post, range(len(calls))))
+
+
+def outcome(reply):
+    return reply[1].get("code", str(reply[0]))
+
+
+def race_circle(officer, ring):
+    must(officer, "POST", "/shifts", {"name": "next"})
+    requests = [ask(person) for person in ring]
+    replies = post_together(
+        [(person, f"/requests/{requests[i - 1]}/approve") for i, person in enumerate(ring)]
+    )
+    assert sorted(map(outcome, replies)) == ["201"] * (len(ring) - 1) + ["circle"], replies
+
+
+def race_one_request(engineer, approvers):
+    request = ask(engineer)
+    replies = post_together([(person, f"/requests/{request}/approve") for person in approvers])
+    assert sorted(map(outcome, replies)) == ["201"] + ["already_closed"] * (len(approvers) - 1)
+
+
+def race_revocation(officer, ann, cy, approver, position):
+    root = approve(approver, ask(ann))
+    child = approve(approver, offer(ann, root, "cy"))
+    calls = [(approver, f"/requests/{offer(cy, child, 'ann')}/approve") for _ in range(6)]
+    calls.insert(position, (officer, f"/grants/{root}/revoke"))
+    replies = post_together(calls)
+
+    _, revocation = replies.pop(position)
+    assert set(map(outcome, replies)) <= {"201", "parent_ended"}, replies
+    granted = [grant["id"] for status, grant in replies if status == 201]
+    assert revocation["descendants_ended"] == 1 + len(granted)
+    for grant in granted:
+        stored = must(officer, "GET", f"/grants/{grant}")
+        assert (stored["state"], stored["ends_at"]) == ("revoked", revocation["grant"]["ends_at"])
+
+
+with serving(copies=2):
+    olga = open_office()
+    ann, cy = hire("ann", "engineer"), hire("cy", "engineer")
+    approvers = [hire(f"p{i}", "approver") for i in range(8)]
+    for attempt in range(42):
+        race_circle(olga, approvers[: 2 + attempt % 7])
+        race_one_request(ann, approvers)
+        race_revocation(olga, ann, cy, approvers[0], attempt % 7)
