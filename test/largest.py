@@ -1,0 +1,94 @@
+#!/usr/bin/env python3
+"""Runs the largest inputs, the deepest chains and a very busy shift through the built program."""
+import contextlib
+import os
+import subprocess
+import time
+
+from broker import approve, ask, call, hire, must, offer, open_office, serving
+
+CROWD = int(os.environ.get("CROWD", 20_000))
+
+
+@contextlib.contextmanager
+def timed(what):
+    start = time.monotonic()
+    yield
+    print(f"{what}: {time.monotonic() - start:.3f} s")
+
+
+def largest_fields(officer, approver):
+    name, year = "a" * 64, 366 * 24 * 60
+    engineer = hire(name, "engineer")
+    must(officer, "POST", "/roles", {"name": name, "max_minutes": year})
+    request = {"role": name, "minutes": year, "reason": "\N{FIRE}" * 1000}
+    approve(approver, must(engineer, "POST", "/requests", request)["id"])
+    for reason in ["x" * 1001, "a\0b"]:
+        assert call(engineer, "POST", "/requests", dict(request, reason=reason))[0] == 400
+    assert call(engineer, "GET", f"/grants/{2**63 - 1}")[0] == 404
+
+    for starts_at in ["9999-12-31T23:59:59.999999Z", "9999-12-31T23:59:59-23:59"]:
+        must(officer, "POST", "/shifts", {"name": "last", "starts_at": starts_at})
+    latest = must(officer, "GET", "/shifts?limit=1")
+    assert len(must(officer, "GET", f"/shifts?after={latest['next']}")["items"]) == 2
+    assert must(officer, "GET", "/roles/dba/holders?at=0000-01-01T00:00:00Z")["items"] == []
+
+
+def deepest_chains(officer, approver):
+    names = ["ann", "cy"]
+    tokens = [hire(name, "engineer") for name in names]
+    root = tip = approve(approver, ask(tokens[0]))
+    for depth in range(1, 100):
+        tip = approve(approver, offer(tokens[1 - depth % 2], tip, names[depth % 2]))
+    leaves = [approve(approver, offer(tokens[1], tip, "ann")) for _ in range(100)]
+    further = {"to": "cy", "minutes": 1, "reason": "once more"}
+    refusal = call(tokens[0], "POST", f"/grants/{leaves[0]}/pass-on", further)
+    assert refusal[1]["code"] == "chain_too_long"
+
+    first = must(officer, "GET", "/roles/dba/holders")
+    with timed("a page of 100 chains of 101 grants"):
+        page = must(officer, "GET", f"/roles/dba/holders?after={first['next']}")
+    assert [len(holding["chain"]) for holding in page["items"]] == [101] * 100
+    with timed("revoking them"):
+        assert must(officer, "POST", f"/grants/{root}/revoke")["descendants_ended"] == 199
+
+
+def busiest_shift(officer, approver):
+    """One grant is passed to a crowd, in which each was approved by the one before."""
+    first, last = hire("p0", "approver"), hire(f"p{CROWD}", "approver")
+    root = approve(approver, ask(hire("root", "engineer")))
+    statements = f"""
+        insert into person select 'p' || i, 'approver' from generate_series(1, {CROWD - 1}) i;
+        insert into request (role, requester, recipient, parent_id, minutes, reason, requested_at,
+            state, closed_by, closed_at)
+          select 'dba', 'root', 'p' || i, {root}, 10, 'load', now(), 'approved', 'p' || (i - 1), now()
+          from generate_series(1, {CROWD}) i;
+        insert into approval
+          select id, 1, closed_by, requester, recipient from request where parent_id = {root};
+        insert into role_grant (request_id, role, holder, parent_id, depth, requested_by,
+            approved_by, starts_at, expires_at)
+          select id, role, recipient, parent_id, 1, requester, closed_by, now(), now() + '10 minutes'
+          from request where parent_id = {root};
+        analyze person, request, approval, role_grant"""
+    with timed("loading the crowd"):
+        subprocess.run(["psql", "-qX", os.environ["DATABASE_URL"], "-c", statements], check=True)
+
+    with timed(f"refusing a circle of {CROWD + 1}"):
+        assert call(last, "POST", f"/requests/{ask(first)}/approve")[1]["code"] == "circle"
+    with timed("approving beside it"):
+        approve(approver, ask(first))
+    for path in ["/roles/dba/holders", "/grants?state=active", "/requests"]:
+        with timed(path):
+            assert len(must(officer, "GET", path)["items"]) == 100
+    with timed(f"revoking {CROWD} children"):
+        assert must(officer, "POST", f"/grants/{root}/revoke")["descendants_ended"] == CROWD
+    for path in ["/roles/dba/holders", "/grants?state=active&role=dba", "/requests?state=pending"]:
+        with timed(path):
+            assert len(must(officer, "GET", path)["items"]) == 1
+
+
+with serving(copies=1):
+    olga, bo = open_office(), hire("bo", "approver")
+    largest_fields(olga, bo)
+    deepest_chains(olga, bo)
+    busiest_shift(olga, bo)
