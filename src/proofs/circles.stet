@@ -30,7 +30,6 @@ proof fn trail_is_chain(earlier: [Link], new: Link, order: [Text], at: Int) {
   claim people.size >= 2 and people[0] == new.approver and people[people.size - 1] == order[at]
   claim is_chain(earlier + [new], people)
 
-  one_more_link(earlier, new)
   if order[..at].find_where(person => approved(earlier, person, order[at])) is some(prior) {
     trail_is_chain(earlier, new, order, prior)
   }
@@ -40,10 +39,7 @@ proof fn reaching_closes_circle(earlier: [Link], new: Link, order: [Text]) {
   require is_search_order(earlier, new, order)
   claim if order.has(new.approver) { has_circle(earlier + [new]) }
 
-  if order.find(new.approver) is some(at) {
-    trail_is_chain(earlier, new, order, at)
-    is_witness(earlier + [new], Walk { people: trail(earlier, new, order, at) })
-  }
+  if order.find(new.approver) is some(at) { trail_is_chain(earlier, new, order, at) }
 }
 
 // ## If it doesn't, there's no new one
@@ -69,9 +65,7 @@ proof fn missing_closes_nothing(earlier: [Link], new: Link, group: Set<Text>) {
     not has_circle(earlier + [new])
   }
 
-  one_more_link(earlier, new)
   if not group.has(new.approver) and not has_circle(earlier) {
-    prove is_closed(earlier + [new], group)
     prove every walk: Walk {
       if is_circle(earlier + [new], walk.people) { false }
     } by {
@@ -80,23 +74,6 @@ proof fn missing_closes_nothing(earlier: [Link], new: Link, group: Set<Text>) {
         chain_stays_inside(earlier + [new], group, people, i, people.size - 1)
         chain_stays_inside(earlier + [new], group, people, 0, i - 1)
       }
-
-      is_witness(earlier, walk)
     }
   }
-}
-
-// ## For both
-
-proof fn one_more_link(earlier: [Link], new: Link) {
-  claim every approver: Text, person: Text {
-    approved(earlier + [new], approver, person)
-      == (approved(earlier, approver, person)
-        or (approver == new.approver and (person == new.requester or person == new.recipient)))
-  }
-}
-
-proof fn is_witness(links: [Link], walk: Walk) {
-  require is_circle(links, walk.people)
-  claim has_circle(links)
 }
