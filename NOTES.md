@@ -19,3 +19,27 @@
 5. History is never lost or rewritten: an officer can always learn who held a role at a past moment,
    through which grants and on whose approval.
 6. Only approvers approve, and only officers define roles and shifts or read the audit.
+
+## Other rules that a user would notice
+- Everyone shares one schedule of shifts. Nothing can be approved before the first starts, and the
+  last runs on until another is added. A shift can't start in the past.
+- An approval counts toward circles in the shift in which it's given, and for all of that shift, even
+  once its grant has ended. It counts whatever the role is. Refusing a request doesn't count.
+- When an approval is refused as a circle, the request stays pending for another approver.
+- A grant's time runs from its approval. A request waits for as long as it takes, but one to pass a
+  grant on lapses when that grant ends.
+- A child that would outlast its parent is cut short, and not refused. Its parent's holder keeps the
+  role meanwhile.
+- A role can be passed on 100 times over, to any engineer but yourself. Officers hold no roles.
+- A grant is held from its `starts_at` up to, but not at, its `ends_at`. Someone may hold one role by
+  several grants, and revoking one leaves the others.
+- Revoking a grant that has already ended gets 409. A descendant that had ended keeps its own end.
+- An audit shows each grant as it is now, so it may say `revoked` of one that was held at the moment
+  in question. A moment in the future gets 400. A change is dated as it begins, so the answer about a
+  moment is final once the change that was then being saved has finished.
+- Locking someone out doesn't revoke their grants or close their requests. An officer revokes those
+  grants, and an approver refuses those requests.
+- People and roles are never renamed, changed or deleted. A name has 1 to 64 of `a-z 0-9 . _ -`, and
+  begins with a letter. A reason has up to 1,000 characters, and a role lasts at most 366 days.
+- Time is the database's. If its clock is set back, the broker's time stands still until that catches
+  up, and approvals get 503 while it's over a minute behind.
