@@ -64,11 +64,19 @@ pub fn parent_ended() -> error.Error {
 
 // ## Asking
 
+data Asked { role: Text, recipient: Text, parent_id: Int?, minutes: Minutes, reason: Text }
+
 data NewRequest is Json { role: Name, minutes: Minutes, reason: Reason }
 
 fn request_role(engineer: Engineer, edit tx: Tx, new: NewRequest) -> Created<Request> {
   turn = clock.take_turn(edit tx)
-  add(edit tx, turn, engineer, new, recipient: engineer.person.name, parent_id: none)
+  add(edit tx, turn, engineer, Asked {
+    role: new.role,
+    recipient: engineer.person.name,
+    parent_id: none,
+    minutes: new.minutes,
+    reason: new.reason,
+  })
 }
 
 // How many times over a role can be passed on. It keeps the audit's chains to a size that it can
@@ -92,18 +100,16 @@ fn pass_on(engineer: Engineer, edit tx: Tx, id: Int, new: Delegation) -> Created
     fail error.bad_request("a role can only be passed to another engineer", code: "not_a_colleague")
   }
 
-  wanted = NewRequest { role: parent.role, minutes: new.minutes, reason: new.reason }
-  add(edit tx, turn, engineer, wanted, recipient: new.to, parent_id: id)
+  add(edit tx, turn, engineer, Asked {
+    role: parent.role,
+    recipient: new.to,
+    parent_id: id,
+    minutes: new.minutes,
+    reason: new.reason,
+  })
 }
 
-fn add(
-  edit tx: Tx,
-  turn: Turn,
-  engineer: Engineer,
-  new: NewRequest,
-  recipient: Str,
-  parent_id: Int?,
-) -> Created<Request> {
+fn add(edit tx: Tx, turn: Turn, engineer: Engineer, new: Asked) -> Created<Request> {
   role = error.check_field(
     "role",
     tx.find<Role>(access.roles(engineer.person), Id<Roles>(new.role)),
@@ -116,7 +122,7 @@ fn add(
   Created(row.required(tx.execute_one<Request>("""
     insert into {access.own_requests(engineer, turn)}
       (role, requester, recipient, parent_id, minutes, reason, requested_at)
-    values ({new.role}, {engineer.person.name}, {recipient}, {parent_id}, {new.minutes},
+    values ({new.role}, {engineer.person.name}, {new.recipient}, {new.parent_id}, {new.minutes},
       {new.reason}, {turn.now})
     returning *
     """)))
