@@ -1,3 +1,4 @@
+import json
 import keys
 import tasks
 import server/scenarios { move_clock }
@@ -42,6 +43,19 @@ test "a circle of any size is refused, and its request waits for another approve
   })
 }
 
+test "a circle is refused even if each of its approvals is for a different role" {
+  size = each(2, 3)
+  with_server(() => {
+    olga = open_office()
+    ring = List.filled_by(size, i => hire("p{i}", "approver"))
+    for i in 0..size {
+      _ = olga.post("/roles", json.object().put("name", "r{i}").put("max_minutes", 60).finish())
+      reply = approve(ring[i], ask(ring[(i + 1) % size], role: "r{i}"))
+      expect outcome(reply) == if i < size - 1 { "201" } else { "409 circle" }
+    }
+  })
+}
+
 test "an approval counts for the rest of its shift, even once its grant has expired" {
   with_server(() => {
     (olga, ann, bo) = (open_office(), hire("ann", "approver"), hire("bo", "approver"))
@@ -52,6 +66,15 @@ test "an approval counts for the rest of its shift, even once its grant has expi
     expect outcome(approve(bo, in_return)) == "409 circle"
     move_clock(1h)
     expect approve(bo, in_return).status() == 201
+  })
+}
+
+test "an approval counts once its grant is revoked, and a refusal never does" {
+  with_server(() => {
+    (olga, ann, bo) = (open_office(), hire("ann", "approver"), hire("bo", "approver"))
+    expect bo.post("/requests/{ask(ann)}/refuse", "").status() == 200
+    expect revoke(olga, approve(ann, ask(bo)).int_at("id")).status() == 200
+    expect outcome(approve(bo, ask(ann))) == "409 circle"
   })
 }
 

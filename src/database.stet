@@ -166,5 +166,30 @@ pub Migrations is db.Schema {
       "index_grant_by_time",
       "create index grant_by_time on role_grant using gist (tstzrange(starts_at, ends_at))",
     ),
+    db.step(
+      "index_approval_by_approver",
+      """
+        create index approval_by_approver on approval (shift_id, approver);
+        drop index approval_by_shift
+        """,
+    ),
+
+    // This searches the saved rows, so it holds even if `policy.decide` is handed the wrong ones.
+    // The `distinct` has each person looked up by the index, and not by a pass over the shift.
+    db_rules.on_insert(
+      "approval_closes_no_circle",
+      "approval",
+      """
+        not exists (
+          with recursive reached (person) as (
+            values (new.requester), (new.recipient)
+            union
+            select gainer.person from reached, lateral (
+              select distinct unnest(array[given.requester, given.recipient]) as person
+              from approval given
+              where given.shift_id = new.shift_id and given.approver = reached.person) gainer)
+          select 1 from reached where reached.person = new.approver)
+        """,
+    ),
   ]
 }

@@ -2,9 +2,10 @@
 import error
 import keys
 import sql
+import tasks
 import server/scenarios
 import server/test_db
-import ./scene { approve, ask, delegate, hire, open_office, revoke, test_keys, with_server }
+import ./scene { approve, ask, delegate, hire, offer, open_office, revoke, test_keys, with_server }
 
 with scenarios
 with Keys, keys.KeyChecks = test_keys()
@@ -79,5 +80,73 @@ test "a grant has to be the one that a peer approved" {
         values ('dba', 'cy', 'bo', 1, 60, 'not mine to give', now())
         """,
     ])
+  })
+}
+
+// Saves all that an approval does, with none of the route's tests.
+fn approve_by_hand(request_id: Int, approver: Str, shift_id: Int = 1) {
+  with db.Pool = db.new_pool(), db.Db = test_db.of_scene() {
+    db.read_committed(tx => {
+      tx.execute(db.unchecked("""
+        with closed as (
+          update request set state = 'approved', closed_by = {approver}, closed_at = now()
+          where id = {request_id} returning *),
+        approved as (
+          insert into approval select id, {shift_id}, closed_by, requester, recipient from closed)
+        insert into role_grant (request_id, role, holder, parent_id, depth, requested_by,
+          approved_by, starts_at, expires_at)
+        select id, role, recipient, parent_id, num_nonnulls(parent_id), requester, closed_by,
+          closed_at, closed_at + interval '1 minute'
+        from closed
+        """))
+    })
+  }
+}
+
+fn refuses(rule: Str, write: fn() fails error.Error) -> Bool {
+  write() catch e { return e.operator_message().contains(rule) }
+  false
+}
+
+test "the saved approvals of a shift never form a circle, whatever their roles" {
+  size = each(2..=4)
+  with_server(() => {
+    olga = open_office()
+    _ = olga.post("/roles", `{"name":"root","max_minutes":60}`)
+    ring = List.filled_by(size, i => hire("p{i}", "approver"))
+    for i in 1..size { approve_by_hand(ask(ring[i]), "p{i - 1}") }
+
+    (last, approver) = (ask(ring[0], role: "root"), "p{size - 1}")
+    expect refuses("approval_closes_no_circle", () => approve_by_hand(last, approver))
+    next_shift = olga.post("/shifts", `{"name":"next"}`).int_at("id")
+    approve_by_hand(last, approver, next_shift)
+  })
+}
+
+test "a saved circle can't run through either side of a delegation" {
+  (side, is_delegation_last) = (each("ann", "cy"), each(false, true))
+  with_server(() => {
+    (_, bo, ed) = (open_office(), hire("bo", "approver"), hire("ed", "approver"))
+    (ann, _) = (hire("ann", "approver"), hire("cy", "approver"))
+    offered = offer(ann, approve(bo, ask(ann)).int_at("id"), "cy").int_at("id")
+    var pair: List<(Int, Str)> = [(offered, "ed"), (ask(ed), side)]
+    if is_delegation_last { pair.reverse() }
+    approve_by_hand(pair[0].0, pair[0].1)
+    expect refuses("approval_closes_no_circle", () => approve_by_hand(pair[1].0, pair[1].1))
+  })
+}
+
+test "two halves of a circle can't be saved together" {
+  with_server(() => {
+    _ = open_office()
+    ids = ["p0", "p1"].map(name => ask(hire(name, "approver")))
+    refused = simulate(only: [], () => {
+      tasks.map_index(2, i => {
+        refuses("approval_closes_no_circle", () => approve_by_hand(ids[i], "p{1 - i}"))
+      })
+    })
+
+    expect refused.sorted() == [false, true]
+    expect test_db.rows("select 1 from approval").size == 1
   })
 }

@@ -53,25 +53,37 @@ def deepest_chains(officer, approver):
         assert must(officer, "POST", f"/grants/{root}/revoke")["descendants_ended"] == 199
 
 
+def psql(statements):
+    subprocess.run(["psql", "-qX", os.environ["DATABASE_URL"], "-c", statements], check=True)
+
+
+def load_crowd(root):
+    """The database searches onward from each new approval. So that those searches are short, this
+    saves every other link of the line, then every other one of those that are left, and so on."""
+    psql(f"insert into person select 'p' || i, 'approver' from generate_series(1, {CROWD - 1}) i")
+    for power in range(CROWD.bit_length()):
+        psql(f"""
+            with closed as (
+              insert into request (role, requester, recipient, parent_id, minutes, reason,
+                  requested_at, state, closed_by, closed_at)
+                select 'dba', 'root', 'p' || i, {root}, 10, 'load', now(), 'approved', 'p' || (i - 1), now()
+                from generate_series({2**power}, {CROWD}, {2 * 2**power}) i
+                returning *),
+            approved as (insert into approval select id, 1, closed_by, requester, recipient from closed)
+            insert into role_grant (request_id, role, holder, parent_id, depth, requested_by,
+                approved_by, starts_at, expires_at)
+              select id, role, recipient, parent_id, 1, requester, closed_by, closed_at,
+                closed_at + '10 minutes'
+              from closed""")
+    psql("analyze person, request, approval, role_grant")
+
+
 def busiest_shift(officer, approver):
     """One grant is passed to a crowd, in which each was approved by the one before."""
     first, last = hire("p0", "approver"), hire(f"p{CROWD}", "approver")
     root = approve(approver, ask(hire("root", "engineer")))
-    statements = f"""
-        insert into person select 'p' || i, 'approver' from generate_series(1, {CROWD - 1}) i;
-        insert into request (role, requester, recipient, parent_id, minutes, reason, requested_at,
-            state, closed_by, closed_at)
-          select 'dba', 'root', 'p' || i, {root}, 10, 'load', now(), 'approved', 'p' || (i - 1), now()
-          from generate_series(1, {CROWD}) i;
-        insert into approval
-          select id, 1, closed_by, requester, recipient from request where parent_id = {root};
-        insert into role_grant (request_id, role, holder, parent_id, depth, requested_by,
-            approved_by, starts_at, expires_at)
-          select id, role, recipient, parent_id, 1, requester, closed_by, now(), now() + '10 minutes'
-          from request where parent_id = {root};
-        analyze person, request, approval, role_grant"""
     with timed("loading the crowd"):
-        subprocess.run(["psql", "-qX", os.environ["DATABASE_URL"], "-c", statements], check=True)
+        load_crowd(root)
 
     with timed(f"refusing a circle of {CROWD + 1}"):
         assert call(last, "POST", f"/requests/{ask(first)}/approve")[1]["code"] == "circle"
