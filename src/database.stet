@@ -191,5 +191,46 @@ pub Migrations is db.Schema {
           select 1 from reached where reached.person = new.approver)
         """,
     ),
+
+    db_rules.on_update("clock_only_moves_forward", "clock", "new.at > old.at"),
+    db_rules.on_delete("clock_is_kept", "clock", "false"),
+
+    // Nothing is dated before the turn that saves it (see clock.stet). `time_of_turn` is null
+    // unless this transaction wrote the clock's row, outside any savepoint. A rule from db_rules
+    // can't ask which transaction it's in, so these are plain triggers.
+    db.step(
+      "date_changes_by_their_turn",
+      """
+        create function time_of_turn() returns timestamptz language plpgsql as $$ begin
+          return (select at from clock where xmin = pg_current_xact_id()::xid);
+        end $$;
+        create function refuse_write() returns trigger language plpgsql as $$ begin
+          raise integrity_constraint_violation using constraint = tg_name;
+        end $$;
+        create trigger grant_starts_in_its_turn after insert on role_grant for each row
+          when ((new.starts_at = time_of_turn()) is not true) execute function refuse_write();
+        create trigger grant_is_revoked_in_its_turn after update on role_grant for each row
+          when (new.revoked_at is not null and (new.revoked_at = time_of_turn()) is not true)
+          execute function refuse_write();
+        create trigger shift_is_not_backdated after insert on shift for each row
+          when ((new.starts_at >= time_of_turn()) is not true) execute function refuse_write();
+        create trigger started_shift_is_kept after delete on shift for each row
+          when ((old.starts_at > time_of_turn()) is not true) execute function refuse_write()
+        """,
+    ),
+    db_rules.on_update("shift_is_final", "shift", "false"),
+
+    // This stays true, since the schedule's past can't be changed.
+    db_rules.on_insert(
+      "approval_is_in_its_shift",
+      "approval",
+      """
+        new.shift_id = (
+          select shift.id from shift
+          where shift.starts_at <= (
+            select made.starts_at from role_grant made where made.request_id = new.request_id)
+          order by shift.starts_at desc limit 1)
+        """,
+    ),
   ]
 }

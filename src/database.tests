@@ -3,7 +3,7 @@ import error
 import keys
 import sql
 import tasks
-import server/scenarios
+import server/scenarios { move_clock }
 import server/test_db
 import ./scene { approve, ask, delegate, hire, offer, open_office, revoke, test_keys, with_server }
 
@@ -22,13 +22,20 @@ fn with_history(scene: fn()) {
   })
 }
 
-// Runs the statements in one transaction, and expects the rule or constraint `by` to refuse them.
-fn expect_refused(by: Str, statements: [Sql]) {
+const turn: Sql = "update clock set at = greatest(at + interval '1 microsecond', clock_timestamp())"
+
+// Runs the statements in one transaction.
+fn save(statements: [Sql]) {
   with db.Pool = db.new_pool(), db.Db = test_db.of_scene() {
-    expect db.transaction(tx => {
+    db.transaction(tx => {
       for statement in statements { tx.execute(db.unchecked(statement)) }
-    }) fails error.Error(e) and e.operator_message().contains(by)
+    })
   }
+}
+
+// `by` names a rule or a constraint.
+fn expect_refused(by: Str, statements: [Sql]) {
+  expect save(statements) fails error.Error(e) and e.operator_message().contains(by)
 }
 
 test "history can't be deleted or rewritten" {
@@ -50,8 +57,9 @@ test "history can't be deleted or rewritten" {
 test "a parent can't be revoked without its child" {
   with_history(() => {
     expect_refused("child_is_within_parent", [
+      turn,
       """
-        update role_grant set revoked_at = now() + interval '1 minute', revoked_by = 'olga',
+        update role_grant set revoked_at = (select at from clock), revoked_by = 'olga',
           revoked_with = 1
         where id = 1
         """,
@@ -60,20 +68,22 @@ test "a parent can't be revoked without its child" {
 }
 
 test "a grant has to be the one that a peer approved" {
-  close: Sql =
-    "update request set state = 'approved', closed_by = 'bo', closed_at = now() where id = 4"
+  close: Sql = """
+    update request set state = 'approved', closed_by = 'bo', closed_at = (select at from clock)
+    where id = 4
+    """
   approval: Sql = "insert into approval values (4, 1, 'bo', 'ann', 'ann')"
   too_long: Sql = """
     insert into role_grant
       (request_id, role, holder, depth, requested_by, approved_by, starts_at, expires_at)
-    values (4, 'dba', 'ann', 0, 'ann', 'bo', now(), now() + interval '61 minutes')
+    select 4, 'dba', 'ann', 0, 'ann', 'bo', at, at + interval '61 minutes' from clock
     """
   with_history(() => {
     expect_refused("approver_is_a_peer", [
       "insert into approval values (4, 1, 'ann', 'ann', 'ann')",
     ])
-    expect_refused("role_grant_request_id_fkey", [close, too_long])
-    expect_refused("grant_is_what_was_approved", [close, approval, too_long])
+    expect_refused("role_grant_request_id_fkey", [turn, close, too_long])
+    expect_refused("grant_is_what_was_approved", [turn, close, approval, too_long])
     expect_refused("only_a_holder_passes_on", [
       """
         insert into request (role, requester, recipient, parent_id, minutes, reason, requested_at)
@@ -84,12 +94,14 @@ test "a grant has to be the one that a peer approved" {
 }
 
 // Saves all that an approval does, with none of the route's tests.
-fn approve_by_hand(request_id: Int, approver: Str, shift_id: Int = 1) {
+fn approve_by_hand(request_id: Int, approver: Str, shift_id: Int = 1, backdated_by: Duration = 0s) {
   with db.Pool = db.new_pool(), db.Db = test_db.of_scene() {
     db.read_committed(tx => {
+      tx.execute(db.unchecked(turn))
       tx.execute(db.unchecked("""
         with closed as (
-          update request set state = 'approved', closed_by = {approver}, closed_at = now()
+          update request set state = 'approved', closed_by = {approver},
+            closed_at = (select at from clock) - {backdated_by}::interval
           where id = {request_id} returning *),
         approved as (
           insert into approval select id, {shift_id}, closed_by, requester, recipient from closed)
@@ -148,5 +160,66 @@ test "two halves of a circle can't be saved together" {
 
     expect refused.sorted() == [false, true]
     expect test_db.rows("select 1 from approval").size == 1
+  })
+}
+
+test "an approval is saved with its grant, under the shift that's running" {
+  with_history(() => {
+    save([
+      turn,
+      "insert into shift select 2, 'running', at, 'olga' from clock",
+      "insert into shift select 3, 'coming', at + interval '1 hour', 'olga' from clock",
+    ])
+    for shift_id in [1, 3] {
+      expect refuses("approval_is_in_its_shift", () => approve_by_hand(4, "bo", shift_id))
+    }
+
+    expect_refused("approval_is_in_its_shift", [
+      turn,
+      "insert into approval values (4, 2, 'bo', 'ann', 'ann')",
+    ])
+    approve_by_hand(4, "bo", shift_id: 2)
+  })
+}
+
+test "the schedule's past can't be changed, even if no approval is in it" {
+  add: Sql = "insert into shift select 2, 'next', at + interval '1 hour', 'olga' from clock"
+  cancel: Sql = "delete from shift where id = 2"
+  with_server(() => {
+    _ = open_office()
+    expect_refused("shift_is_not_backdated", [add])
+    expect_refused("shift_is_not_backdated", [
+      turn,
+      "insert into shift select 2, 'late', at - interval '1 microsecond', 'olga' from clock",
+    ])
+    expect_refused("shift_is_final", [turn, "update shift set starts_at = '2030-01-01'"])
+
+    save([turn, add])
+    save([turn, cancel])
+    save([turn, add])
+    move_clock(2h)
+    expect_refused("started_shift_is_kept", [cancel])
+    expect_refused("started_shift_is_kept", [turn, cancel])
+    expect_refused("started_shift_is_kept", [
+      "update clock set at = (select starts_at from shift where id = 2)",
+      cancel,
+    ])
+  })
+}
+
+test "no grant starts or is revoked in the past, and the clock doesn't go back" {
+  revoke_child: Sql = """
+    update role_grant set revoked_at = (select at from clock), revoked_by = 'olga', revoked_with = 2
+    where id = 2
+    """
+  with_history(() => {
+    expect refuses("grant_starts_in_its_turn", () => approve_by_hand(4, "bo", backdated_by: 1us))
+    expect_refused("grant_is_revoked_in_its_turn", [revoke_child])
+    expect_refused("grant_is_revoked_in_its_turn", [revoke_child, turn])
+    save([turn, revoke_child])
+
+    expect_refused("clock_only_moves_forward", ["update clock set at = at"])
+    expect_refused("clock_only_moves_forward", ["update clock set at = 'epoch'"])
+    expect_refused("clock_is_kept", ["delete from clock"])
   })
 }

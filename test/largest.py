@@ -63,11 +63,12 @@ def load_crowd(root):
     psql(f"insert into person select 'p' || i, 'approver' from generate_series(1, {CROWD - 1}) i")
     for power in range(CROWD.bit_length()):
         psql(f"""
-            with closed as (
+            with turn as (update clock set at = clock_timestamp() returning at),
+            closed as (
               insert into request (role, requester, recipient, parent_id, minutes, reason,
                   requested_at, state, closed_by, closed_at)
-                select 'dba', 'root', 'p' || i, {root}, 10, 'load', now(), 'approved', 'p' || (i - 1), now()
-                from generate_series({2**power}, {CROWD}, {2 * 2**power}) i
+                select 'dba', 'root', 'p' || i, {root}, 10, 'load', at, 'approved', 'p' || (i - 1), at
+                from turn, generate_series({2**power}, {CROWD}, {2 * 2**power}) i
                 returning *),
             approved as (insert into approval select id, 1, closed_by, requester, recipient from closed)
             insert into role_grant (request_id, role, holder, parent_id, depth, requested_by,
