@@ -232,5 +232,26 @@ pub Migrations is db.Schema {
           order by shift.starts_at desc limit 1)
         """,
     ),
+    db_rules.on_update(
+      "person_keeps_name_and_kind",
+      "person",
+      "(new.name, new.kind) = (old.name, old.kind)",
+    ),
+    db_rules.on_delete("person_is_kept", "person", "false"),
+    db_rules.on_update("role_is_final", "role", "false"),
+    db_rules.on_delete("role_is_kept", "role", "false"),
+    db_rules.on_insert(
+      "approver_approves_an_engineer",
+      "approval",
+      """
+        (select kind from person where person.name = new.approver) = 'approver'
+          and (select kind from person where person.name = new.recipient) <> 'officer'
+        """,
+    ),
+    db_rules.on_insert(
+      "request_is_within_role_limit",
+      "request",
+      "new.minutes <= (select max_minutes from role where role.name = new.role)",
+    ),
   ]
 }

@@ -223,3 +223,38 @@ test "no grant starts or is revoked in the past, and the clock doesn't go back" 
     expect_refused("clock_is_kept", ["delete from clock"])
   })
 }
+
+test "only an approver's approval is saved, for an engineer and within the role's limit" {
+  with_history(() => {
+    for name in ["cy", "olga"] {
+      expect refuses("approver_approves_an_engineer", () => approve_by_hand(4, name))
+    }
+
+    save([
+      """
+        insert into request (id, role, requester, recipient, minutes, reason, requested_at)
+        values (5, 'dba', 'olga', 'olga', 480, 'for an officer', now())
+        """,
+    ])
+    expect refuses("approver_approves_an_engineer", () => approve_by_hand(5, "bo"))
+    expect_refused("request_is_within_role_limit", [
+      """
+        insert into request (id, role, requester, recipient, minutes, reason, requested_at)
+        values (6, 'dba', 'ann', 'ann', 481, 'for too long', now())
+        """,
+    ])
+  })
+}
+
+test "people and roles aren't changed or deleted, even before any history names them" {
+  with_server(() => {
+    (_, _) = (open_office(), hire("ann", "engineer"))
+    expect_refused("person_keeps_name_and_kind", ["update person set kind = 'approver'"])
+    expect_refused("person_keeps_name_and_kind", [
+      "update person set name = 'x' where name = 'ann'",
+    ])
+    expect_refused("person_is_kept", ["delete from person where name = 'ann'"])
+    expect_refused("role_is_final", ["update role set max_minutes = 481"])
+    expect_refused("role_is_kept", ["delete from role"])
+  })
+}
