@@ -17,8 +17,10 @@
 3. A child grant never outlives its parent.
 4. Once a grant is revoked, nobody holds the role through it, even if their approval was on its way.
 5. History is never lost or rewritten: an officer can always learn who held a role at a past moment,
-   through which grants and on whose approval.
+   through which grants and on whose approval, and never gets two answers about one moment.
 6. Only approvers approve, and only officers define roles and shifts or read the audit.
+7. The broker's time never goes back. Once anyone has been told that a grant has ended or a shift has
+   started, that stays so, whatever the database's clock does.
 
 ## Other rules that a user would notice
 - Everyone shares one schedule of shifts. Nothing can be approved before the first starts, and the
@@ -35,11 +37,13 @@
   several grants, and revoking one leaves the others.
 - Revoking a grant that has already ended gets 409. A descendant that had ended keeps its own end.
 - An audit shows each grant as it is now, so it may say `revoked` of one that was held at the moment
-  in question. A moment in the future gets 400. A change is dated as it begins, so the answer about a
-  moment is final once the change that was then being saved has finished.
+  in question. A moment in the future gets 400. A question about now, or about a moment since the last
+  change, waits for any change that's being saved.
 - Locking someone out doesn't revoke their grants or close their requests. An officer revokes those
   grants, and an approver refuses those requests.
 - People and roles are never renamed, changed or deleted. A name has 1 to 64 of `a-z 0-9 . _ -`, and
   begins with a letter. A reason has up to 1,000 characters, and a role lasts at most 366 days.
-- Time is the database's. If its clock is set back, the broker's time stands still until that catches
-  up, and approvals get 503 while it's over a minute behind.
+- Time is the database's. The broker saves it at each change, at an audit of a later moment, and at
+  the first read after a grant expires or a shift starts, which then waits its turn as a change does.
+  If the database's clock is set back, the broker's time stands still at the last that it saved until
+  that catches up, and approvals get 503 while it's over a minute behind.

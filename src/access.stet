@@ -223,3 +223,10 @@ pub fn grants_to_revoke(person: Person, turn: Turn, id: Int) -> sql.Writable<Gra
       select id from family)
     """)
 }
+
+pub data DueTime is Row { at: Moment }
+
+// The moments at which the passing of time alone changes an answer. They're only for the clock,
+// which tells nobody of them.
+pub fn expiries() -> sql.Rows<DueTime> { "select expires_at as at from {Grants.rows()}" }
+pub fn handovers() -> sql.Rows<DueTime> { "select starts_at as at from {Shifts.rows()}" }

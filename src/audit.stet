@@ -13,7 +13,7 @@ import ./names { Name }
 import ./roles { Role }
 
 pub fn add_routes(edit router: http.Router<Text>) {
-  router.query("GET /roles/:role/holders", list_holders)
+  router.read("GET /roles/:role/holders", list_holders)
 }
 
 data Question { at: Moment? = none }  // It's about now, if that's left out.
@@ -27,14 +27,24 @@ Answer is Json
 
 fn list_holders(
   officer: Officer,
-  edit tx: Tx,
   role: Name,
   question: Question,
   paging: owned.Wanted<100>,
 ) -> Answer {
-  now = clock.now(edit tx)
+  clock.read_settled(question.at, (tx, now) => {
+    holders_at(edit tx, officer, role, question.at else now, now, paging.page())
+  })
+}
+
+fn holders_at(
+  edit tx: Tx,
+  officer: Officer,
+  role: Name,
+  at: Moment,
+  now: Moment,
+  wanted: db.PageRequest,
+) -> Answer {
   _ = error.found(tx.find<Role>(access.roles(officer.person), Id<Roles>(role)))
-  at = question.at else now
   if at > now {
     fail error.bad_request("that moment hasn't come yet", code: "in_the_future")
   }
@@ -42,7 +52,7 @@ fn list_holders(
   // A range has its start and not its end.
   all_grants = grants.with_state(access.visible_grants(officer.person), now)
   held = all_grants.where("role = {role} and tstzrange(starts_at, ends_at) @> {at}::timestamptz")
-  page = tx.page<Grant>(held, "id", paging.page())
+  page = tx.page<Grant>(held, "id", wanted)
 
   ancestors = tx.all<Grant>("""
     with recursive ancestor as (

@@ -1,4 +1,5 @@
 import keys
+import tasks
 import time
 import server/scenarios { Reply, TestClient, move_clock }
 import ./scene {
@@ -69,5 +70,40 @@ test "only an officer asks, and a mistaken question isn't answered with nobody" 
     expect olga.get("/roles/dab/holders").status() == 404
     expect olga.get("/roles/dba/holders?at=yesterday").status() == 400
     expect outcome(olga.get("/roles/dba/holders?at=2030-01-01T00:00:00Z")) == "400 in_the_future"
+  })
+}
+
+test "an answer about now is final, even if a grant was being approved or revoked" {
+  is_revoking = each(false, true)
+  with_server(() => {
+    (olga, ann, bo) = (open_office(), hire("ann", "engineer"), hire("bo", "approver"))
+    (grant_id, request_id) = (approve(bo, ask(ann)).int_at("id"), ask(ann))
+    (changed, answers) = simulate(only: [], () => {
+      tasks.all(
+        () => if is_revoking { revoke(olga, grant_id) } else { approve(bo, request_id) },
+        () => List.filled_by(3, _ => olga.get("/roles/dba/holders")),
+      )
+    })
+
+    expect changed.status() == if is_revoking { 200 } else { 201 }
+    for answer in answers {
+      expect chains_at(olga, moment_at(answer, "at")) == chains(answer)
+    }
+  })
+}
+
+test "an answer stays true when the clock is set back to before its moment" {
+  path = each("/roles/dba/holders", "/roles/dba/holders?at=2027-03-01T09:00:30Z")
+  with_server(() => {
+    (olga, ann, bo) = (open_office(), hire("ann", "engineer"), hire("bo", "approver"))
+    (grant_id, request_id) = (approve(bo, ask(ann)).int_at("id"), ask(hire("cy", "engineer")))
+    move_clock(40s)
+    answer = olga.get(path)
+    expect chains(answer) == ["ann by bo"]
+
+    move_clock(-30s)
+    expect revoke(olga, grant_id).status() == 200 and approve(bo, request_id).status() == 201
+    expect chains_at(olga, moment_at(answer, "at")) == ["ann by bo"]
+    expect chains(olga.get("/roles/dba/holders")) == ["cy by bo"]
   })
 }

@@ -4,11 +4,17 @@
 // until it commits. So those changes happen one at a time across all copies of the server, each
 // sees all that came before it, and their times are in the same order. People make these changes
 // by hand, so one lock is plenty.
+//
+// Nobody is told anything by a time that hasn't been saved in that row. So what has been seen to
+// end stays ended, even if the database's clock is then set back.
 
+import error
+import serving
 import sql
 import server/db { Tx }
 import server/row
 import server/tables
+import ./access
 
 type LastTurn {}
 LastTurn is tables.Shared { name = "clock" }
@@ -30,7 +36,44 @@ pub fn take_turn(edit tx: Tx) -> Turn {
   Turn { now: times.at, ahead_of_database: times.at - times.database_time }
 }
 
-// The time for a read. It's never before a saved change, even if the database's clock is set back.
-pub fn now(edit tx: Tx) -> Moment {
-  row.required(tx.one<Moment>("select greatest(at, clock_timestamp()) from {LastTurn.rows()}"))
+data Saved is sql.Row { at: Moment, is_behind: Bool }
+
+// The time of the last turn that was saved, and whether anything has fallen due since.
+fn saved(edit tx: Tx) -> Saved {
+  row.required(tx.one<Saved>("""
+    select at, coalesce(
+      clock_timestamp() >= least(
+        (select min(due.at) from {access.expiries()} due where due.at > clock.at),
+        (select min(due.at) from {access.handovers()} due where due.at > clock.at)),
+      false) as is_behind
+    from {LastTurn.rows()}
+    """))
+}
+
+// A read's work. It's given a snapshot, and the time of the last turn in that.
+type Look<R: Any> = readonly fn(edit Tx, Moment) -> R fails error.Error allowing serving.Reads
+
+// Reads the present. The last turn's time is as good as that until a grant expires or a shift
+// starts, and only then is a turn taken first. So most reads save nothing and wait for nobody.
+pub fn read<R: Owned>(look: Look<R>) -> R { read_settled(Moment.epoch(), look) }
+
+// Like `read`, but it also takes a turn if the last was before `moment`, or if that's none. That
+// waits for any change that's being saved, and dates every other one later. So nothing can change
+// any more about a moment up to the time that `look` is given.
+pub fn read_settled<R: Owned>(moment: Moment?, look: Look<R>) -> R {
+  if moment is some(wanted) {
+    answer: R? = db.snapshot(tx => {
+      last = saved(edit tx)
+      if last.is_behind or last.at < wanted { none } else { some(look(edit tx, last.at)) }
+    })
+
+    if take answer is some(found) { return found }
+  }
+
+  // A turn with no change in it is harmless, however often a read sets it off.
+  _ = db.beside_the_request(() => db.transaction(tx => take_turn(edit tx)))
+  db.snapshot(tx => {
+    last = saved(edit tx)
+    look(edit tx, last.at)
+  })
 }

@@ -253,5 +253,9 @@ pub Migrations is db.Schema {
       "request",
       "new.minutes <= (select max_minutes from role where role.name = new.role)",
     ),
+    db.step(
+      "index_grant_by_expiry",
+      "create index concurrently if not exists grant_by_expiry on role_grant (expires_at)",
+    ),
   ]
 }

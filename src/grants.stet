@@ -12,8 +12,8 @@ import ./clock
 import ./names { Name }
 
 pub fn add_routes(edit router: http.Router<Text>) {
-  router.query("GET /grants", list_grants)
-  router.query("GET /grants/:id", show_grant)
+  router.read("GET /grants", list_grants)
+  router.read("GET /grants/:id", show_grant)
   router.change("POST /grants/:id/revoke", revoke_grant)
 }
 
@@ -55,9 +55,8 @@ pub fn find(edit tx: Tx, person: Person, id: Int, now: Moment) -> Grant {
   error.found(tx.find<Grant>(with_state(access.visible_grants(person), now), Id<Grants>(id)))
 }
 
-fn show_grant(person: Person, edit tx: Tx, id: Int) -> Grant {
-  now = clock.now(edit tx)
-  find(edit tx, person, id, now)
+fn show_grant(person: Person, id: Int) -> Grant {
+  clock.read((tx, now) => find(edit tx, person, id, now))
 }
 
 data Filter { holder: Name? = none, role: Name? = none, state: State? = none }
@@ -65,17 +64,14 @@ data Filter { holder: Name? = none, role: Name? = none, state: State? = none }
 // `?holder=` is refused, or a caller with an empty name would be shown someone else's grant.
 Filter is http.Query { null_is_none = false }
 
-fn list_grants(
-  person: Person,
-  edit tx: Tx,
-  filter: Filter,
-  paging: owned.Wanted<100>,
-) -> Page<Grant> {
-  var rows = with_state(access.visible_grants(person), clock.now(edit tx))
-  if filter.holder is some(holder) { rows = rows.where("holder = {holder}") }
-  if filter.role is some(role) { rows = rows.where("role = {role}") }
-  if filter.state is some(state) { rows = rows.where("state = {state}") }
-  tx.page<Grant>(rows, "id desc", paging.page())
+fn list_grants(person: Person, filter: Filter, paging: owned.Wanted<100>) -> Page<Grant> {
+  clock.read((tx, now) => {
+    var rows = with_state(access.visible_grants(person), now)
+    if filter.holder is some(holder) { rows = rows.where("holder = {holder}") }
+    if filter.role is some(role) { rows = rows.where("role = {role}") }
+    if filter.state is some(state) { rows = rows.where("state = {state}") }
+    tx.page<Grant>(rows, "id desc", paging.page())
+  })
 }
 
 data Revocation is Json { grant: Grant, descendants_ended: Int }

@@ -18,8 +18,8 @@ import ./roles { Minutes, Role }
 pub fn add_routes(edit router: http.Router<Text>) {
   router.change("POST /requests", request_role)
   router.change("POST /grants/:id/pass-on", pass_on)
-  router.query("GET /requests", list_requests)
-  router.query("GET /requests/:id", show_request)
+  router.read("GET /requests", list_requests)
+  router.read("GET /requests/:id", show_request)
   router.change("POST /requests/:id/refuse", refuse)
   router.change("POST /requests/:id/withdraw", withdraw)
 }
@@ -132,26 +132,23 @@ fn add(edit tx: Tx, turn: Turn, engineer: Engineer, new: Asked) -> Created<Reque
 
 data Filter is http.Query { state: State? = none }
 
-fn list_requests(
-  person: Person,
-  edit tx: Tx,
-  filter: Filter,
-  paging: owned.Wanted<100>,
-) -> Page<Request> {
+fn list_requests(person: Person, filter: Filter, paging: owned.Wanted<100>) -> Page<Request> {
   var stored = access.visible_requests(person)
   if filter.state is some(state) {
     // This only narrows the search, by what an index holds.
     stored = stored.where("state = {if state == :lapsed { State.pending } else { state }}")
   }
 
-  var rows = as_of(stored, clock.now(edit tx))
-  if filter.state is some(state) { rows = rows.where("state = {state}") }
-  tx.page<Request>(rows, "id desc", paging.page())
+  clock.read((tx, now) => {
+    var rows = as_of(stored, now)
+    if filter.state is some(state) { rows = rows.where("state = {state}") }
+    tx.page<Request>(rows, "id desc", paging.page())
+  })
 }
 
-fn show_request(person: Person, edit tx: Tx, id: Int) -> Request {
-  rows = as_of(access.visible_requests(person), clock.now(edit tx))
-  error.found(tx.find<Request>(rows, id))
+fn show_request(person: Person, id: Int) -> Request {
+  requests = access.visible_requests(person)
+  error.found(clock.read((tx, now) => tx.find<Request>(as_of(requests, now), id)))
 }
 
 // ## Closing

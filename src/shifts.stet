@@ -15,7 +15,7 @@ import ./clock
 pub fn add_routes(edit router: http.Router<Text>) {
   router.change("POST /shifts", add_shift)
   router.read("GET /shifts", list_shifts)
-  router.query("GET /shifts/current", show_current_shift)
+  router.read("GET /shifts/current", show_current_shift)
   router.change("DELETE /shifts/:id", cancel_shift)
 }
 
@@ -52,9 +52,8 @@ pub fn shift_at(edit tx: Tx, person: Person, moment: Moment) -> Shift? {
     """)
 }
 
-fn show_current_shift(person: Person, edit tx: Tx) -> Shift {
-  now = clock.now(edit tx)
-  error.found(shift_at(edit tx, person, now))
+fn show_current_shift(person: Person) -> Shift {
+  error.found(clock.read((tx, now) => shift_at(edit tx, person, now)))
 }
 
 fn cancel_shift(officer: Officer, edit tx: Tx, id: Int) {

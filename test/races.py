@@ -1,5 +1,5 @@
 #!/usr/bin/env python3
-"""Races approvals and revocations across two real copies of the server on one database."""
+"""Races approvals, revocations and audits across two real copies of the server on one database."""
 import threading
 from concurrent.futures import ThreadPoolExecutor
 
@@ -54,10 +54,35 @@ def race_revocation(officer, ann, cy, approver, position):
         assert (stored["state"], stored["ends_at"]) == ("revoked", revocation["grant"]["ends_at"])
 
 
+def holders(officer, query="", copy=0):
+    status, reply = call(officer, "GET", "/roles/dba/holders" + query, copy=copy)
+    assert status == 200 and "next" not in reply, reply
+    return reply["at"], [holding["chain"][-1]["id"] for holding in reply["items"]]
+
+
+def race_audit(officer, engineer, approver):
+    """One copy approves and revokes one grant after another, while the other is asked who holds it."""
+
+    def churn():
+        for _ in range(150):
+            must(officer, "POST", f"/grants/{approve(approver, ask(engineer))}/revoke")
+
+    with ThreadPoolExecutor(1) as pool:
+        changes, answers = pool.submit(churn), []
+        while not changes.done():
+            answers.append(holders(officer, copy=1))
+        changes.result()
+
+    assert {len(held) for _, held in answers} == {0, 1}
+    changed = [at for at, held in answers if holders(officer, f"?at={at}") != (at, held)]
+    assert not changed, f"{len(changed)} of {len(answers)} answers changed"
+
+
 with serving(copies=2):
     olga = open_office()
     ann, cy = hire("ann", "engineer"), hire("cy", "engineer")
     approvers = [hire(f"p{i}", "approver") for i in range(8)]
+    race_audit(olga, ann, approvers[0])
     for attempt in range(42):
         race_circle(olga, approvers[: 2 + attempt % 7])
         race_one_request(ann, approvers)

@@ -1,0 +1,78 @@
+// The broker's time never goes back, whatever the database's clock does.
+import keys
+import server/scenarios { TestClient, kill, move_clock, start }
+import server/test_db
+import ./scene { approve, ask, hire, offer, open_office, outcome, test_keys, with_server }
+
+with scenarios
+with Keys, keys.KeyChecks = test_keys()
+
+// Ann holds grant 1 for an hour, and has offered it to Cy in request 2. Then 90 minutes pass.
+fn with_expired_grant(scene: fn(TestClient, TestClient, TestClient)) {
+  with_server(() => {
+    (olga, ann, bo) = (open_office(), hire("ann", "engineer"), hire("bo", "approver"))
+    _ = hire("cy", "engineer")
+    _ = offer(ann, approve(bo, ask(ann, minutes: 60)).int_at("id"), "cy")
+    move_clock(90m)
+    scene(olga, ann, bo)
+  })
+}
+
+// The restart shows that the time was saved where every copy of the server finds it.
+fn set_clock_back(by: Duration) {
+  move_clock(-by)
+  kill()
+  start([])
+}
+
+fn expect_still_expired(olga: TestClient, ann: TestClient, bo: TestClient) {
+  expect ann.get("/grants/1").text_at("state") == "expired"
+  expect ann.get("/grants?state=active").int_at("items.size") == 0
+  expect ann.get("/requests/2").text_at("state") == "lapsed"
+  expect olga.get("/roles/dba/holders").int_at("items.size") == 0
+  expect outcome(offer(ann, 1, "cy")) == "409 parent_ended"
+  expect approve(bo, 2).status() == 503
+}
+
+test "once any read has shown that a grant expired, setting the clock back doesn't revive it" {
+  (path, field, shown) = each<(Str, Str, Str)>(
+    ("/grants/1", "state", `"expired"`),
+    ("/grants?state=active", "items", "[]"),
+    ("/requests/2", "state", `"lapsed"`),
+    ("/requests?state=pending", "items", "[]"),
+    ("/roles/dba/holders", "items", "[]"),
+  )
+  with_expired_grant((olga, ann, bo) => {
+    expect olga.get(path).json_at(field) == shown
+    set_clock_back(60m)
+    expect_still_expired(olga, ann, bo)
+  })
+}
+
+test "once a shift has been shown as the current one, setting the clock back doesn't undo that" {
+  with_server(() => {
+    olga = open_office()
+    late = olga.post("/shifts", `{"name":"late","starts_at":"2027-03-01T10:00:00Z"}`).int_at("id")
+    move_clock(90m)
+    expect olga.get("/shifts/current").text_at("name") == "late"
+    set_clock_back(60m)
+    expect olga.get("/shifts/current").text_at("name") == "late"
+    expect outcome(olga.delete("/shifts/{late}")) == "409 shift_started"
+  })
+}
+
+test "a read only takes a turn if something has fallen due since the last" {
+  with_expired_grant((_, ann, _) => {
+    before = test_db.rows("select at from clock")
+    _ = ann.get("/grants/1")
+    after = test_db.rows("select at from clock")
+    expect after != before
+
+    move_clock(24h)
+    for path in ["/grants", "/grants/1", "/requests", "/requests/2", "/shifts/current"] {
+      expect ann.get(path).status() == 200
+    }
+
+    expect test_db.rows("select at from clock") == after
+  })
+}
