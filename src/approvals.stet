@@ -1,12 +1,12 @@
 // Approving a request, which is the only way that a grant is made.
 import error
 import server/db { Tx }
-import server/http { Created }
+import server/http { Attempt, Created }
 import server/row
 import server/verbs { Verbs }
 import ./access { Approver }
 import ./circles { Link }
-import ./clock
+import ./clock { Turn }
 import ./grants { Grant }
 import ./policy { Refusal }
 import ./requests
@@ -16,9 +16,12 @@ pub fn add_routes(edit router: http.Router<Text>) {
   router.change("POST /requests/:id/approve", approve_request)
 }
 
-// A refusal rolls the transaction back, so the request stays pending for another approver.
-fn approve_request(approver: Approver, edit tx: Tx, id: Int) -> Created<Grant> {
-  turn = clock.take_turn(edit tx)
+fn approve_request(approver: Approver, edit tx: Tx, id: Int) -> Attempt<Created<Grant>> {
+  clock.change(edit tx, (same, turn) => Created(grant_request(edit same, turn, approver, id)))
+}
+
+// A refusal undoes all of this, so the request stays pending for another approver.
+fn grant_request(edit tx: Tx, turn: Turn, approver: Approver, id: Int) -> Grant {
   if turn.ahead_of_database > 1m {
     // The grant's time wouldn't start to run out until the clock had caught up.
     fail error.unavailable("the database's clock has been set back", code: "clock_set_back")
@@ -39,7 +42,7 @@ fn approve_request(approver: Approver, edit tx: Tx, id: Int) -> Created<Grant> {
   )
   link = Link { approver: me.name, requester: request.requester, recipient: request.recipient }
   permit = policy.decide(link, request.minutes, parent?.ends_at, earlier, turn.now) catch refusal {
-    fail explain(refusal)
+    refuse(refusal)
   }
 
   tx.execute("""
@@ -54,14 +57,14 @@ fn approve_request(approver: Approver, edit tx: Tx, id: Int) -> Created<Grant> {
       {permit.link.requester}, {permit.link.approver}, {permit.starts_at}, {permit.expires_at})
     returning id
     """))
-  Created(grants.find(edit tx, me, grant_id, turn.now))
+  grants.find(edit tx, me, grant_id, turn.now)
 }
 
-fn explain(refusal: Refusal) -> error.Error {
+fn refuse(refusal: Refusal) -> never {
   match refusal {
-    :own_request => error.conflict("nobody may approve themselves", code: "own_request")
-    :parent_ended => requests.parent_ended()
+    :own_request => fail error.conflict("nobody may approve themselves", code: "own_request")
+    :parent_ended => fail requests.parent_ended()
     :circle =>
-      error.conflict("that would close a circle of approvals in this shift", code: "circle")
+      fail error.conflict("that would close a circle of approvals in this shift", code: "circle")
   }
 }

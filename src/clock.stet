@@ -12,6 +12,8 @@ import error
 import serving
 import sql
 import server/db { Tx }
+import server/http { Attempt }
+import server/marks
 import server/row
 import server/tables
 import ./access
@@ -25,15 +27,35 @@ pub check Turn { pub now: Moment, pub ahead_of_database: Duration }
 
 data Times is sql.Row { at: Moment, database_time: Moment }
 
-// Call this before reading anything that the change depends on. It relies on read committed, where
-// a later statement sees what was saved during the wait.
-pub fn take_turn(edit tx: Tx) -> Turn {
+// This relies on read committed, where a later statement sees what was saved during the wait.
+fn take_turn(edit tx: Tx) -> Turn {
   // Postgres reads `clock_timestamp()` again after a wait, whereas `now()` would be from before it.
   times = row.required(tx.execute_one<Times>("""
     update {LastTurn.rows()} set at = greatest(at + interval '1 microsecond', clock_timestamp())
     returning at, clock_timestamp() as database_time
     """))
   Turn { now: times.at, ahead_of_database: times.at - times.database_time }
+}
+
+// A refusal that tells the caller that some moment has passed, such as a grant's end.
+pub type TooLate { refusal: error.Error }
+
+pub fn too_late(take why: error.Sentence, code: error.Sentence) -> TooLate {
+  TooLate { refusal: error.conflict(why, code: code) }
+}
+
+// Makes a change in its turn. Call this before reading anything that the change depends on.
+// If `make` is too late, its writes are undone but the turn is saved, so the refusal stays true.
+pub fn change<R: Owned>(
+  edit tx: Tx,
+  make: pure fn(edit Tx, Turn) -> R fails error.Error | TooLate allowing marks.InTx,
+) -> Attempt<R> {
+  turn = take_turn(edit tx)
+  made = tx.savepoint(same => make(edit same, turn)) catch TooLate(late) {
+    return :refused(late.refusal)
+  }
+
+  :passed(made)
 }
 
 data Saved is sql.Row { at: Moment, is_behind: Bool }

@@ -2,7 +2,7 @@
 import keys
 import server/scenarios { TestClient, kill, move_clock, start }
 import server/test_db
-import ./scene { approve, ask, hire, offer, open_office, outcome, test_keys, with_server }
+import ./scene { approve, ask, hire, offer, open_office, outcome, revoke, test_keys, with_server }
 
 with scenarios
 with Keys, keys.KeyChecks = test_keys()
@@ -49,15 +49,50 @@ test "once any read has shown that a grant expired, setting the clock back doesn
   })
 }
 
-test "once a shift has been shown as the current one, setting the clock back doesn't undo that" {
+test "nor does it once a change has been refused because the grant expired" {
+  refusal = each(0..5)
+  with_expired_grant((olga, ann, bo) => {
+    reply = match refusal {
+      0 => revoke(olga, 1)
+      1 => offer(ann, 1, "cy")
+      2 => approve(bo.with_header("idempotency-key", "k"), 2)
+      3 => bo.post("/requests/2/refuse", "")
+      else => ann.post("/requests/2/withdraw", "")
+    }
+
+    expect outcome(reply) == if refusal == 0 { "409 already_ended" } else { "409 parent_ended" }
+    set_clock_back(60m)
+    expect_still_expired(olga, ann, bo)
+  })
+}
+
+test "once a shift is known to have started, setting the clock back doesn't undo that" {
+  way = each(0..3)
   with_server(() => {
     olga = open_office()
     late = olga.post("/shifts", `{"name":"late","starts_at":"2027-03-01T10:00:00Z"}`).int_at("id")
     move_clock(90m)
-    expect olga.get("/shifts/current").text_at("name") == "late"
+    earlier = `{"name":"earlier","starts_at":"2027-03-01T09:59:00Z"}`
+    match way {
+      0 => expect olga.get("/shifts/current").text_at("name") == "late"
+      1 => expect outcome(olga.delete("/shifts/{late}")) == "409 shift_started"
+      else => expect outcome(olga.post("/shifts", earlier)) == "409 in_the_past"
+    }
+
     set_clock_back(60m)
     expect olga.get("/shifts/current").text_at("name") == "late"
     expect outcome(olga.delete("/shifts/{late}")) == "409 shift_started"
+    expect outcome(olga.post("/shifts", earlier)) == "409 in_the_past"
+  })
+}
+
+test "a refusal for being too late saves nothing else, and its repeat is refused alike" {
+  with_expired_grant((_, _, bo) => {
+    before = test_db.rows("select * from request")
+    retrying = bo.with_header("idempotency-key", "k")
+    first = approve(retrying, 2)
+    expect outcome(first) == "409 parent_ended" and approve(retrying, 2).body == first.body
+    expect test_db.rows("select * from request") == before
   })
 }
 

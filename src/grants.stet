@@ -3,7 +3,7 @@ import error
 import json { Json }
 import sql { Row }
 import server/db { Page, Tx }
-import server/http
+import server/http { Attempt }
 import server/owned
 import server/row_ids { Id }
 import server/verbs { Verbs }
@@ -78,19 +78,20 @@ data Revocation is Json { grant: Grant, descendants_ended: Int }
 
 // An approval of a child either had its turn before this one, and its grant is ended here, or has
 // it afterward, and finds that its parent has ended.
-fn revoke_grant(person: Person, edit tx: Tx, id: Int) -> Revocation {
-  turn = clock.take_turn(edit tx)
-  if find(edit tx, person, id, turn.now).state != :active {
-    fail error.conflict("that grant has already ended", code: "already_ended")
-  }
+fn revoke_grant(person: Person, edit tx: Tx, id: Int) -> Attempt<Revocation> {
+  clock.change(edit tx, (same, turn) => {
+    if find(edit same, person, id, turn.now).state != :active {
+      fail clock.too_late("that grant has already ended", code: "already_ended")
+    }
 
-  ended = tx.execute_and_count("""
-    update {access.grants_to_revoke(person, turn, id)}
-    set revoked_at = {turn.now}, revoked_by = {person.name}, revoked_with = {id}
-    """)
-  if ended == 0 {
-    fail error.forbidden("only an officer or a party to a grant may revoke it")
-  }
+    ended = same.execute_and_count("""
+      update {access.grants_to_revoke(person, turn, id)}
+      set revoked_at = {turn.now}, revoked_by = {person.name}, revoked_with = {id}
+      """)
+    if ended == 0 {
+      fail error.forbidden("only an officer or a party to a grant may revoke it")
+    }
 
-  Revocation { grant: find(edit tx, person, id, turn.now), descendants_ended: ended - 1 }
+    Revocation { grant: find(edit same, person, id, turn.now), descendants_ended: ended - 1 }
+  })
 }

@@ -4,7 +4,7 @@ import error
 import json { Json }
 import sql { Row }
 import server/db { Page, Tx }
-import server/http { Created }
+import server/http { Attempt, Created }
 import server/owned
 import server/row
 import server/row_ids { Id }
@@ -58,8 +58,8 @@ fn as_of(requests: sql.Rows<Requests>, now: Moment) -> sql.Rows<Request> {
     """
 }
 
-pub fn parent_ended() -> error.Error {
-  error.conflict("the grant to be passed on has ended", code: "parent_ended")
+pub fn parent_ended() -> clock.TooLate {
+  clock.too_late("the grant to be passed on has ended", code: "parent_ended")
 }
 
 // ## Asking
@@ -68,14 +68,15 @@ data Asked { role: Text, recipient: Text, parent_id: Int?, minutes: Minutes, rea
 
 data NewRequest is Json { role: Name, minutes: Minutes, reason: Reason }
 
-fn request_role(engineer: Engineer, edit tx: Tx, new: NewRequest) -> Created<Request> {
-  turn = clock.take_turn(edit tx)
-  add(edit tx, turn, engineer, Asked {
-    role: new.role,
-    recipient: engineer.person.name,
-    parent_id: none,
-    minutes: new.minutes,
-    reason: new.reason,
+fn request_role(engineer: Engineer, edit tx: Tx, new: NewRequest) -> Attempt<Created<Request>> {
+  clock.change(edit tx, (same, turn) => {
+    add(edit same, turn, engineer, Asked {
+      role: new.role,
+      recipient: engineer.person.name,
+      parent_id: none,
+      minutes: new.minutes,
+      reason: new.reason,
+    })
   })
 }
 
@@ -85,27 +86,31 @@ const max_depth = 100
 
 data Delegation is Json { to: Name, minutes: Minutes, reason: Reason }
 
-fn pass_on(engineer: Engineer, edit tx: Tx, id: Int, new: Delegation) -> Created<Request> {
-  turn = clock.take_turn(edit tx)
-  me = engineer.person
-  parent = grants.find(edit tx, me, id, turn.now)
-  if parent.holder != me.name { fail error.forbidden("only its holder may pass a grant on") }
-  if parent.state != :active { fail parent_ended() }
-  if parent.depth >= max_depth {
-    fail error.conflict("that has been passed on {max_depth} times", code: "chain_too_long")
-  }
+fn pass_on(engineer: Engineer, edit tx: Tx, id: Int, new: Delegation) -> Attempt<Created<Request>> {
+  clock.change(edit tx, (same, turn) => {
+    me = engineer.person
+    parent = grants.find(edit same, me, id, turn.now)
+    if parent.holder != me.name { fail error.forbidden("only its holder may pass a grant on") }
+    if parent.state != :active { fail parent_ended() }
+    if parent.depth >= max_depth {
+      fail error.conflict("that has been passed on {max_depth} times", code: "chain_too_long")
+    }
 
-  kind = tx.one<Kind>("select kind from {access.people(me)} where name = {new.to}")
-  if new.to == me.name or kind is none or kind == :officer {
-    fail error.bad_request("a role can only be passed to another engineer", code: "not_a_colleague")
-  }
+    kind = same.one<Kind>("select kind from {access.people(me)} where name = {new.to}")
+    if new.to == me.name or kind is none or kind == :officer {
+      fail error.bad_request(
+        "a role can only be passed to another engineer",
+        code: "not_a_colleague",
+      )
+    }
 
-  add(edit tx, turn, engineer, Asked {
-    role: parent.role,
-    recipient: new.to,
-    parent_id: id,
-    minutes: new.minutes,
-    reason: new.reason,
+    add(edit same, turn, engineer, Asked {
+      role: parent.role,
+      recipient: new.to,
+      parent_id: id,
+      minutes: new.minutes,
+      reason: new.reason,
+    })
   })
 }
 
@@ -153,14 +158,16 @@ fn show_request(person: Person, id: Int) -> Request {
 
 // ## Closing
 
-fn refuse(approver: Approver, edit tx: Tx, id: Int) -> Request {
-  turn = clock.take_turn(edit tx)
-  close(edit tx, turn, access.requests_to_decide(approver, turn), id, approver.person, :refused)
+fn refuse(approver: Approver, edit tx: Tx, id: Int) -> Attempt<Request> {
+  clock.change(edit tx, (same, turn) => {
+    close(edit same, turn, access.requests_to_decide(approver, turn), id, approver.person, :refused)
+  })
 }
 
-fn withdraw(engineer: Engineer, edit tx: Tx, id: Int) -> Request {
-  turn = clock.take_turn(edit tx)
-  close(edit tx, turn, access.own_requests(engineer, turn), id, engineer.person, :withdrawn)
+fn withdraw(engineer: Engineer, edit tx: Tx, id: Int) -> Attempt<Request> {
+  clock.change(edit tx, (same, turn) => {
+    close(edit same, turn, access.own_requests(engineer, turn), id, engineer.person, :withdrawn)
+  })
 }
 
 // Closes one of `requests`, and returns it as it then is. It fails unless that was pending.

@@ -5,7 +5,7 @@ import error
 import json { Json }
 import sql { Row }
 import server/db { Page, Tx }
-import server/http { Created }
+import server/http { Attempt, Created }
 import server/owned
 import server/row_ids { Id }
 import server/verbs { Verbs }
@@ -25,19 +25,20 @@ type Title = Text where 1 <= it.char_count() <= 100
 data NewShift is Json { name: Title, starts_at: Moment? = none }
 pub data Shift is Json, Row { id: Id<Shifts>, name: Text, starts_at: Moment, added_by: Text }
 
-fn add_shift(officer: Officer, edit tx: Tx, new: NewShift) -> Created<Shift> {
-  turn = clock.take_turn(edit tx)
-  starts_at = new.starts_at else turn.now
-  if starts_at < turn.now {
-    fail error.conflict("that time has passed", code: "in_the_past")
-  }
+fn add_shift(officer: Officer, edit tx: Tx, new: NewShift) -> Attempt<Created<Shift>> {
+  clock.change(edit tx, (same, turn) => {
+    starts_at = new.starts_at else turn.now
+    if starts_at < turn.now {
+      fail clock.too_late("that time has passed", code: "in_the_past")
+    }
 
-  added = tx.execute_one<Shift>("""
-    insert into {access.shifts_to_manage(officer, turn)} (name, starts_at, added_by)
-    values ({new.name}, {starts_at}, {officer.person.name})
-    on conflict (starts_at) do nothing returning *
-    """)
-  Created(added else fail error.conflict("another shift starts then", code: "start_taken"))
+    added = same.execute_one<Shift>("""
+      insert into {access.shifts_to_manage(officer, turn)} (name, starts_at, added_by)
+      values ({new.name}, {starts_at}, {officer.person.name})
+      on conflict (starts_at) do nothing returning *
+      """)
+    Created(added else fail error.conflict("another shift starts then", code: "start_taken"))
+  })
 }
 
 fn list_shifts(person: Person, paging: owned.Wanted<100>) -> Page<Shift> {
@@ -56,13 +57,14 @@ fn show_current_shift(person: Person) -> Shift {
   error.found(clock.read((tx, now) => shift_at(edit tx, person, now)))
 }
 
-fn cancel_shift(officer: Officer, edit tx: Tx, id: Int) {
-  turn = clock.take_turn(edit tx)
-  shifts = access.shifts_to_manage(officer, turn)
-  shift = error.found(tx.find<Shift>(shifts, id))
-  if shift.starts_at <= turn.now {
-    fail error.conflict("that shift has started", code: "shift_started")
-  }
+fn cancel_shift(officer: Officer, edit tx: Tx, id: Int) -> Attempt<()> {
+  clock.change(edit tx, (same, turn) => {
+    shifts = access.shifts_to_manage(officer, turn)
+    shift = error.found(same.find<Shift>(shifts, id))
+    if shift.starts_at <= turn.now {
+      fail clock.too_late("that shift has started", code: "shift_started")
+    }
 
-  tx.delete(shifts, shift)
+    same.delete(shifts, shift)
+  })
 }
