@@ -8,7 +8,8 @@ import server/request_search
 import server/scenarios { TestClient, checkpoint, move_clock }
 import server/test_db
 import ./scene {
-  approve, ask, delegate, hire, offer, open_office, outcome, revoke, test_keys, with_server,
+  approve, ask, delegate, hire, offer, open_office, operator, outcome, revoke, test_keys,
+  with_server,
 }
 
 with scenarios
@@ -201,14 +202,44 @@ fn set_up_team(name: Str) -> Customer {
   }
 }
 
-test "no route shows or changes another engineer's requests and grants" {
+// The request search does without the operator, who would lock out those that it needs.
+fn set_up_team_and_operator(name: Str) -> Customer {
+  var team = set_up_team(name)
+  (officer, approver) = (copy team.staff[0], copy team.staff[1])
+  everyone = team.people + team.staff
+
+  // An example of each request that the test doesn't find by itself.
+  _ = hire("{name}-spare", "approver")
+  _ = operator().delete("/people/{name}-spare/token")
+  _ = officer.post("/roles", `{"name":"NAME-role","max_minutes":60}`.replace("NAME", name))
+  _ = officer.post("/shifts", `{"name":"now"}`)
+  for list in ["/grants", "/roles", "/shifts"] {
+    _ = everyone[0].get("{list}?after={everyone[0].get("{list}?limit=1").text_at("next")}")
+  }
+
+  team.staff.push(operator())
+  team.staff_only.push("POST DELETE /people/*")
+  team.refused = [
+    (officer, "POST DELETE /people/*"),
+    (approver, "POST DELETE /people/*"),
+    (operator(), "/* except /people/* /healthz"),
+  ]
+  team.never_sees = [([operator()], "select reason from request")]
+  team.never_changes.extend([
+    (everyone, "select name, kind, token_hash::text from person"),
+    ([operator()], "select id, state from request union all select id, revoked_by from role_grant"),
+    ([operator()], "select name from role union select name from shift"),
+  ])
+  team
+}
+
+test "no route shows or changes what isn't its caller's, and only the operator manages people" {
   set_time_limit(5m)
-  access_test.run(with_office, set_up_team, read_rows: test_db.rows, except: [
+  access_test.run(with_office, set_up_team_and_operator, read_rows: test_db.rows, except: [
     :shared("GET /people"),
     :shared("GET /roles"),
     :shared("GET /shifts/*"),
     :shared_input("POST /grants/:id/pass-on", "to"),
-    :untested("POST DELETE /people/*"),  // people.tests has the operator's routes.
   ])
 }
 
