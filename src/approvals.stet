@@ -22,6 +22,34 @@ fn approve_request(approver: Approver, edit tx: Tx, id: Int) -> Attempt<Created<
 
 // A refusal undoes all of this, so the request stays pending for another approver.
 fn grant_request(edit tx: Tx, turn: Turn, approver: Approver, id: Int) -> Grant {
+  // A grant needs a permit, and that's decided on this caller, request and turn.
+  claim before access.grants_to_issue(permit) {
+    any policy.decide(_, _, _, _, _) returned given { identical(given, permit) }
+  }
+
+  claim before policy.decide(link, minutes, _, _, now) {
+    link.approver == approver.person.name
+      and now == turn.now
+      and any requests.close(_, _, _, closed_id, _, _) returned request {
+        closed_id == id
+          and minutes == request.minutes
+          and link.requester == request.requester
+          and link.recipient == request.recipient
+      }
+  }
+
+  // A child is decided on its own parent's end, and the shift is looked up by this turn's time.
+  claim before policy.decide(_, _, parent_ends_at, _, _) {
+    any requests.close(_, _, _, _, _, _) returned request {
+      (request.parent_id is none and parent_ends_at is none)
+        or any grants.find(_, _, found_id, _) returned parent {
+          request.parent_id == some(found_id) and parent_ends_at == some(parent.ends_at)
+        }
+    }
+  }
+
+  claim before shifts.shift_at(_, _, moment) { moment == turn.now }
+
   if turn.ahead_of_database > 1m {
     // The grant's time wouldn't start to run out until the clock had caught up.
     fail error.unavailable("the database's clock has been set back", code: "clock_set_back")

@@ -18,6 +18,10 @@ import ./requests
 import ./roles
 import ./shifts
 
+// No route makes a grant or saves an approval in any other way.
+claim never uses access.grants_to_issue except [approvals.grant_request]
+claim never uses access.approvals except [approvals.grant_request]
+
 fn add_routes(edit router: http.Router<Text>) {
   people.add_routes(edit router)
   roles.add_routes(edit router)
