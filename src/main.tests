@@ -18,8 +18,8 @@ with Keys, keys.KeyChecks = test_keys()
 // ## A model, written from the spec's words
 // People are numbered from 0, and rows in the order in which they were made. A step is a minute.
 
-data Asked { requester: Int, recipient: Int, parent: Int?, minutes: Int, id: Int }
-data Held { holder: Int, parent: Int?, from: Int, until: Int, id: Int }
+data Asked { role: Text, requester: Int, recipient: Int, parent: Int?, minutes: Int, id: Int }
+data Held { role: Text, holder: Int, parent: Int?, from: Int, until: Int, id: Int }
 
 data Model {
   minute: Int = 0,
@@ -51,20 +51,36 @@ fn Model.answer(self, approver: Int, asked: Asked) -> Text {
 }
 
 const staff_size = 5
+const role_names: List<Text> = ["dba", "root"]
 
 fn take_step(edit model: Model, edit rng: random.Rng, olga: TestClient, staff: [TestClient]) {
   (person, minutes) = (rng.below(staff_size), 1 + rng.below(40))
   live = model.held_at(model.minute)
   match rng.below(16) {
     0..=1 => {
-      id = ask(staff[person], minutes)
-      model.pending.push(Asked { requester: person, recipient: person, parent: none, minutes, id })
+      role = role_names[minutes % 2]
+      id = ask(staff[person], minutes, role)
+      model.pending.push(Asked {
+        role,
+        requester: person,
+        recipient: person,
+        parent: none,
+        minutes,
+        id,
+      })
     }
     2..=5 => if rng.choice(live.last_items(3)) is some(parent) {
       requester = model.grants[parent].holder
       recipient = (requester + 1 + rng.below(staff_size - 1)) % staff_size
       id = offer(staff[requester], model.grants[parent].id, "p{recipient}", minutes).int_at("id")
-      model.pending.push(Asked { requester, recipient, parent, minutes, id })
+      model.pending.push(Asked {
+        role: model.grants[parent].role,
+        requester,
+        recipient,
+        parent,
+        minutes,
+        id,
+      })
     }
     6..=13 => if not model.pending.is_empty() {
       index = rng.below(model.pending.size)
@@ -92,6 +108,7 @@ fn try_approving(edit model: Model, approver: Int, client: TestClient, index: In
   model.pending.remove(index)
   model.approved_this_shift.extend([(approver, asked.requester), (approver, asked.recipient)])
   model.grants.push(Held {
+    role: asked.role,
     holder: asked.recipient,
     parent: asked.parent,
     from: model.minute,
@@ -105,8 +122,8 @@ fn Model.chain(self, index: Int) -> List<Int> {
   (grant.parent.map(parent => @chain(parent)) else []) + [grant.id]
 }
 
-fn audited_chains(olga: TestClient, at: Moment) -> List<List<Int>> {
-  reply = olga.get("/roles/dba/holders?at={time.format(at)}")
+fn audited_chains(olga: TestClient, role: Str, at: Moment) -> List<List<Int>> {
+  reply = olga.get("/roles/{role}/holders?at={time.format(at)}")
   List.filled_by(reply.int_at("items.size"), i => {
     List.filled_by(
       reply.int_at("items.{i}.chain.size"),
@@ -115,11 +132,17 @@ fn audited_chains(olga: TestClient, at: Moment) -> List<List<Int>> {
   })
 }
 
-test "the service agrees with a plain model, about each approval and about every past minute" {
+fn active_ids(olga: TestClient) -> List<Int> {
+  reply = olga.get("/grants?state=active")
+  List.filled_by(reply.int_at("items.size"), i => reply.int_at("items.{i}.id")).sorted()
+}
+
+test "the service agrees with a plain model, about each approval, the present and every past minute" {
   set_time_limit(120s)
   var rng = random.new(each(1..=12))
   with_server(() => {
     olga = open_office()
+    _ = olga.post("/roles", `{"name":"root","max_minutes":60}`)
     staff = List.filled_by(staff_size, i => hire("p{i}", "approver"))
     start = Moment.from_ms(checkpoint().at) + 1m
     var model = Model {}
@@ -128,13 +151,17 @@ test "the service agrees with a plain model, about each approval and about every
       // this minute has ended by the time of the step.
       set_clock(start + 1m * minute + 200ms * minute)
       model.minute = minute
+      expect active_ids(olga) == model.held_at(minute).map(index => model.grants[index].id)
       take_step(edit model, edit rng, olga, staff)
     }
 
     move_clock(24h)
     for minute in 0..140 {
-      expect audited_chains(olga, start + 1m * minute + 30s)
-        == model.held_at(minute).map(index => model.chain(index))
+      for role in role_names {
+        held = model.held_at(minute).filter(index => model.grants[index].role == role)
+        expect audited_chains(olga, role, start + 1m * minute + 30s)
+          == held.map(index => model.chain(index))
+      }
     }
   })
 }
