@@ -8,6 +8,10 @@
   isn't. Ann may approve Bo just before a handover, and Bo may approve Ann just after it.
 - **Who adds people?** The spec doesn't say. Whoever hands out tokens could act as anyone, so that's
   left to an operator with a token of their own, and not to officers.
+- **What if the database's clock is wrongly set far ahead?** Once the broker has saved that time (see
+  the last line below), every grant that expired by it stays expired, and approvals get 503 until that
+  time really comes. The broker can't tell this from a right clock that was then set back, so it takes
+  the side that gives nobody a role. There's no route to undo it.
 
 ## Rules that must always hold
 1. Nobody gets a role unless a peer approved it, and they get just the role that was asked for, for
@@ -39,6 +43,9 @@
 - An audit shows each grant as it is now, so it may say `revoked` of one that was held at the moment
   in question. A moment in the future gets 400. A question about now, or about a moment since the last
   change, waits for any change that's being saved.
+- Ids are counted, so an engineer can tell how many requests and grants others have made.
+- A refusal for being too late (`already_ended`, `parent_ended`, `shift_started`, `in_the_past`) is
+  remembered under its `idempotency-key`. Other refusals aren't.
 - Locking someone out doesn't revoke their grants or close their requests. An officer revokes those
   grants, and an approver refuses those requests.
 - People and roles are never renamed, changed or deleted. A name has 1 to 64 of `a-z 0-9 . _ -`, and
@@ -46,4 +53,5 @@
 - Time is the database's. The broker saves it at each change, at an audit of a later moment, and at
   the first read after a grant expires or a shift starts, which then waits its turn as a change does.
   If the database's clock is set back, the broker's time stands still at the last that it saved until
-  that catches up, and approvals get 503 while it's over a minute behind.
+  that catches up, and approvals get 503 while it's over a minute behind. Time that passed with
+  nothing saved isn't remembered, so an expiry that nobody was there to see can be undone.

@@ -71,15 +71,35 @@ A refusal is `{error, code}`. An approval can get 409 with `own_request`, `circl
 - A grant starts when it's approved and expires when its minutes are up, or when its parent ends if
   that's sooner.
 
-It's also proved that an audit's chain leads from a grant with no parent down to the holder's, by
-looking up each parent in turn. Reading those facts from the database is only tested.
+It's also proved that approving makes a grant only once that decision has allowed it, and that the
+decision is given the caller's name, the change's own time, and the request and the parent that were
+looked up for it (src/approvals.stet). And an audit's chain leads from a grant with no parent down to
+the holder's, by looking up each parent in turn.
 
-**Checked by the database at each commit** (src/database.stet): a grant matches its request and a
-peer's approval, only a grant's holder passes it on, a child lies within its parent's life even
-after a revocation, and no request, approval or grant is deleted or changed, except to close or
-revoke it once.
+The proofs stop at SQL. They don't say that a statement finds the right rows, such as a shift's
+earlier approvals, or that it saves what was decided. The next two parts cover that.
 
-**Only tested:** that approvals and revocations which arrive together take turns (src/clock.stet),
-in simulation and across two real copies of the server; which shift an approval falls in; which
-grants a revocation ends and an audit finds, against a plain model; who may call and see what; and
-crashes and retries. test/largest.py runs a shift of 20,000 approvals.
+**Checked by the database on every write** (src/database.stet), and not proved:
+- The saved approvals of a shift never form a circle, whatever their roles, even if they're saved
+  together. Each is saved with its grant, under the shift that's running then.
+- A grant matches its request and a peer's approval, and is within its role's limit. That peer is an
+  approver, the holder isn't an officer, and only a grant's holder passes it on.
+- A child lies within its parent's life, even after a revocation.
+- The broker's saved time only moves forward. A grant starts, and is revoked, at the time that its own
+  transaction moved it to. No shift is changed, added before that time, or deleted once it has started.
+- No person, role, request, approval or grant is deleted or changed, except to replace a token, or to
+  close a request or revoke a grant once.
+
+These don't stop the database's owner from truncating a table or turning a check off. The checks on
+circles, shifts, dates, limits and kinds of people came later, and didn't look at rows already saved.
+
+**Only tested:**
+- Approvals and revocations that arrive together take turns (src/clock.stet), and an audit's answer
+  is final even while they do: in simulation, and across two real copies of the server.
+- What a read or a refusal has shown to be over stays over when the database's clock is set back.
+- Which approvals are accepted, who holds a role now, and which grants a revocation ends and an audit
+  finds, against a plain model.
+- Who may call each route, the operator's included, and what they may see and change. An engineer who's
+  no party to a request or a grant gets the same replies whatever is in it, and so does the operator.
+  How long a reply takes isn't tested.
+- Crashes and retries. test/largest.py runs a shift of 20,000 approvals.

@@ -191,7 +191,6 @@ pub Migrations is db.Schema {
           select 1 from reached where reached.person = new.approver)
         """,
     ),
-
     db_rules.on_update("clock_only_moves_forward", "clock", "new.at > old.at"),
     db_rules.on_delete("clock_is_kept", "clock", "false"),
 

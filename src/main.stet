@@ -18,7 +18,7 @@ import ./requests
 import ./roles
 import ./shifts
 
-// No route makes a grant or saves an approval in any other way.
+// Only approving takes the tables for issuing a grant and saving its approval.
 claim never uses access.grants_to_issue except [approvals.grant_request]
 claim never uses access.approvals except [approvals.grant_request]
 
