@@ -1,7 +1,7 @@
 import keys
 import server/scenarios { anonymous, wait, write }
 import ./scene {
-  hire, open_office, operator, outcome, register, test_keys, with_server, with_token,
+  ask, hire, open_office, operator, outcome, register, test_keys, with_server, with_token,
 }
 
 with scenarios
@@ -66,5 +66,21 @@ test "a request can't be held open to use a token long after it's removed" {
     wait(15s)
     _ = write("eve", body, 1s)
     expect olga.get("/requests").int_at("items.size") == 0
+  })
+}
+
+test "an approver who's locked out can't finish an approval that they had begun to send" {
+  with_server(() => {
+    (olga, request_id) = (open_office(), ask(hire("ann", "engineer")))
+    _ = register("eve", "approver")
+    token = operator().post("/people/eve/token", "").text_at("token")
+    head = "POST /requests/{request_id}/approve HTTP/1.1\r\nhost: localhost\r\n"
+      + "authorization: Bearer {token}\r\ncontent-length: 2\r\n\r\n"
+    _ = write("eve", head, 100ms)
+    expect operator().delete("/people/eve/token").status() == 204
+
+    replies = write("eve", `{}`, 1s)
+    expect olga.get("/grants").int_at("items.size") == 0
+    expect replies.map(reply => reply.status()) == [401]
   })
 }
