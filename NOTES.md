@@ -25,6 +25,8 @@
 6. Only approvers approve, and only officers define roles and shifts or read the audit.
 7. The broker's time never goes back. Once anyone has been told that a grant has ended or a shift has
    started, that stays so, whatever the database's clock does.
+8. Once the operator has been told that a token is removed or replaced, it changes nothing more,
+   however far its request had got. Only a read that had already arrived in full can still be answered.
 
 ## Other rules that a user would notice
 - Everyone shares one schedule of shifts. Nothing can be approved before the first starts, and the

@@ -102,4 +102,5 @@ circles, shifts, dates, limits and kinds of people came later, and didn't look a
 - Who may call each route, the operator's included, and what they may see and change. An engineer who's
   no party to a request or a grant gets the same replies whatever is in it, and so does the operator.
   How long a reply takes isn't tested.
+- A token that's removed or replaced while its request is on the way gets 401, on every route.
 - Crashes and retries. test/largest.py runs a shift of 20,000 approvals.

@@ -6,6 +6,7 @@ import json { Json }
 import keys
 import sql { Row }
 import server/auth
+import server/db { Tx }
 import server/http { SignedIn }
 import server/row_ids { Id }
 import server/tables
@@ -27,22 +28,45 @@ fn Kind.number(self) -> Int { Int(self) }
 const operator_id: Str = "setting:operator"
 const operator_number = Kind.all.size
 
+// Who signed in, and with which of the stored tokens. The operator's isn't one of those.
+pub type Account { name: Text, token_hash: [u8; 32]? }
+
 data TokenOwner is Row { name: Text, kind: Kind }
 
 // The operator's token is a setting. Every other is stored, as its hash.
-pub fn sign_in(request: http.SignInRequest, operator_token: keys.Key) -> auth.SignIn<Text> {
+pub fn sign_in(request: http.SignInRequest, operator_token: keys.Key) -> auth.SignIn<Account> {
+  // Wait for the body, or a caller could hold that back until their token had been removed.
+  if request.with_body() is none { return :down }
+
   proof = auth.verify_key("OPERATOR_TOKEN", request.bearer(), operator_token) catch e {
     return auth.key_unavailable(e)
   }
 
   if proof is not none {
-    return auth.by_proof_lookup(proof, _ => :found(copy operator_id, operator_number))
+    return auth.by_proof_lookup_with_id(
+      proof,
+      _ => :found(Account { name: operator_id, token_hash: none }, operator_number),
+      account => copy account.name,
+    )
   }
 
-  auth.by_hash(request.bearer(), hash => {
-    owner = People.whole().find_by_token<TokenOwner>("token_hash", hash) else return :unknown
-    :found(owner.name, owner.kind.number())
-  })
+  auth.by_hash_with_id(request.bearer(), find_account, account => copy account.name)
+}
+
+fn find_account(take hash: [u8; 32]) -> auth.LookupResult<Account> {
+  owner = People.whole().find_by_token<TokenOwner>("token_hash", hash) else return :unknown
+  :found(Account { name: owner.name, token_hash: hash }, owner.kind.number())
+}
+
+// Fails unless the token that the person signed in with is still theirs. It then can't be removed
+// or replaced until this transaction ends.
+pub fn hold_token(edit tx: Tx, person: Person) {
+  held = tx.one<Text>(
+    "select name from {People.rows()} where token_hash = {person.token_hash} for share"
+  )
+  if held is none {
+    fail error.new(401, "that token has been removed or replaced")
+  }
 }
 
 // ## Callers
@@ -51,20 +75,20 @@ pub fn sign_in(request: http.SignInRequest, operator_token: keys.Key) -> auth.Si
 // Whoever runs the service. They add people and hand out tokens, and nothing else.
 pub check Operator {}
 
-pub Operator is verbs.Caller<Text> {
+pub Operator is verbs.Caller<Account> {
   checks = ["operator"]
-  fn admit(take by: SignedIn<Text>, _given: (), edit _tx: NoDatabase) -> Operator {
+  fn admit(take by: SignedIn<Account>, _given: (), edit _tx: NoDatabase) -> Operator {
     if by.role != operator_number { fail error.forbidden("only the operator may do that") }
     Operator {}
   }
 }
 
 // Anyone who's signed in, apart from the operator.
-pub check Person { pub name: Text, pub kind: Kind }
+pub check Person { pub name: Text, pub kind: Kind, token_hash: [u8; 32]? }
 
-pub Person is verbs.Caller<Text> {
+pub Person is verbs.Caller<Account> {
   checks = ["person"]
-  fn admit(take by: SignedIn<Text>, _given: (), edit _tx: NoDatabase) -> Person {
+  fn admit(take by: SignedIn<Account>, _given: (), edit _tx: NoDatabase) -> Person {
     person_among(by, Kind.all, "the operator only manages people")
   }
 }
@@ -72,35 +96,35 @@ pub Person is verbs.Caller<Text> {
 // Someone who may hold a role, which includes approvers.
 pub check Engineer { pub person: Person }
 
-pub Engineer is verbs.Caller<Text> {
+pub Engineer is verbs.Caller<Account> {
   checks = ["person", "not an officer"]
-  fn admit(take by: SignedIn<Text>, _given: (), edit _tx: NoDatabase) -> Engineer {
+  fn admit(take by: SignedIn<Account>, _given: (), edit _tx: NoDatabase) -> Engineer {
     Engineer { person: person_among(by, [:engineer, :approver], "only an engineer may do that") }
   }
 }
 
 pub check Approver { pub person: Person }
 
-pub Approver is verbs.Caller<Text> {
+pub Approver is verbs.Caller<Account> {
   checks = ["person", "not an engineer", "not an officer"]
-  fn admit(take by: SignedIn<Text>, _given: (), edit _tx: NoDatabase) -> Approver {
+  fn admit(take by: SignedIn<Account>, _given: (), edit _tx: NoDatabase) -> Approver {
     Approver { person: person_among(by, [:approver], "only an approver may do that") }
   }
 }
 
 pub check Officer { pub person: Person }
 
-pub Officer is verbs.Caller<Text> {
+pub Officer is verbs.Caller<Account> {
   checks = ["person", "not an engineer", "not an approver"]
-  fn admit(take by: SignedIn<Text>, _given: (), edit _tx: NoDatabase) -> Officer {
+  fn admit(take by: SignedIn<Account>, _given: (), edit _tx: NoDatabase) -> Officer {
     Officer { person: person_among(by, [:officer], "only an officer may do that") }
   }
 }
 
-fn person_among(by: SignedIn<Text>, allowed: [Kind], take refusal: error.Sentence) -> Person {
+fn person_among(by: SignedIn<Account>, allowed: [Kind], take refusal: error.Sentence) -> Person {
   kind = allowed.first_where(each_kind => each_kind.number() == by.role)
     else fail error.forbidden(refusal)
-  Person { name: by.id, kind }
+  Person { name: by.id.name, kind, token_hash: by.id.token_hash }
 }
 
 // ## Tables
@@ -128,7 +152,10 @@ pub Roles is row_ids.Table {
 }
 
 pub fn roles(_: Person) -> sql.Rows<Roles> { Roles.rows().read_only() }
-pub fn roles_to_manage(_: Officer) -> sql.Writable<Roles, sql.Everyone> { Roles.rows() }
+
+pub fn roles_to_manage(_: Officer, _turn: Turn) -> sql.Writable<Roles, sql.Everyone> {
+  Roles.rows()
+}
 
 pub type Shifts {}
 Shifts is tables.Shared { name = "shift" }

@@ -4,7 +4,7 @@ import server/db { Tx }
 import server/http { Attempt, Created }
 import server/row
 import server/verbs { Verbs }
-import ./access { Approver }
+import ./access { Account, Approver }
 import ./circles { Link }
 import ./clock { Turn }
 import ./grants { Grant }
@@ -12,12 +12,16 @@ import ./policy { Refusal }
 import ./requests
 import ./shifts
 
-pub fn add_routes(edit router: http.Router<Text>) {
+pub fn add_routes(edit router: http.Router<Account>) {
   router.change("POST /requests/:id/approve", approve_request)
 }
 
 fn approve_request(approver: Approver, edit tx: Tx, id: Int) -> Attempt<Created<Grant>> {
-  clock.change(edit tx, (same, turn) => Created(grant_request(edit same, turn, approver, id)))
+  clock.change(
+    edit tx,
+    approver.person,
+    (same, turn) => Created(grant_request(edit same, turn, approver, id)),
+  )
 }
 
 // A refusal undoes all of this, so the request stays pending for another approver.

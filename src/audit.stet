@@ -6,13 +6,13 @@ import server/http
 import server/owned
 import server/row_ids { Id }
 import server/verbs { Verbs }
-import ./access { Officer, Roles }
+import ./access { Account, Officer, Roles }
 import ./clock
 import ./grants { Grant }
 import ./names { Name }
 import ./roles { Role }
 
-pub fn add_routes(edit router: http.Router<Text>) {
+pub fn add_routes(edit router: http.Router<Account>) {
   router.read("GET /roles/:role/holders", list_holders)
 }
 

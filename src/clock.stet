@@ -1,9 +1,9 @@
 // The broker's time, and the order of its changes.
 //
-// Each change to shifts, requests and grants first takes a turn, which locks the one row of `clock`
-// until it commits. So those changes happen one at a time across all copies of the server, each
-// sees all that came before it, and their times are in the same order. People make these changes
-// by hand, so one lock is plenty.
+// Each change that a person makes first takes a turn, which locks the one row of `clock` until it
+// commits. So those changes happen one at a time across all copies of the server, each sees all
+// that came before it, and their times are in the same order. People make these changes by hand,
+// so one lock is plenty.
 //
 // Nobody is told anything by a time that hasn't been saved in that row. So what has been seen to
 // end stays ended, even if the database's clock is then set back.
@@ -16,7 +16,7 @@ import server/http { Attempt }
 import server/marks
 import server/row
 import server/tables
-import ./access
+import ./access { Person }
 
 type LastTurn {}
 LastTurn is tables.Shared { name = "clock" }
@@ -48,9 +48,11 @@ pub fn too_late(take why: error.Sentence, code: error.Sentence) -> TooLate {
 // If `make` is too late, its writes are undone but the turn is saved, so the refusal stays true.
 pub fn change<R: Owned>(
   edit tx: Tx,
+  by: Person,
   make: pure fn(edit Tx, Turn) -> R fails error.Error | TooLate allowing marks.InTx,
 ) -> Attempt<R> {
   turn = take_turn(edit tx)
+  access.hold_token(edit tx, by)  // They may have been locked out during the wait.
   made = tx.savepoint(same => make(edit same, turn)) catch TooLate(late) {
     return :refused(late.refusal)
   }

@@ -7,11 +7,11 @@ import server/http { Attempt }
 import server/owned
 import server/row_ids { Id }
 import server/verbs { Verbs }
-import ./access { Grants, Person }
+import ./access { Account, Grants, Person }
 import ./clock
 import ./names { Name }
 
-pub fn add_routes(edit router: http.Router<Text>) {
+pub fn add_routes(edit router: http.Router<Account>) {
   router.read("GET /grants", list_grants)
   router.read("GET /grants/:id", show_grant)
   router.change("POST /grants/:id/revoke", revoke_grant)
@@ -79,7 +79,7 @@ data Revocation is Json { grant: Grant, descendants_ended: Int }
 // An approval of a child either had its turn before this one, and its grant is ended here, or has
 // it afterward, and finds that its parent has ended.
 fn revoke_grant(person: Person, edit tx: Tx, id: Int) -> Attempt<Revocation> {
-  clock.change(edit tx, (same, turn) => {
+  clock.change(edit tx, person, (same, turn) => {
     if find(edit same, person, id, turn.now).state != :active {
       fail clock.too_late("that grant has already ended", code: "already_ended")
     }

@@ -8,7 +8,7 @@ import system
 import server/config
 import server/db { Db }
 import server/http
-import ./access
+import ./access { Account }
 import ./approvals
 import ./audit
 import ./database
@@ -22,7 +22,7 @@ import ./shifts
 claim never uses access.grants_to_issue except [approvals.grant_request]
 claim never uses access.approvals except [approvals.grant_request]
 
-fn add_routes(edit router: http.Router<Text>) {
+fn add_routes(edit router: http.Router<Account>) {
   people.add_routes(edit router)
   roles.add_routes(edit router)
   shifts.add_routes(edit router)

@@ -8,10 +8,10 @@ import server/http { Created }
 import server/owned
 import server/row_ids { Id }
 import server/verbs { Verbs }
-import ./access { Kind, Operator, People, Person }
+import ./access { Account, Kind, Operator, People, Person }
 import ./names { Name }
 
-pub fn add_routes(edit router: http.Router<Text>) {
+pub fn add_routes(edit router: http.Router<Account>) {
   router.change("POST /people", add_person)
   router.read("GET /people", list_people)
 

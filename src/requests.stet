@@ -9,13 +9,13 @@ import server/owned
 import server/row
 import server/row_ids { Id }
 import server/verbs { Verbs }
-import ./access { Approver, Engineer, Kind, Person, Requests, Roles }
+import ./access { Account, Approver, Engineer, Kind, Person, Requests, Roles }
 import ./clock { Turn }
 import ./grants
 import ./names { Name }
 import ./roles { Minutes, Role }
 
-pub fn add_routes(edit router: http.Router<Text>) {
+pub fn add_routes(edit router: http.Router<Account>) {
   router.change("POST /requests", request_role)
   router.change("POST /grants/:id/pass-on", pass_on)
   router.read("GET /requests", list_requests)
@@ -69,7 +69,7 @@ data Asked { role: Text, recipient: Text, parent_id: Int?, minutes: Minutes, rea
 data NewRequest is Json { role: Name, minutes: Minutes, reason: Reason }
 
 fn request_role(engineer: Engineer, edit tx: Tx, new: NewRequest) -> Attempt<Created<Request>> {
-  clock.change(edit tx, (same, turn) => {
+  clock.change(edit tx, engineer.person, (same, turn) => {
     add(edit same, turn, engineer, Asked {
       role: new.role,
       recipient: engineer.person.name,
@@ -87,7 +87,7 @@ const max_depth = 100
 data Delegation is Json { to: Name, minutes: Minutes, reason: Reason }
 
 fn pass_on(engineer: Engineer, edit tx: Tx, id: Int, new: Delegation) -> Attempt<Created<Request>> {
-  clock.change(edit tx, (same, turn) => {
+  clock.change(edit tx, engineer.person, (same, turn) => {
     me = engineer.person
     parent = grants.find(edit same, me, id, turn.now)
     if parent.holder != me.name { fail error.forbidden("only its holder may pass a grant on") }
@@ -159,13 +159,13 @@ fn show_request(person: Person, id: Int) -> Request {
 // ## Closing
 
 fn refuse(approver: Approver, edit tx: Tx, id: Int) -> Attempt<Request> {
-  clock.change(edit tx, (same, turn) => {
+  clock.change(edit tx, approver.person, (same, turn) => {
     close(edit same, turn, access.requests_to_decide(approver, turn), id, approver.person, :refused)
   })
 }
 
 fn withdraw(engineer: Engineer, edit tx: Tx, id: Int) -> Attempt<Request> {
-  clock.change(edit tx, (same, turn) => {
+  clock.change(edit tx, engineer.person, (same, turn) => {
     close(edit same, turn, access.own_requests(engineer, turn), id, engineer.person, :withdrawn)
   })
 }

@@ -9,10 +9,10 @@ import server/http { Attempt, Created }
 import server/owned
 import server/row_ids { Id }
 import server/verbs { Verbs }
-import ./access { Officer, Person, Shifts }
+import ./access { Account, Officer, Person, Shifts }
 import ./clock
 
-pub fn add_routes(edit router: http.Router<Text>) {
+pub fn add_routes(edit router: http.Router<Account>) {
   router.change("POST /shifts", add_shift)
   router.read("GET /shifts", list_shifts)
   router.read("GET /shifts/current", show_current_shift)
@@ -26,7 +26,7 @@ data NewShift is Json { name: Title, starts_at: Moment? = none }
 pub data Shift is Json, Row { id: Id<Shifts>, name: Text, starts_at: Moment, added_by: Text }
 
 fn add_shift(officer: Officer, edit tx: Tx, new: NewShift) -> Attempt<Created<Shift>> {
-  clock.change(edit tx, (same, turn) => {
+  clock.change(edit tx, officer.person, (same, turn) => {
     starts_at = new.starts_at else turn.now
     if starts_at < turn.now {
       fail clock.too_late("that time has passed", code: "in_the_past")
@@ -58,7 +58,7 @@ fn show_current_shift(person: Person) -> Shift {
 }
 
 fn cancel_shift(officer: Officer, edit tx: Tx, id: Int) -> Attempt<()> {
-  clock.change(edit tx, (same, turn) => {
+  clock.change(edit tx, officer.person, (same, turn) => {
     shifts = access.shifts_to_manage(officer, turn)
     shift = error.found(same.find<Shift>(shifts, id))
     if shift.starts_at <= turn.now {

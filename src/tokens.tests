@@ -1,6 +1,5 @@
 // Once the operator has been told that a token is gone, it does nothing more on any route, however
 // far its request had got.
-import error
 import keys
 import tasks
 import server/db

@@ -1,9 +1,9 @@
 #!/usr/bin/env python3
-"""Races approvals, revocations and audits across two real copies of the server on one database."""
+"""Races approvals, revocations, lock-outs and audits across two real copies of the server."""
 import threading
 from concurrent.futures import ThreadPoolExecutor
 
-from broker import approve, ask, call, hire, must, offer, open_office, serving
+from broker import OPERATOR, approve, ask, call, hire, must, offer, open_office, serving
 
 
 def post_together(calls):
@@ -54,6 +54,25 @@ def race_revocation(officer, ann, cy, approver, position):
         assert (stored["state"], stored["ends_at"]) == ("revoked", revocation["grant"]["ends_at"])
 
 
+def race_lock_out(officer, engineer, name):
+    """An approver's approvals are on their way to both copies as the operator locks them out."""
+    approver, requests = hire(name, "approver"), [ask(engineer) for _ in range(12)]
+    with ThreadPoolExecutor(1) as pool:
+        sent = pool.submit(post_together, [(approver, f"/requests/{id}/approve") for id in requests])
+        while not sent.done() and not approved_by(officer, name):
+            pass
+        must(OPERATOR, "DELETE", f"/people/{name}/token")
+        at_lock_out = approved_by(officer, name)
+        statuses = sorted(status for status, _ in sent.result())
+
+    assert statuses == [201] * at_lock_out + [401] * (12 - at_lock_out), (at_lock_out, statuses)
+
+
+def approved_by(officer, name):
+    latest = must(officer, "GET", "/grants?limit=12")["items"]
+    return sum(grant["approved_by"] == name for grant in latest)
+
+
 def holders(officer, query="", copy=0):
     status, reply = call(officer, "GET", "/roles/dba/holders" + query, copy=copy)
     assert status == 200 and "next" not in reply, reply
@@ -87,3 +106,4 @@ with serving(copies=2):
         race_circle(olga, approvers[: 2 + attempt % 7])
         race_one_request(ann, approvers)
         race_revocation(olga, ann, cy, approvers[0], attempt % 7)
+        race_lock_out(olga, ann, f"leaver{attempt}")
