@@ -1,6 +1,7 @@
 // A scene's clock starts just after 09:00 on 2027-03-01.
 import json
 import keys
+import time
 import server/scenarios { Reply, TestClient, move_clock }
 import ./scene { hire, outcome, test_keys, with_server }
 
@@ -53,5 +54,14 @@ test "changes keep their order when the clock is set back" {
     move_clock(-1h)
     expect olga.post("/shifts", `{"name":"second"}`).text_at("starts_at") != first
     expect olga.get("/shifts/current").text_at("name") == "second"
+  })
+}
+
+test "a shift in the year 10000 doesn't make the schedule unreadable" {
+  with_server(() => {
+    olga = hire("olga", "officer")
+    _ = olga.post("/shifts", `{"name":"day"}`)
+    _ = schedule(olga, "never", "9999-12-31T23:59:59-05:00")
+    expect time.parse(olga.get("/shifts").text_at("items.0.starts_at")) is not none
   })
 }
