@@ -30,7 +30,7 @@
 
 ## Other rules that a user would notice
 - Everyone shares one schedule of shifts. Nothing can be approved before the first starts, and the
-  last runs on until another is added. A shift can't start in the past.
+  last runs on until another is added. A shift can't start in the past, or after 9999 in UTC.
 - An approval counts toward circles in the shift in which it's given, and for all of that shift, even
   once its grant has ended. It counts whatever the role is. Refusing a request doesn't count.
 - When an approval is refused as a circle, the request stays pending for another approver.

@@ -7,7 +7,7 @@ import server/owned
 import server/row_ids { Id }
 import server/verbs { Verbs }
 import ./access { Account, Officer, Roles }
-import ./clock
+import ./clock { GivenTime }
 import ./grants { Grant }
 import ./names { Name }
 import ./roles { Role }
@@ -16,7 +16,7 @@ pub fn add_routes(edit router: http.Router<Account>) {
   router.read("GET /roles/:role/holders", list_holders)
 }
 
-data Question { at: Moment? = none }  // It's about now, if that's left out.
+data Question { at: GivenTime? = none }  // It's about now, if that's left out.
 Question is http.Query { null_is_none = false }
 
 // Someone who held the role by two grants has two of these.

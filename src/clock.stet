@@ -18,6 +18,11 @@ import server/row
 import server/tables
 import ./access { Person }
 
+// A time that a caller gives. Replies are in RFC 3339, which has no other years.
+pub type GivenTime = Moment
+  where -62_167_219_200_000_000 <= it.micros() < 253_402_300_800_000_000,
+    "must be in the years 0 to 9999, in UTC"
+
 type LastTurn {}
 LastTurn is tables.Shared { name = "clock" }
 

@@ -10,7 +10,7 @@ import server/owned
 import server/row_ids { Id }
 import server/verbs { Verbs }
 import ./access { Account, Officer, Person, Shifts }
-import ./clock
+import ./clock { GivenTime }
 
 pub fn add_routes(edit router: http.Router<Account>) {
   router.change("POST /shifts", add_shift)
@@ -22,7 +22,7 @@ pub fn add_routes(edit router: http.Router<Account>) {
 type Title = Text where 1 <= it.char_count() <= 100
 
 // With no `starts_at`, the shift starts now.
-data NewShift is Json { name: Title, starts_at: Moment? = none }
+data NewShift is Json { name: Title, starts_at: GivenTime? = none }
 pub data Shift is Json, Row { id: Id<Shifts>, name: Text, starts_at: Moment, added_by: Text }
 
 fn add_shift(officer: Officer, edit tx: Tx, new: NewShift) -> Attempt<Created<Shift>> {

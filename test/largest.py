@@ -27,8 +27,10 @@ def largest_fields(officer, approver):
         assert call(engineer, "POST", "/requests", dict(request, reason=reason))[0] == 400
     assert call(engineer, "GET", f"/grants/{2**63 - 1}")[0] == 404
 
-    for starts_at in ["9999-12-31T23:59:59.999999Z", "9999-12-31T23:59:59-23:59"]:
+    for starts_at in ["9999-12-31T23:59:59.999999Z", "9999-12-31T23:59:59+23:59"]:
         must(officer, "POST", "/shifts", {"name": "last", "starts_at": starts_at})
+    too_late = {"name": "last", "starts_at": "9999-12-31T23:59:59-23:59"}
+    assert call(officer, "POST", "/shifts", too_late)[0] == 400
     latest = must(officer, "GET", "/shifts?limit=1")
     assert len(must(officer, "GET", f"/shifts?after={latest['next']}")["items"]) == 2
     assert must(officer, "GET", "/roles/dba/holders?at=0000-01-01T00:00:00Z")["items"] == []
