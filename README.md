@@ -72,12 +72,13 @@ A refusal is `{error, code}`. An approval can get 409 with `own_request`, `circl
   that's sooner.
 
 It's also proved that approving makes a grant only once that decision has allowed it, and that the
-decision is given the caller's name, the change's own time, and the request and the parent that were
-looked up for it (src/approvals.stet). And an audit's chain leads from a grant with no parent down to
-the holder's, by looking up each parent in turn.
+decision is given the caller's name, the change's own time, and the request, the parent and the shift's
+earlier approvals that were looked up for it (src/approvals.stet). And an audit's chain leads from a
+grant with no parent down to the holder's, by looking up each parent in turn.
 
-The proofs stop at SQL. They don't say that a statement finds the right rows, such as a shift's
-earlier approvals, or that it saves what was decided. The next two parts cover that.
+The proofs don't say which code a refusal gets, and they stop at SQL. They don't say that a statement
+finds the right rows, such as a shift's earlier approvals, or that it saves what was decided. The next
+two parts cover that.
 
 **Checked by the database on every write** (src/database.stet), and not proved:
 - The saved approvals of a shift never form a circle, whatever their roles, even if they're saved

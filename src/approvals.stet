@@ -1,16 +1,17 @@
 // Approving a request, which is the only way that a grant is made.
 import error
+import sql
 import server/db { Tx }
 import server/http { Attempt, Created }
 import server/row
 import server/verbs { Verbs }
-import ./access { Account, Approver }
+import ./access { Account, Approvals, Approver }
 import ./circles { Link }
 import ./clock { Turn }
 import ./grants { Grant }
 import ./policy { Refusal }
 import ./requests
-import ./shifts
+import ./shifts { Shift }
 
 pub fn add_routes(edit router: http.Router<Account>) {
   router.change("POST /requests/:id/approve", approve_request)
@@ -42,7 +43,7 @@ fn grant_request(edit tx: Tx, turn: Turn, approver: Approver, id: Int) -> Grant 
       }
   }
 
-  // A child is decided on its own parent's end, and the shift is looked up by this turn's time.
+  // A child is decided on its own parent's end.
   claim before policy.decide(_, _, parent_ends_at, _, _) {
     any requests.close(_, _, _, _, _, _) returned request {
       (request.parent_id is none and parent_ends_at is none)
@@ -52,7 +53,13 @@ fn grant_request(edit tx: Tx, turn: Turn, approver: Approver, id: Int) -> Grant 
     }
   }
 
+  // The search for a circle is given all that was found for the shift at this turn's time.
   claim before shifts.shift_at(_, _, moment) { moment == turn.now }
+  claim before policy.decide(_, _, _, earlier, _) {
+    any shifts.shift_at(_, _, _) returned running {
+      any links_in(_, _, searched) returned found { running == some(searched) and earlier == found }
+    }
+  }
 
   if turn.ahead_of_database > 1m {
     // The grant's time wouldn't start to run out until the clock had caught up.
@@ -69,9 +76,7 @@ fn grant_request(edit tx: Tx, turn: Turn, approver: Approver, id: Int) -> Grant 
   if request.parent_id is some(parent_id) { parent = grants.find(edit tx, me, parent_id, turn.now) }
 
   approvals = access.approvals(approver, turn)
-  earlier = tx.all<Link>(
-    "select distinct approver, requester, recipient from {approvals} where shift_id = {shift.id}"
-  )
+  earlier = links_in(edit tx, approvals.read_only(), shift)
   link = Link { approver: me.name, requester: request.requester, recipient: request.recipient }
   permit = policy.decide(link, request.minutes, parent?.ends_at, earlier, turn.now) catch refusal {
     refuse(refusal)
@@ -90,6 +95,12 @@ fn grant_request(edit tx: Tx, turn: Turn, approver: Approver, id: Int) -> Grant 
     returning id
     """))
   grants.find(edit tx, me, grant_id, turn.now)
+}
+
+fn links_in(edit tx: Tx, approvals: sql.Rows<Approvals>, shift: Shift) -> List<Link> {
+  tx.all<Link>(
+    "select distinct approver, requester, recipient from {approvals} where shift_id = {shift.id}"
+  )
 }
 
 fn refuse(refusal: Refusal) -> never {

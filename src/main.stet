@@ -22,6 +22,9 @@ import ./shifts
 claim never uses access.grants_to_issue except [approvals.grant_request]
 claim never uses access.approvals except [approvals.grant_request]
 
+// The rows for revoking could be added to as well, with no permit, so only revoking takes those.
+claim never uses access.grants_to_revoke except [grants.revoke_grant]
+
 fn add_routes(edit router: http.Router<Account>) {
   people.add_routes(edit router)
   roles.add_routes(edit router)
