@@ -6,16 +6,25 @@
   approval, so Bo may approve Ann's grant and later be passed it, if a third person approves that.
 - **Should a circle that spans a handover be refused?** The spec says "within one shift", so it
   isn't. Ann may approve Bo just before a handover, and Bo may approve Ann just after it.
+  An officer can start a shift at any moment, and so can clear the way for a circle that was refused.
 - **Who adds people?** The spec doesn't say. Whoever hands out tokens could act as anyone, so that's
-  left to an operator with a token of their own, and not to officers.
-- **What if the database's clock is wrongly set far ahead?** Once the broker has saved that time (see
-  the last line below), every grant that expired by it stays expired, and approvals get 503 until that
-  time really comes. The broker can't tell this from a right clock that was then set back, so it takes
-  the side that gives nobody a role. There's no route to undo it.
+  left to an operator with a token of their own, and not to officers. Nothing records whose token was
+  replaced, so an audit can't tell an approver from an operator who gave themselves that token.
+- **Should locking someone out also end their grants and requests?** It doesn't. Their grants stay
+  active until they're revoked, and what they had asked for can still be approved. No route tells an
+  officer or an approver who's locked out, so the operator has to.
+- **Should requests go stale, or be limited in number?** Neither is so. One from last year can be
+  approved today, and one engineer can bury the approvers' list under requests that are kept for good.
+- **Should a grant stay active while the database's clock is behind?** It does, which is the one
+  exception to rule 1. The broker's time stands still until the clock catches up with the last time
+  that it saved (see the last line below). So if the clock is wrongly a year ahead and is then put
+  right, a one-hour grant that was active then lasts that year, unless someone revokes it. Every grant
+  that had expired stays expired, approvals get 503 for the year, and there's no route to undo that.
+  The alternative is to suspend every grant meanwhile, which may lock out whoever would mend the clock.
 
 ## Rules that must always hold
 1. Nobody gets a role unless a peer approved it, and they get just the role that was asked for, for
-   no longer than was asked.
+   no longer than was asked (but see the last open question).
 2. Within a shift, approvals never form a circle: not yourself, not two people, not more, and not
    when they arrive together.
 3. A child grant never outlives its parent.
@@ -48,8 +57,12 @@
 - Ids are counted, so an engineer can tell how many requests and grants others have made.
 - A refusal for being too late (`already_ended`, `parent_ended`, `shift_started`, `in_the_past`) is
   remembered under its `idempotency-key`. Other refusals aren't.
-- Locking someone out doesn't revoke their grants or close their requests. An officer revokes those
-  grants, and an approver refuses those requests.
+- A write that's repeated under its `idempotency-key` gets its first reply, which may say `active` of
+  a grant that has since ended. A repeated lock-out leaves a token that was issued in between.
+- A query parameter that a route doesn't know is ignored, so `/grants?holdr=cy` lists everyone's. So
+  is a body on a route that takes none, so an approver can't shorten a grant by sending `minutes`.
+- `/healthz` says that the server is up, whether or not its database is.
+- If one copy of the server freezes, changes on the others wait 3 s for each change that it had begun.
 - People and roles are never renamed, changed or deleted. A name has 1 to 64 of `a-z 0-9 . _ -`, and
   begins with a letter. A reason has up to 1,000 characters, and a role lasts at most 366 days.
 - Time is the database's. The broker saves it at each change, at an audit of a later moment, and at

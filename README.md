@@ -61,8 +61,8 @@ for or got. Times are RFC 3339, to the microsecond. A list has up to 100 `items`
 and its `next` as `after`. To page through holders, also pass the `at` of the first reply. A write
 that's repeated with the same `idempotency-key` header is done once, except for replacing a token.
 
-A refusal is `{error, code}`. An approval can get 409 with `own_request`, `circle`, `parent_ended`,
-`already_closed` or `no_shift`.
+A refusal is `{error}`, and may also have a `code`. An approval can get 409 with `own_request`,
+`circle`, `parent_ended`, `already_closed` or `no_shift`.
 
 ## How sure it is
 **Proved,** of the function that decides each approval (src/policy.stet), for any facts it's given:

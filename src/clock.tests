@@ -111,3 +111,19 @@ test "a read only takes a turn if something has fallen due since the last" {
     expect test_db.rows("select at from clock") == after
   })
 }
+
+// NOTES.md asks the owner whether this should be so.
+test "a grant that's active when the clock is set back stays so meanwhile, unless it's revoked" {
+  with_server(() => {
+    (olga, ann, bo) = (open_office(), hire("ann", "engineer"), hire("bo", "approver"))
+    move_clock(24h * 365)
+    grant_id = approve(bo, ask(ann, minutes: 60)).int_at("id")
+    set_clock_back(24h * 365)
+
+    move_clock(24h * 30)
+    expect ann.get("/grants/{grant_id}").text_at("state") == "active"
+    expect olga.get("/roles/dba/holders").int_at("items.size") == 1
+    expect revoke(olga, grant_id).status() == 200
+    expect olga.get("/roles/dba/holders").int_at("items.size") == 0
+  })
+}

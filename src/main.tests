@@ -5,7 +5,7 @@ import tasks
 import time
 import server/access_test { Customer }
 import server/request_search
-import server/scenarios { TestClient, checkpoint, move_clock }
+import server/scenarios { TestClient, checkpoint, move_clock, set_peer }
 import server/test_db
 import ./scene {
   approve, ask, delegate, hire, offer, open_office, operator, outcome, revoke, test_keys,
@@ -186,6 +186,14 @@ test "whatever fails, a revocation is all or nothing, and a retry doesn't grant 
     expect olga.get("/grants").int_at("items.size") == 3
     ended = olga.get("/grants?state=revoked").int_at("items.size")
     expect ended == 2 or (ended == 0 and revoked.end is not :status(200))
+  })
+}
+
+test "the health check answers without the database, and a signed-in route doesn't" {
+  with_server(() => {
+    olga = open_office()
+    set_peer("sql", :down)
+    expect olga.get("/healthz").status() == 200 and olga.get("/grants").status() == 503
   })
 }
 
