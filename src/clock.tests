@@ -1,8 +1,11 @@
 // The broker's time never goes back, whatever the database's clock does.
 import keys
+import time
 import server/scenarios { TestClient, kill, move_clock, start }
 import server/test_db
-import ./scene { approve, ask, hire, offer, open_office, outcome, revoke, test_keys, with_server }
+import ./scene {
+  approve, ask, hire, offer, open_office, outcome, revoke, set_clock, test_keys, with_server,
+}
 
 with scenarios
 with Keys, keys.KeyChecks = test_keys()
@@ -112,18 +115,52 @@ test "a read only takes a turn if something has fallen due since the last" {
   })
 }
 
-// NOTES.md asks the owner whether this should be so.
-test "a grant that's active when the clock is set back stays so meanwhile, unless it's revoked" {
+// ## Suspension
+
+test "a grant that was made by a clock a year ahead is suspended once that's put right" {
   with_server(() => {
     (olga, ann, bo) = (open_office(), hire("ann", "engineer"), hire("bo", "approver"))
+    _ = hire("cy", "engineer")
     move_clock(24h * 365)
-    grant_id = approve(bo, ask(ann, minutes: 60)).int_at("id")
+    made = approve(bo, ask(ann, minutes: 60))
     set_clock_back(24h * 365)
-
     move_clock(24h * 30)
-    expect ann.get("/grants/{grant_id}").text_at("state") == "active"
-    expect olga.get("/roles/dba/holders").int_at("items.size") == 1
-    expect revoke(olga, grant_id).status() == 200
-    expect olga.get("/roles/dba/holders").int_at("items.size") == 0
+
+    suspended = made.body.replace(`"active"`, `"suspended"`)
+    expect ann.get("/grants/1").body == suspended
+    expect olga.get("/grants?state=active").json_at("items") == "[]"
+    expect olga.get("/grants?state=suspended").json_at("items") == "[{suspended}]"
+    expect outcome(offer(ann, 1, "cy")) == "503 clock_set_back"
+    expect outcome(olga.get("/roles/dba/holders")) == "503 clock_set_back"
+
+    audit = olga.get("/roles/dba/holders?at={made.text_at("starts_at")}")
+    expect audit.text_at("items.0.holder") == "ann"
+      and audit.json_at("items.0.chain.0") == suspended
+    expect revoke(olga, 1).status() == 200 and ann.get("/grants/1").text_at("state") == "revoked"
+  })
+}
+
+fn today_at(clock_time: Str) -> Moment {
+  time.parse("2027-03-01T{clock_time}Z") else panic("that isn't a time")
+}
+
+test "a suspended grant is active again once the clock is within a minute, and ends on time" {
+  with_server(() => {
+    (olga, ann, bo) = (open_office(), hire("ann", "engineer"), hire("bo", "approver"))
+    request_id = ask(ann, minutes: 60)
+    set_clock(today_at("12:00:00"))
+    made = approve(bo, request_id)
+    set_clock(today_at("12:10:00"))
+    expect olga.get("/roles/dba/holders").text_at("items.0.holder") == "ann"
+    set_clock(today_at("12:00:00"))
+
+    set_clock(today_at("12:05:00"))
+    expect ann.get("/grants/1").text_at("state") == "suspended"
+    set_clock(today_at("12:09:30"))
+    expect ann.get("/grants/1").body == made.body
+    expect olga.get("/roles/dba/holders").text_at("items.0.holder") == "ann"
+    set_clock(today_at("13:01:00"))
+    expect ann.get("/grants/1").body == made.body.replace(`"active"`, `"expired"`)
+    expect made.text_at("ends_at").starts_with("2027-03-01T13:00:00")
   })
 }

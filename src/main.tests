@@ -8,7 +8,7 @@ import server/request_search
 import server/scenarios { TestClient, checkpoint, move_clock, set_peer }
 import server/test_db
 import ./scene {
-  approve, ask, delegate, hire, offer, open_office, operator, outcome, revoke, test_keys,
+  approve, ask, delegate, hire, offer, open_office, operator, outcome, revoke, set_clock, test_keys,
   with_server,
 }
 
@@ -165,8 +165,6 @@ test "the service agrees with a plain model, about each approval, the present an
     }
   })
 }
-
-fn set_clock(to: Moment) { move_clock(to - Moment.from_ms(checkpoint().at)) }
 
 // ## Faults
 

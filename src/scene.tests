@@ -4,7 +4,7 @@ import json
 import keys { FakeKeys }
 import time
 import server/db { Schema }
-import server/scenarios { Reply, TestClient, as_user }
+import server/scenarios { Reply, TestClient, as_user, checkpoint, move_clock }
 import server/test_db
 import ./database
 import ./main
@@ -75,3 +75,5 @@ pub fn outcome(reply: Reply) -> Text {
 pub fn moment_at(reply: Reply, path: Str) -> Moment {
   time.parse(reply.text_at(path)) else panic("that field isn't a time")
 }
+
+pub fn set_clock(to: Moment) { move_clock(to - Moment.from_ms(checkpoint().at)) }
