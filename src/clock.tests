@@ -1,10 +1,12 @@
 // The broker's time never goes back, whatever the database's clock does.
 import keys
+import random
 import time
-import server/scenarios { TestClient, kill, move_clock, start }
+import server/scenarios { TestClient, checkpoint, kill, move_clock, served_routes, start }
 import server/test_db
 import ./scene {
-  approve, ask, hire, offer, open_office, outcome, revoke, set_clock, test_keys, with_server,
+  approve, ask, hire, moment_at, offer, open_office, outcome, revoke, set_clock, test_keys,
+  with_server,
 }
 
 with scenarios
@@ -162,5 +164,83 @@ test "a suspended grant is active again once the clock is within a minute, and e
     set_clock(today_at("13:01:00"))
     expect ann.get("/grants/1").body == made.body.replace(`"active"`, `"expired"`)
     expect made.text_at("ends_at").starts_with("2027-03-01T13:00:00")
+  })
+}
+
+fn saved_time() -> Moment {
+  rows = test_db.rows("select (extract(epoch from at) * 1000)::bigint from clock")
+  Moment.from_ms(rows[0][0]?.to_int() else panic("the clock has a time"))
+}
+
+// Checks every route that reads, so a new one is covered. Returns whether a grant is suspended.
+fn check_what_is_held(olga: TestClient) -> Bool {
+  (clock_time, listed) = (Moment.from_ms(checkpoint().at), olga.get("/grants"))
+  saved = saved_time()
+  is_set_back = saved - clock_time > 1m
+  for i in 0..listed.int_at("items.size") {
+    (state, end) = (listed.text_at("items.{i}.state"), moment_at(listed, "items.{i}.ends_at"))
+    if listed.json_at("items.{i}.revoked_by") != "null" {
+      expect state == "revoked"
+    } else if end <= max(saved, clock_time) {
+      expect state == "expired"
+    } else {
+      expect state == if is_set_back { "suspended" } else { "active" }
+    }
+
+    // The harm, whatever was saved: nobody holds a role over a minute outside its own times.
+    start = moment_at(listed, "items.{i}.starts_at")
+    expect state != "active" or start - 1m <= clock_time < end
+  }
+
+  newest = listed.text_at("items.0.id")
+  paths = served_routes()
+    .filter(route => route.0 == "GET")
+    .map(route => route.1.replace(":id", newest).replace(":role", "dba"))
+  past = "/roles/dba/holders?at={listed.text_at("items.0.starts_at")}"
+  for path in paths + [past] {
+    reply = olga.get(path)
+    is_refused = is_set_back and path == "/roles/dba/holders"
+    expect outcome(reply) == if is_refused { "503 clock_set_back" } else { "200" }
+    expect not (is_set_back and reply.body.contains(`"active"`))
+  }
+
+  listed.body.contains(`"suspended"`)
+}
+
+// Where the clock is put, from the broker's saved time.
+const clock_errors: List<Duration> = [-24h * 365, -2h, -61s, -59s, 0s, 7m, 50m, 24h * 365]
+
+test "however the clock is moved, no route says that a role is held while it's far behind" {
+  set_time_limit(120s)
+  var rng = random.new(each(1..=4))
+  with_server(() => {
+    (olga, ann, bo) = (open_office(), hire("ann", "engineer"), hire("bo", "approver"))
+    _ = hire("cy", "engineer")
+    var root = approve(bo, ask(ann)).int_at("id"), suspensions = 0
+    for _ in 0..30 {
+      set_clock(saved_time() + clock_errors[rng.below(clock_errors.size)])
+      if check_what_is_held(olga) { suspensions += 1 }
+
+      state = olga.get("/grants/{root}").text_at("state")
+      match rng.below(4) {
+        0..=1 => {
+          made = approve(bo, ask(ann, minutes: 1 + rng.below(120)))
+          if made.status() == 201 { root = made.int_at("id") }
+        }
+        2 => {
+          offered = offer(ann, root, "cy")
+          expect outcome(offered) == match state {
+            "active" => "201"
+            "suspended" => "503 clock_set_back"
+            else => "409 parent_ended"
+          }
+
+          if state == "active" { expect approve(bo, offered.int_at("id")).status() == 201 }
+        }
+        else => expect (revoke(olga, root).status() == 200) == (state is "active" | "suspended")
+      }
+    }
+
+    expect suspensions > 0
   })
 }
