@@ -15,16 +15,10 @@
   officer or an approver who's locked out, so the operator has to.
 - **Should requests go stale, or be limited in number?** Neither is so. One from last year can be
   approved today, and one engineer can bury the approvers' list under requests that are kept for good.
-- **Should a grant stay active while the database's clock is behind?** It does, which is the one
-  exception to rule 1. The broker's time stands still until the clock catches up with the last time
-  that it saved (see the last line below). So if the clock is wrongly a year ahead and is then put
-  right, a one-hour grant that was active then lasts that year, unless someone revokes it. Every grant
-  that had expired stays expired, approvals get 503 for the year, and there's no route to undo that.
-  The alternative is to suspend every grant meanwhile, which may lock out whoever would mend the clock.
 
 ## Rules that must always hold
 1. Nobody gets a role unless a peer approved it, and they get just the role that was asked for, for
-   no longer than was asked (but see the last open question).
+   no longer than was asked.
 2. Within a shift, approvals never form a circle: not yourself, not two people, not more, and not
    when they arrive together.
 3. A child grant never outlives its parent.
@@ -36,6 +30,8 @@
    started, that stays so, whatever the database's clock does.
 8. Once the operator has been told that a token is removed or replaced, it changes nothing more,
    however far its request had got. Only a read that had already arrived in full can still be answered.
+9. While the broker can tell that its clock is over a minute behind, no new reply says that a role is
+   held now.
 
 ## Other rules that a user would notice
 - Everyone shares one schedule of shifts. Nothing can be approved before the first starts, and the
@@ -58,7 +54,8 @@
 - A refusal for being too late (`already_ended`, `parent_ended`, `shift_started`, `in_the_past`) is
   remembered under its `idempotency-key`. Other refusals aren't.
 - A write that's repeated under its `idempotency-key` gets its first reply, which may say `active` of
-  a grant that has since ended. A repeated lock-out leaves a token that was issued in between.
+  a grant that has since ended or been suspended. A repeated lock-out leaves a token that was issued
+  in between.
 - A query parameter that a route doesn't know is ignored, so `/grants?holdr=cy` lists everyone's. So
   is a body on a route that takes none, so an approver can't shorten a grant by sending `minutes`.
 - `/healthz` says that the server is up, whether or not its database is.
@@ -67,6 +64,5 @@
   begins with a letter. A reason has up to 1,000 characters, and a role lasts at most 366 days.
 - Time is the database's. The broker saves it at each change, at an audit of a later moment, and at
   the first read after a grant expires or a shift starts, which then waits its turn as a change does.
-  If the database's clock is set back, the broker's time stands still at the last that it saved until
-  that catches up, and approvals get 503 while it's over a minute behind. Time that passed with
-  nothing saved isn't remembered, so an expiry that nobody was there to see can be undone.
+- While the clock is set back, a grant that had ended still gets `parent_ended` or `already_ended`, an
+  unknown role still gets 404, and an offer of a suspended grant stays `pending`.

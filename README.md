@@ -51,7 +51,7 @@ who may also approve) or an `officer`. The operator is whoever has OPERATOR_TOKE
 | `POST /requests/:id/refuse` | approver | |
 | `POST /requests/:id/withdraw` | its requester | |
 | `GET /requests?state=`, `/requests/:id` | any person | `pending`, `approved`, `refused`, `withdrawn` or `lapsed` |
-| `GET /grants?holder=&role=&state=`, `/grants/:id` | any person | `active`, `expired` or `revoked` |
+| `GET /grants?holder=&role=&state=`, `/grants/:id` | any person | `active`, `suspended`, `expired` or `revoked`. Only an `active` grant is held |
 | `POST /grants/:id/revoke` | an officer, or whoever holds, passed on or approved it | Ends it and its descendants |
 | `GET /roles/:role/holders?at=` | officer | Who held it then, or now, each with the `chain` of grants from the first down to theirs |
 | `GET /healthz` | anyone | |
@@ -63,6 +63,34 @@ that's repeated with the same `idempotency-key` header is done once, except for 
 
 A refusal is `{error}`, and may also have a `code`. An approval can get 409 with `own_request`,
 `circle`, `parent_ended`, `already_closed` or `no_shift`.
+
+## If the database's clock is wrong
+The broker takes its time from the database, and saves it as it goes. That saved time never goes back,
+so if the clock is set back, it stands still until the clock catches up. While the clock is over a
+minute behind it:
+- Every grant that hasn't ended is `suspended`. Its times don't change, and it can be revoked.
+- Approving, passing a grant on and asking for a role's holders with no `at` get 503 `clock_set_back`.
+  An audit with `at` still works.
+
+Once the clock is within a minute, those grants are `active` again until their ends.
+
+**Whoever mends the clock needs a way in without the broker,** since nobody holds a role meanwhile.
+
+The broker has no other clock to compare with, so these limits remain:
+- A clock that's behind by a minute or less suspends nothing, so a grant can gain that minute each time.
+- Time that passed with nothing saved isn't remembered. If the clock is set back into such a stretch,
+  a grant gains that much, and an expiry that nobody was there to see can be undone.
+- A clock that has stopped or runs slow isn't noticed, and grants last longer by it.
+- Nor is a clock that's ahead, until it's put right. It ends grants early, for good, and whatever
+  happens meanwhile keeps its wrong date.
+
+**After a large error,** such as a clock that was a year ahead, no route moves the saved time back,
+because that would rewrite history. `select at from clock` shows it. The operator can:
+- Wait for the clock to catch up. Have an officer revoke what `GET /grants?state=suspended` lists, or
+  those grants become active then.
+- Move to a new database, or to a backup from before the error, and keep the old one for audits. A
+  backup lacks the revocations, lock-outs and new tokens that came after it, so repeat those first.
+- Put the clock forward again, as a stopgap. The broker then works at once, but with wrong dates.
 
 ## How sure it is
 **Proved,** of the function that decides each approval (src/policy.stet), for any facts it's given:
@@ -98,6 +126,7 @@ circles, shifts, dates, limits and kinds of people came later, and didn't look a
 - Approvals and revocations that arrive together take turns (src/clock.stet), and an audit's answer
   is final even while they do: in simulation, and across two real copies of the server.
 - What a read or a refusal has shown to be over stays over when the database's clock is set back.
+  While that's over a minute behind, no route says that a role is held now.
 - Which approvals are accepted, who holds a role now, and which grants a revocation ends and an audit
   finds, against a plain model.
 - Who may call each route, the operator's included, and what they may see and change. An engineer who's

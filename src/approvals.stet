@@ -61,10 +61,8 @@ fn grant_request(edit tx: Tx, turn: Turn, approver: Approver, id: Int) -> Grant 
     }
   }
 
-  if turn.ahead_of_database > 1m {
-    // The grant's time wouldn't start to run out until the clock had caught up.
-    fail error.unavailable("the database's clock has been set back", code: "clock_set_back")
-  }
+  // The grant's time wouldn't start to run out until the clock had caught up.
+  if turn.is_set_back { fail clock.set_back() }
 
   me = approver.person
   request =
@@ -73,7 +71,9 @@ fn grant_request(edit tx: Tx, turn: Turn, approver: Approver, id: Int) -> Grant 
     else fail error.conflict("the first shift hasn't started", code: "no_shift")
 
   var parent: Grant? = none
-  if request.parent_id is some(parent_id) { parent = grants.find(edit tx, me, parent_id, turn.now) }
+  if request.parent_id is some(parent_id) {
+    parent = grants.find(edit tx, me, parent_id, turn.present())
+  }
 
   approvals = access.approvals(approver, turn)
   earlier = links_in(edit tx, approvals.read_only(), shift)
@@ -94,7 +94,7 @@ fn grant_request(edit tx: Tx, turn: Turn, approver: Approver, id: Int) -> Grant 
       {permit.link.requester}, {permit.link.approver}, {permit.starts_at}, {permit.expires_at})
     returning id
     """))
-  grants.find(edit tx, me, grant_id, turn.now)
+  grants.find(edit tx, me, grant_id, turn.present())
 }
 
 fn links_in(edit tx: Tx, approvals: sql.Rows<Approvals>, shift: Shift) -> List<Link> {

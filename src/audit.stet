@@ -7,7 +7,7 @@ import server/owned
 import server/row_ids { Id }
 import server/verbs { Verbs }
 import ./access { Account, Officer, Roles }
-import ./clock { GivenTime }
+import ./clock { GivenTime, Present }
 import ./grants { Grant }
 import ./names { Name }
 import ./roles { Role }
@@ -32,7 +32,7 @@ fn list_holders(
   paging: owned.Wanted<100>,
 ) -> Answer {
   clock.read_settled(question.at, (tx, now) => {
-    holders_at(edit tx, officer, role, question.at else now, now, paging.page())
+    holders_at(edit tx, officer, role, question.at, now, paging.page())
   })
 }
 
@@ -40,12 +40,15 @@ fn holders_at(
   edit tx: Tx,
   officer: Officer,
   role: Name,
-  at: Moment,
-  now: Moment,
+  asked_about: Moment?,
+  now: Present,
   wanted: db.PageRequest,
 ) -> Answer {
   _ = error.found(tx.find<Role>(access.roles(officer.person), Id<Roles>(role)))
-  if at > now {
+  if asked_about is none and now.is_set_back { fail clock.set_back() }
+
+  at = asked_about else now.at
+  if at > now.at {
     fail error.bad_request("that moment hasn't come yet", code: "in_the_future")
   }
 

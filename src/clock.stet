@@ -26,11 +26,22 @@ pub type GivenTime = Moment
 type LastTurn {}
 LastTurn is tables.Shared { name = "clock" }
 
-// Shows that this transaction has the lock. `now` is later than that of every earlier turn.
-// If the database's clock has been set back, `now` all but stands still until that catches up.
-pub check Turn { pub now: Moment, pub ahead_of_database: Duration }
+// The broker's time. If the database's clock has been set back, `at` all but stands still until
+// that catches up, so no grant runs out. While it's over a minute behind, nobody holds a role.
+pub check Present { pub at: Moment, pub is_set_back: Bool }
 
 data Times is sql.Row { at: Moment, database_time: Moment }
+
+fn Times.present(self) -> Present { Present { at: @at, is_set_back: @at - @database_time > 1m } }
+
+pub fn set_back() -> error.Error {
+  error.unavailable("the database's clock has been set back", code: "clock_set_back")
+}
+
+// Shows that this transaction has the lock. `now` is later than that of every earlier turn.
+pub check Turn { pub now: Moment, pub is_set_back: Bool }
+
+pub fn Turn.present(self) -> Present { Present { at: @now, is_set_back: @is_set_back } }
 
 // This relies on read committed, where a later statement sees what was saved during the wait.
 fn take_turn(edit tx: Tx) -> Turn {
@@ -39,7 +50,7 @@ fn take_turn(edit tx: Tx) -> Turn {
     update {LastTurn.rows()} set at = greatest(at + interval '1 microsecond', clock_timestamp())
     returning at, clock_timestamp() as database_time
     """))
-  Turn { now: times.at, ahead_of_database: times.at - times.database_time }
+  Turn { now: times.at, is_set_back: times.present().is_set_back }
 }
 
 // A refusal that tells the caller that some moment has passed, such as a grant's end.
@@ -65,22 +76,22 @@ pub fn change<R: Owned>(
   :passed(made)
 }
 
-data Saved is sql.Row { at: Moment, is_behind: Bool }
+data Saved is sql.Row { times: Times, has_fallen_due: Bool }
 
 // The time of the last turn that was saved, and whether anything has fallen due since.
 fn saved(edit tx: Tx) -> Saved {
   row.required(tx.one<Saved>("""
-    select at, coalesce(
+    select at, clock_timestamp() as database_time, coalesce(
       clock_timestamp() >= least(
         (select min(due.at) from {access.expiries()} due where due.at > clock.at),
         (select min(due.at) from {access.handovers()} due where due.at > clock.at)),
-      false) as is_behind
+      false) as has_fallen_due
     from {LastTurn.rows()}
     """))
 }
 
 // A read's work. It's given a snapshot, and the time of the last turn in that.
-type Look<R: Any> = readonly fn(edit Tx, Moment) -> R fails error.Error allowing serving.Reads
+type Look<R: Any> = readonly fn(edit Tx, Present) -> R fails error.Error allowing serving.Reads
 
 // Reads the present. The last turn's time is as good as that until a grant expires or a shift
 // starts, and only then is a turn taken first. So most reads save nothing and wait for nobody.
@@ -93,7 +104,8 @@ pub fn read_settled<R: Owned>(moment: Moment?, look: Look<R>) -> R {
   if moment is some(wanted) {
     answer: R? = db.snapshot(tx => {
       last = saved(edit tx)
-      if last.is_behind or last.at < wanted { none } else { some(look(edit tx, last.at)) }
+      if last.has_fallen_due or last.times.at < wanted { return none }
+      some(look(edit tx, last.times.present()))
     })
 
     if take answer is some(found) { return found }
@@ -103,6 +115,6 @@ pub fn read_settled<R: Owned>(moment: Moment?, look: Look<R>) -> R {
   _ = db.beside_the_request(() => db.transaction(tx => take_turn(edit tx)))
   db.snapshot(tx => {
     last = saved(edit tx)
-    look(edit tx, last.at)
+    look(edit tx, last.times.present())
   })
 }

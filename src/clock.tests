@@ -34,7 +34,8 @@ fn expect_still_expired(olga: TestClient, ann: TestClient, bo: TestClient) {
   expect ann.get("/grants/1").text_at("state") == "expired"
   expect ann.get("/grants?state=active").int_at("items.size") == 0
   expect ann.get("/requests/2").text_at("state") == "lapsed"
-  expect olga.get("/roles/dba/holders").int_at("items.size") == 0
+  expect outcome(olga.get("/roles/dba/holders")) == "503 clock_set_back"
+  expect olga.get("/roles/dba/holders?at={time.format(saved_time())}").int_at("items.size") == 0
   expect outcome(offer(ann, 1, "cy")) == "409 parent_ended"
   expect approve(bo, 2).status() == 503
 }

@@ -8,7 +8,7 @@ import server/owned
 import server/row_ids { Id }
 import server/verbs { Verbs }
 import ./access { Account, Grants, Person }
-import ./clock
+import ./clock { Present }
 import ./names { Name }
 
 pub fn add_routes(edit router: http.Router<Account>) {
@@ -17,9 +17,12 @@ pub fn add_routes(edit router: http.Router<Account>) {
   router.change("POST /grants/:id/revoke", revoke_grant)
 }
 
-pub type State = active | expired | revoked
+// A grant that hasn't ended is suspended while the database's clock is set back.
+pub type State = active | suspended | expired | revoked
 pub State is Json
 pub State is Row
+
+pub fn State.has_ended(self) -> Bool { self is :expired | :revoked }
 
 pub data Grant is Row {
   id: Id<Grants>,
@@ -41,17 +44,17 @@ pub data Grant is Row {
 pub Grant is Json { writes_null = true }
 
 // Adds the state that each grant has now. One has ended at the very moment of its end.
-pub fn with_state(grants: sql.Rows<Grants>, now: Moment) -> sql.Rows<Grant> {
+pub fn with_state(grants: sql.Rows<Grants>, now: Present) -> sql.Rows<Grant> {
   """
     select *,
-      case when revoked_at is not null then 'revoked' when ends_at <= {now} then 'expired'
-        else 'active' end as state
+      case when revoked_at is not null then 'revoked' when ends_at <= {now.at} then 'expired'
+        when {now.is_set_back} then 'suspended' else 'active' end as state
     from {grants}
     """
 }
 
 // Fails with 404 unless the person may see it.
-pub fn find(edit tx: Tx, person: Person, id: Int, now: Moment) -> Grant {
+pub fn find(edit tx: Tx, person: Person, id: Int, now: Present) -> Grant {
   error.found(tx.find<Grant>(with_state(access.visible_grants(person), now), Id<Grants>(id)))
 }
 
@@ -80,7 +83,7 @@ data Revocation is Json { grant: Grant, descendants_ended: Int }
 // it afterward, and finds that its parent has ended.
 fn revoke_grant(person: Person, edit tx: Tx, id: Int) -> Attempt<Revocation> {
   clock.change(edit tx, person, (same, turn) => {
-    if find(edit same, person, id, turn.now).state != :active {
+    if find(edit same, person, id, turn.present()).state.has_ended() {
       fail clock.too_late("that grant has already ended", code: "already_ended")
     }
 
@@ -92,6 +95,6 @@ fn revoke_grant(person: Person, edit tx: Tx, id: Int) -> Attempt<Revocation> {
       fail error.forbidden("only an officer or a party to a grant may revoke it")
     }
 
-    Revocation { grant: find(edit same, person, id, turn.now), descendants_ended: ended - 1 }
+    Revocation { grant: find(edit same, person, id, turn.present()), descendants_ended: ended - 1 }
   })
 }

@@ -89,9 +89,10 @@ data Delegation is Json { to: Name, minutes: Minutes, reason: Reason }
 fn pass_on(engineer: Engineer, edit tx: Tx, id: Int, new: Delegation) -> Attempt<Created<Request>> {
   clock.change(edit tx, engineer.person, (same, turn) => {
     me = engineer.person
-    parent = grants.find(edit same, me, id, turn.now)
+    parent = grants.find(edit same, me, id, turn.present())
     if parent.holder != me.name { fail error.forbidden("only its holder may pass a grant on") }
-    if parent.state != :active { fail parent_ended() }
+    if parent.state.has_ended() { fail parent_ended() }
+    if parent.state == :suspended { fail clock.set_back() }
     if parent.depth >= max_depth {
       fail error.conflict("that has been passed on {max_depth} times", code: "chain_too_long")
     }
@@ -145,7 +146,7 @@ fn list_requests(person: Person, filter: Filter, paging: owned.Wanted<100>) -> P
   }
 
   clock.read((tx, now) => {
-    var rows = as_of(stored, now)
+    var rows = as_of(stored, now.at)
     if filter.state is some(state) { rows = rows.where("state = {state}") }
     tx.page<Request>(rows, "id desc", paging.page())
   })
@@ -153,7 +154,7 @@ fn list_requests(person: Person, filter: Filter, paging: owned.Wanted<100>) -> P
 
 fn show_request(person: Person, id: Int) -> Request {
   requests = access.visible_requests(person)
-  error.found(clock.read((tx, now) => tx.find<Request>(as_of(requests, now), id)))
+  error.found(clock.read((tx, now) => tx.find<Request>(as_of(requests, now.at), id)))
 }
 
 // ## Closing

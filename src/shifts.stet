@@ -54,7 +54,7 @@ pub fn shift_at(edit tx: Tx, person: Person, moment: Moment) -> Shift? {
 }
 
 fn show_current_shift(person: Person) -> Shift {
-  error.found(clock.read((tx, now) => shift_at(edit tx, person, now)))
+  error.found(clock.read((tx, now) => shift_at(edit tx, person, now.at)))
 }
 
 fn cancel_shift(officer: Officer, edit tx: Tx, id: Int) -> Attempt<()> {
