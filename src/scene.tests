@@ -31,8 +31,12 @@ pub fn register(name: Str, kind: Str) -> Reply {
 // Adds a person, and returns a client that's signed in as them.
 pub fn hire(name: Str, kind: Str) -> TestClient {
   expect register(name, kind).status() == 201
-  with_token(name, operator().post("/people/{name}/token", "").text_at("token"))
+  with_token(name, new_token(name))
 }
+
+pub fn lock_out(name: Str) -> Reply { operator().delete("/people/{name}/token") }
+
+pub fn new_token(name: Str) -> Text { operator().post("/people/{name}/token", "").text_at("token") }
 
 // Adds the role "dba", which lasts up to 8 hours, and starts a shift. Returns the officer who did.
 pub fn open_office() -> TestClient {

@@ -6,7 +6,8 @@ import server/db
 import server/scenarios { Reply, served_routes, write }
 import server/test_db
 import ./scene {
-  approve, ask, hire, open_office, operator, register, test_keys, with_server, with_token,
+  approve, ask, hire, lock_out, new_token, open_office, register, test_keys, with_server,
+  with_token,
 }
 
 with scenarios
@@ -49,13 +50,11 @@ fn for_each_call(check: fn(Call)) {
   })
 }
 
-fn new_token(name: Str) -> Text { operator().post("/people/{name}/token", "").text_at("token") }
-
 type Way = removed | replaced
 
 fn end_token(name: Str, way: Way) {
   match way {
-    :removed => expect operator().delete("/people/{name}/token").status() == 204
+    :removed => expect lock_out(name).status() == 204
     :replaced => _ = new_token(name)
   }
 }

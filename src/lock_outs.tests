@@ -1,0 +1,89 @@
+// Someone who's locked out loses their roles and their requests, and gains no more.
+import keys
+import time
+import server/scenarios { Reply, TestClient }
+import ./scene {
+  approve, ask, delegate, hire, lock_out, moment_at, new_token, offer, open_office, outcome,
+  test_keys, with_server,
+}
+
+with scenarios
+with Keys, keys.KeyChecks = test_keys()
+
+data Office { olga: TestClient, bo: TestClient, ann: TestClient, cy: TestClient, di: TestClient }
+
+fn hire_everyone() -> Office {
+  Office {
+    olga: open_office(),
+    bo: hire("bo", "approver"),
+    ann: hire("ann", "engineer"),
+    cy: hire("cy", "engineer"),
+    di: hire("di", "engineer"),
+  }
+}
+
+// One field of each item in a list, as in "pending withdrawn".
+fn column(list: Reply, field: Str) -> Text {
+  List
+    .filled_by(list.int_at("items.size"), i => list.json_at("items.{i}.{field}").replace(`"`, ""))
+    .join(" ")
+}
+
+fn holders_at(olga: TestClient, at: Moment) -> Text {
+  column(olga.get("/roles/dba/holders?at={time.format(at)}"), "holder")
+}
+
+test "a lock-out revokes the person's grants and their descendants at one moment, and no others" {
+  with_server(() => {
+    Office { olga, bo, ann, cy, .. } = hire_everyone()
+    first = approve(bo, ask(ann)).int_at("id")
+    _ = delegate(cy, delegate(ann, first, "cy", bo), "ann", bo)
+    _ = approve(bo, ask(cy))
+    expect lock_out("ann").status() == 204
+
+    grants = olga.get("/grants")
+    expect column(grants, "id") == "4 3 2 1"
+    expect column(grants, "state") == "active revoked revoked revoked"
+    expect column(grants, "revoked_by") == "null (operator) (operator) (operator)"
+    expect column(grants, "revoked_with") == "null 1 1 1"
+    end = moment_at(grants, "items.1.ends_at")
+    for i in [2, 3] { expect moment_at(grants, "items.{i}.ends_at") == end }
+    expect holders_at(olga, end - 1us) == "ann cy ann cy" and holders_at(olga, end) == "cy"
+  })
+}
+
+test "a lock-out withdraws the requests that the person made or would gain by, for good" {
+  with_server(() => {
+    Office { olga, bo, ann, cy, di } = hire_everyone()
+    held = approve(bo, ask(cy)).int_at("id")
+    ended = [ask(ann), offer(cy, held, "ann").int_at("id")]
+    _ = ask(di)
+    expect lock_out("ann").status() == 204
+
+    requests = olga.get("/requests")
+    expect column(requests, "state") == "pending withdrawn withdrawn approved"
+    expect column(requests, "closed_by") == "null (operator) (operator) bo"
+    for id in ended { expect outcome(approve(bo, id)) == "409 already_closed" }
+    expect column(olga.get("/grants"), "state") == "active"
+
+    people = olga.get("/people")
+    expect column(people, "name") == "ann bo cy di olga"
+    expect column(people, "locked_out") == "true false false false false"
+    expect outcome(offer(cy, held, "ann")) == "409 locked_out"
+
+    _ = new_token("ann")
+    expect olga.get("/requests").body == requests.body
+    expect offer(cy, held, "ann").status() == 201
+  })
+}
+
+test "a lock-out leaves the grants that the person only approved, and a new token ends nothing" {
+  with_server(() => {
+    Office { olga, bo, ann, di, .. } = hire_everyone()
+    _ = (approve(hire("eve", "approver"), ask(di)), approve(bo, ask(ann)), ask(ann))
+    expect lock_out("eve").status() == 204
+    _ = new_token("ann")
+    expect column(olga.get("/grants"), "state") == "active active"
+    expect column(olga.get("/requests"), "state") == "pending approved approved"
+  })
+}
