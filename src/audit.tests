@@ -3,7 +3,8 @@ import tasks
 import time
 import server/scenarios { Reply, TestClient, move_clock }
 import ./scene {
-  approve, ask, delegate, hire, moment_at, open_office, outcome, revoke, test_keys, with_server,
+  approve, ask, delegate, hire, lock_out, moment_at, open_office, outcome, revoke, test_keys,
+  with_server,
 }
 
 with scenarios
@@ -73,19 +74,23 @@ test "only an officer asks, and a mistaken question isn't answered with nobody" 
   })
 }
 
-test "an answer about now is final, even if a grant was being approved or revoked" {
-  is_revoking = each(false, true)
+test "an answer about now is final, even during an approval, a revocation or a lock-out" {
+  status = each(201, 200, 204)
   with_server(() => {
     (olga, ann, bo) = (open_office(), hire("ann", "engineer"), hire("bo", "approver"))
     (grant_id, request_id) = (approve(bo, ask(ann)).int_at("id"), ask(ann))
     (changed, answers) = simulate(only: [], () => {
       tasks.all(
-        () => if is_revoking { revoke(olga, grant_id) } else { approve(bo, request_id) },
+        () => match status {
+          201 => approve(bo, request_id)
+          200 => revoke(olga, grant_id)
+          else => lock_out("ann")
+        },
         () => List.filled_by(3, _ => olga.get("/roles/dba/holders")),
       )
     })
 
-    expect changed.status() == if is_revoking { 200 } else { 201 }
+    expect changed.status() == status
     for answer in answers {
       expect chains_at(olga, moment_at(answer, "at")) == chains(answer)
     }

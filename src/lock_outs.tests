@@ -1,5 +1,6 @@
 // Someone who's locked out loses their roles and their requests, and gains no more.
 import keys
+import tasks
 import time
 import server/scenarios { Reply, TestClient }
 import ./scene {
@@ -85,5 +86,41 @@ test "a lock-out leaves the grants that the person only approved, and a new toke
     _ = new_token("ann")
     expect column(olga.get("/grants"), "state") == "active active"
     expect column(olga.get("/requests"), "state") == "pending approved approved"
+  })
+}
+
+test "an approval that's on its way as either side is locked out leaves no grant behind" {
+  leaver = each("ann", "cy")
+  with_server(() => {
+    Office { olga, bo, ann, .. } = hire_everyone()
+    offered = offer(ann, approve(bo, ask(ann)).int_at("id"), "cy").int_at("id")
+    (approved, locked) =
+      simulate(only: [], () => tasks.all(() => approve(bo, offered), () => lock_out(leaver)))
+
+    expect locked.status() == 204
+    (states, parent) =
+      (column(olga.get("/grants"), "state"), if leaver == "ann" { "revoked" } else { "active" })
+    if approved.status() == 201 {
+      expect states == "revoked {parent}"
+    } else {
+      expect outcome(approved) == "409 already_closed" and states == parent
+    }
+  })
+}
+
+test "whatever fails, a lock-out is all or nothing" {
+  set_time_limit(120s)
+  with_server(() => {
+    Office { olga, bo, ann, .. } = hire_everyone()
+    _ = (delegate(ann, approve(bo, ask(ann)).int_at("id"), "cy", bo), ask(ann))
+    locked = simulate(() => lock_out("ann"))
+
+    after = (
+      ann.get("/roles").status(),
+      column(olga.get("/grants"), "state"),
+      olga.get("/requests/3").text_at("state"),
+    )
+    expect after == (401, "revoked revoked", "withdrawn")
+      or (after == (200, "active active", "pending") and locked.end is not :status(204))
   })
 }

@@ -8,8 +8,8 @@ import server/request_search
 import server/scenarios { TestClient, checkpoint, move_clock, set_peer }
 import server/test_db
 import ./scene {
-  approve, ask, delegate, hire, offer, open_office, operator, outcome, revoke, set_clock, test_keys,
-  with_server,
+  approve, ask, delegate, hire, lock_out, new_token, offer, open_office, operator, outcome, revoke,
+  set_clock, test_keys, with_server, with_token,
 }
 
 with scenarios
@@ -26,6 +26,7 @@ data Model {
   pending: List<Asked> = [],
   grants: List<Held> = [],
   approved_this_shift: List<(Int, Int)> = [],
+  locked_out: Set<Int> = Set(),
 }
 
 // A grant is held while its own time lasts and its parent is held.
@@ -43,9 +44,13 @@ fn Model.leads(self, from: Int, to: Int) -> Bool {
   from == to or @approved_this_shift.any(pair => pair.0 == from and @leads(pair.1, to))
 }
 
+fn Model.has_lapsed(self, asked: Asked) -> Bool {
+  asked.parent is some(parent) and not @is_held(parent, @minute)
+}
+
 fn Model.answer(self, approver: Int, asked: Asked) -> Text {
   sides = [asked.requester, asked.recipient]
-  if asked.parent is some(parent) and not @is_held(parent, @minute) { return "409 parent_ended" }
+  if @has_lapsed(asked) { return "409 parent_ended" }
   if sides.has(approver) { return "409 own_request" }
   if sides.any(side => @leads(side, approver)) { "409 circle" } else { "201" }
 }
@@ -53,10 +58,15 @@ fn Model.answer(self, approver: Int, asked: Asked) -> Text {
 const staff_size = 5
 const role_names: List<Text> = ["dba", "root"]
 
-fn take_step(edit model: Model, edit rng: random.Rng, olga: TestClient, staff: [TestClient]) {
+fn take_step(edit model: Model, edit rng: random.Rng, olga: TestClient, edit staff: [TestClient]) {
   (person, minutes) = (rng.below(staff_size), 1 + rng.below(40))
+  if model.locked_out.has(person) {
+    staff[person] = with_token("p{person}", new_token("p{person}"))
+    _ = model.locked_out.swap_remove(person)
+  }
+
   live = model.held_at(model.minute)
-  match rng.below(16) {
+  match rng.below(17) {
     0..=1 => {
       role = role_names[minutes % 2]
       id = ask(staff[person], minutes, role)
@@ -72,7 +82,13 @@ fn take_step(edit model: Model, edit rng: random.Rng, olga: TestClient, staff: [
     2..=5 => if rng.choice(live.last_items(3)) is some(parent) {
       requester = model.grants[parent].holder
       recipient = (requester + 1 + rng.below(staff_size - 1)) % staff_size
-      id = offer(staff[requester], model.grants[parent].id, "p{recipient}", minutes).int_at("id")
+      offered = offer(staff[requester], model.grants[parent].id, "p{recipient}", minutes)
+      if model.locked_out.has(recipient) {
+        expect outcome(offered) == "409 locked_out"
+        return
+      }
+
+      id = offered.int_at("id")
       model.pending.push(Asked {
         role: model.grants[parent].role,
         requester,
@@ -91,6 +107,7 @@ fn take_step(edit model: Model, edit rng: random.Rng, olga: TestClient, staff: [
       model.grants[index].until = model.minute
       expect ended + 1 == live.size - model.held_at(model.minute).size
     }
+    15 => try_locking_out(edit model, person, olga)
     else => {
       expect olga.post("/shifts", `{"name":"next"}`).status() == 201
       model.approved_this_shift.clear()
@@ -117,6 +134,31 @@ fn try_approving(edit model: Model, approver: Int, client: TestClient, index: In
   })
 }
 
+// The id of the first grant that `person` holds in the chain down to this one.
+fn Model.first_held_by(self, person: Int, index: Int) -> Int? {
+  grant = @grants[index]
+  if grant.parent is some(parent) and @first_held_by(person, parent) is some(id) { return id }
+  if grant.holder == person { grant.id } else { none }
+}
+
+fn try_locking_out(edit model: Model, person: Int, olga: TestClient) {
+  expect lock_out("p{person}").status() == 204
+  model.locked_out.add(person)
+  for asked in copy model.pending {
+    if person != asked.requester and person != asked.recipient { continue }
+    state = olga.get("/requests/{asked.id}").text_at("state")
+    expect state == if model.has_lapsed(asked) { "lapsed" } else { "withdrawn" }
+    model.pending.retain(other => other.id != asked.id)
+  }
+
+  for index in model.held_at(model.minute) {
+    first = model.first_held_by(person, index) else continue
+    ended = olga.get("/grants/{model.grants[index].id}")
+    expect ended.text_at("revoked_by") == "(operator)" and ended.int_at("revoked_with") == first
+    model.grants[index].until = model.minute
+  }
+}
+
 fn Model.chain(self, index: Int) -> List<Int> {
   grant = @grants[index]
   (grant.parent.map(parent => @chain(parent)) else []) + [grant.id]
@@ -132,8 +174,8 @@ fn audited_chains(olga: TestClient, role: Str, at: Moment) -> List<List<Int>> {
   })
 }
 
-fn active_ids(olga: TestClient) -> List<Int> {
-  reply = olga.get("/grants?state=active")
+fn listed_ids(olga: TestClient, path: Str) -> List<Int> {
+  reply = olga.get(path)
   List.filled_by(reply.int_at("items.size"), i => reply.int_at("items.{i}.id")).sorted()
 }
 
@@ -143,7 +185,7 @@ test "the service agrees with a plain model, about each approval, the present an
   with_server(() => {
     olga = open_office()
     _ = olga.post("/roles", `{"name":"root","max_minutes":60}`)
-    staff = List.filled_by(staff_size, i => hire("p{i}", "approver"))
+    var staff = List.filled_by(staff_size, i => hire("p{i}", "approver"))
     start = Moment.from_ms(checkpoint().at) + 1m
     var model = Model {}
     for minute in 0..100 {
@@ -151,8 +193,11 @@ test "the service agrees with a plain model, about each approval, the present an
       // this minute has ended by the time of the step.
       set_clock(start + 1m * minute + 200ms * minute)
       model.minute = minute
-      expect active_ids(olga) == model.held_at(minute).map(index => model.grants[index].id)
-      take_step(edit model, edit rng, olga, staff)
+      expect listed_ids(olga, "/grants?state=active")
+        == model.held_at(minute).map(index => model.grants[index].id)
+      expect listed_ids(olga, "/requests?state=pending")
+        == model.pending.filter(asked => not model.has_lapsed(asked)).map(asked => asked.id)
+      take_step(edit model, edit rng, olga, edit staff)
     }
 
     move_clock(24h)

@@ -7,16 +7,19 @@ from broker import OPERATOR, approve, ask, call, hire, must, offer, open_office,
 
 
 def post_together(calls):
-    """Sends each (token, path) at the same moment, to the two copies in turn."""
+    return send_together([(token, "POST", path) for token, path in calls])
+
+
+def send_together(calls):
+    """Sends each (token, method, path) at the same moment, to the two copies in turn."""
     start = threading.Barrier(len(calls))
 
-    def post(index):
-        token, path = calls[index]
+    def send(index):
         start.wait()
-        return call(token, "POST", path, copy=index % 2)
+        return call(*calls[index], copy=index % 2)
 
     with ThreadPoolExecutor(len(calls)) as pool:
-        return list(pool.map(post, range(len(calls))))
+        return list(pool.map(send, range(len(calls))))
 
 
 def outcome(reply):
@@ -73,6 +76,24 @@ def approved_by(officer, name):
     return sum(grant["approved_by"] == name for grant in latest)
 
 
+def race_leaver(officer, approver, attempt):
+    """Offers are approved as the operator locks out whoever made them, or would gain by them."""
+    giver, taker = f"giver{attempt}", f"taker{attempt}"
+    leaver = [giver, taker][attempt % 2]
+    holder, _ = hire(giver, "engineer"), hire(taker, "engineer")
+    root = approve(approver, ask(holder))
+    calls = [(approver, "POST", f"/requests/{offer(holder, root, taker)}/approve") for _ in range(6)]
+    calls.insert(attempt % 7, (OPERATOR, "DELETE", f"/people/{leaver}/token"))
+    replies = send_together(calls)
+
+    assert replies.pop(attempt % 7)[0] == 204
+    assert set(map(outcome, replies)) <= {"201", "already_closed"}, replies
+    gained = must(officer, "GET", f"/grants?holder={taker}")["items"]
+    assert [grant["state"] for grant in gained] == ["revoked" for status, _ in replies if status == 201]
+    state = must(officer, "GET", f"/grants/{root}")["state"]
+    assert state == ("revoked" if leaver == giver else "active")
+
+
 def holders(officer, query="", copy=0):
     status, reply = call(officer, "GET", "/roles/dba/holders" + query, copy=copy)
     assert status == 200 and "next" not in reply, reply
@@ -107,3 +128,4 @@ with serving(copies=2):
         race_one_request(ann, approvers)
         race_revocation(olga, ann, cy, approvers[0], attempt % 7)
         race_lock_out(olga, ann, f"leaver{attempt}")
+        race_leaver(olga, approvers[0], attempt)
