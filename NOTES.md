@@ -10,9 +10,6 @@
 - **Who adds people?** The spec doesn't say. Whoever hands out tokens could act as anyone, so that's
   left to an operator with a token of their own, and not to officers. Nothing records whose token was
   replaced, so an audit can't tell an approver from an operator who gave themselves that token.
-- **Should locking someone out also end their grants and requests?** It doesn't. Their grants stay
-  active until they're revoked, and what they had asked for can still be approved. No route tells an
-  officer or an approver who's locked out, so the operator has to.
 - **Should requests go stale, or be limited in number?** Neither is so. One from last year can be
   approved today, and one engineer can bury the approvers' list under requests that are kept for good.
 
@@ -32,6 +29,8 @@
    however far its request had got. Only a read that had already arrived in full can still be answered.
 9. While the broker can tell that its clock is over a minute behind, no new reply says that a role is
    held now.
+10. Once a lock-out is answered, that person's grants and their descendants have ended, and they gain
+    none until they have a new token, even if an approval was on its way.
 
 ## Other rules that a user would notice
 - Everyone shares one schedule of shifts. Nothing can be approved before the first starts, and the
@@ -47,6 +46,8 @@
 - A grant is held from its `starts_at` up to, but not at, its `ends_at`. Someone may hold one role by
   several grants, and revoking one leaves the others.
 - Revoking a grant that has already ended gets 409. A descendant that had ended keeps its own end.
+- A lock-out leaves a request that had lapsed as `lapsed`. An offer between two others lapses if the
+  lock-out ends its grant. An offer to an officer gets `not_a_colleague`, even if they're locked out.
 - An audit shows each grant as it is now, so it may say `revoked` of one that was held at the moment
   in question. A moment in the future gets 400. A question about now, or about a moment since the last
   change, waits for any change that's being saved.

@@ -40,11 +40,13 @@ who may also approve) or an `officer`. The operator is whoever has OPERATOR_TOKE
 | Route | Who | What it does |
 |-|-|-|
 | `POST /people` `{name, kind}` | operator | Adds a person |
-| `POST`, `DELETE /people/:name/token` | operator | Replaces their token, or locks them out |
+| `POST /people/:name/token` | operator | Gives them a token, in place of any that they had. It ends nothing else |
+| `DELETE /people/:name/token` | operator | Locks them out (see below) |
 | `POST /roles` `{name, max_minutes}` | officer | Defines a role |
 | `POST /shifts` `{name, starts_at?}` | officer | Schedules a shift, or starts one now. Each runs until the next starts |
 | `DELETE /shifts/:id` | officer | Cancels a shift that hasn't started |
-| `GET /people`, `/roles`, `/shifts`, `/shifts/current` | any person | |
+| `GET /people` | any person | `locked_out` is true for anyone without a token, even someone just added |
+| `GET /roles`, `/shifts`, `/shifts/current` | any person | |
 | `POST /requests` `{role, minutes, reason}` | engineer | Asks for a role |
 | `POST /grants/:id/pass-on` `{to, minutes, reason}` | its holder | Asks to pass it to a colleague |
 | `POST /requests/:id/approve` | approver | Makes the grant, and returns it |
@@ -63,6 +65,19 @@ that's repeated with the same `idempotency-key` header is done once, except for 
 
 A refusal is `{error}`, and may also have a `code`. An approval can get 409 with `own_request`,
 `circle`, `parent_ended`, `already_closed` or `no_shift`.
+
+## Locking someone out
+A lock-out removes the person's token, and at the same moment:
+- Revokes each grant that they hold and that hasn't ended, with its descendants. `revoked_by` is
+  `(operator)`, which is nobody's name, and `revoked_with` is the first of their grants in that chain.
+  Grants that they only approved stay.
+- Withdraws each pending request that they made or would gain by, with `closed_by` `(operator)`.
+
+Asking to pass a role to them then gets 409 `locked_out`. A new token brings nothing back.
+
+A lock-out waits its turn as other changes do, and those wait for it. It isn't held to the 30 s that
+other requests get, and took about 5 s for each 20,000 grants or 100,000 requests that it ended.
+Replacing a token doesn't wait for a turn, so do that first to stop an account that's flooding the broker.
 
 ## If the database's clock is wrong
 The broker takes its time from the database, and saves it as it goes. That saved time never goes back,
@@ -123,14 +138,15 @@ These don't stop the database's owner from truncating a table or turning a check
 circles, shifts, dates, limits and kinds of people came later, and didn't look at rows already saved.
 
 **Only tested:**
-- Approvals and revocations that arrive together take turns (src/clock.stet), and an audit's answer
-  is final even while they do: in simulation, and across two real copies of the server.
+- Approvals, revocations and lock-outs that arrive together take turns (src/clock.stet), and an
+  audit's answer is final even while they do: in simulation, and across two real copies of the server.
 - What a read or a refusal has shown to be over stays over when the database's clock is set back.
   While that's over a minute behind, no route says that a role is held now.
-- Which approvals are accepted, who holds a role now, and which grants a revocation ends and an audit
-  finds, against a plain model.
+- Which approvals are accepted, who holds a role now, what a revocation or a lock-out ends, and which
+  grants an audit finds, against a plain model.
 - Who may call each route, the operator's included, and what they may see and change. An engineer who's
   no party to a request or a grant gets the same replies whatever is in it, and so does the operator.
   How long a reply takes isn't tested.
 - A token that's removed or replaced while its request is on the way gets 401, on every route.
-- Crashes and retries. test/largest.py runs a shift of 20,000 approvals.
+- Crashes and retries. A revocation or a lock-out is all or nothing.
+- Size: test/largest.py runs a shift of 20,000 approvals.

@@ -72,8 +72,11 @@ pub fn hold_token(edit tx: Tx, person: Person) {
 // ## Callers
 // A handler's first parameter is one of these.
 
-// Whoever runs the service. They add people and hand out tokens, and nothing else.
+// Whoever runs the service. They add people, hand out tokens and lock people out, and nothing else.
 pub check Operator {}
+
+// What history calls them. No person's name has a parenthesis.
+pub const operator_name: Str = "(operator)"
 
 pub Operator is verbs.Caller<Account> {
   checks = ["operator"]
@@ -202,6 +205,15 @@ pub fn requests_to_decide(_: Approver, _turn: Turn) -> sql.Writable<Requests, sq
   Requests.rows()
 }
 
+// The requests that `name` made, or would gain by.
+pub fn requests_of_leaver(
+  _: Operator,
+  _turn: Turn,
+  name: Str,
+) -> sql.Writable<Requests, sql.Everyone> {
+  Requests.rows().where_any(["requester = {name}", "recipient = {name}"])
+}
+
 pub type Approvals {}
 Approvals is tables.Shared { name = "approval" }
 
@@ -235,20 +247,36 @@ pub fn grant_ends() -> sql.Rows<GrantEnd> { "select id, ends_at from {Grants.row
 
 pub fn grants_to_issue(_: Permit) -> sql.Writable<Grants, sql.Everyone> { Grants.rows() }
 
-// The grant `id` and its descendants, leaving out those that have ended. There are none unless the
-// person is an officer, or holds, passed on or approved that grant.
-pub fn grants_to_revoke(person: Person, turn: Turn, id: Int) -> sql.Writable<Grants, sql.Everyone> {
+// The grants that `named` picks out and their descendants, leaving out those that have ended.
+fn live_families(turn: Turn, named: sql.Where<Grants>) -> sql.Writable<Grants, sql.Everyone> {
   live = Grants.rows().where("ends_at > {turn.now}")
   live.where("""
     id in (
       with recursive family as (
-        select id from {live}
-        where id = {id}
-          and ({person.kind == :officer} or {person.name} in (holder, requested_by, approved_by))
-        union all
+        select id from {live.where(named)}
+        union
         select child.id from {live} child join family on child.parent_id = family.id)
       select id from family)
     """)
+}
+
+// There are none unless the person is an officer, or holds, passed on or approved the grant `id`.
+pub fn grants_to_revoke(person: Person, turn: Turn, id: Int) -> sql.Writable<Grants, sql.Everyone> {
+  live_families(turn, """
+    id = {id}
+      and ({person.kind == :officer} or {person.name} in (holder, requested_by, approved_by))
+    """)
+}
+
+pub fn grants_of_leaver(_: Operator, turn: Turn, name: Str) -> sql.Writable<Grants, sql.Everyone> {
+  live_families(turn, "holder = {name}")
+}
+
+pub data Descent is Row { id: Int, parent_id: Int?, holder: Text }
+
+// Who got each grant from whom, so that a lock-out can follow a chain.
+pub fn descents(_: Operator) -> sql.Rows<Descent> {
+  "select id, parent_id, holder from {Grants.rows()}"
 }
 
 pub data DueTime is Row { at: Moment }

@@ -1,9 +1,9 @@
 // The broker's time, and the order of its changes.
 //
-// Each change that a person makes first takes a turn, which locks the one row of `clock` until it
-// commits. So those changes happen one at a time across all copies of the server, each sees all
-// that came before it, and their times are in the same order. People make these changes by hand,
-// so one lock is plenty.
+// Each change that a person makes, and each lock-out, first takes a turn, which locks the one row
+// of `clock` until it commits. So those changes happen one at a time across all copies of the
+// server, each sees all that came before it, and their times are in the same order. People make
+// these changes by hand, so one lock is plenty.
 //
 // Nobody is told anything by a time that hasn't been saved in that row. So what has been seen to
 // end stays ended, even if the database's clock is then set back.
@@ -16,7 +16,7 @@ import server/http { Attempt }
 import server/marks
 import server/row
 import server/tables
-import ./access { Person }
+import ./access { Operator, Person }
 
 // A time that a caller gives. Replies are in RFC 3339, which has no other years.
 pub type GivenTime = Moment
@@ -75,6 +75,9 @@ pub fn change<R: Owned>(
 
   :passed(made)
 }
+
+// Call this before locking a person's row. `change` takes those two locks in the same order.
+pub fn operator_turn(edit tx: Tx, _: Operator) -> Turn { take_turn(edit tx) }
 
 data Saved is sql.Row { times: Times, has_fallen_due: Bool }
 

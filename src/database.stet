@@ -256,5 +256,32 @@ pub Migrations is db.Schema {
       "index_grant_by_expiry",
       "create index concurrently if not exists grant_by_expiry on role_grant (expires_at)",
     ),
+
+    // A lock-out is made by "(operator)", who isn't a person, so a trigger replaces each of these
+    // foreign keys. A rule from db_rules would cost a lock-out more for each row that it ends.
+    db.step(
+      "let_operator_withdraw",
+      """
+        create function is_person(text) returns boolean language plpgsql as $$ begin
+          return exists (select 1 from person where name = $1);
+        end $$;
+        create trigger request_names_its_closer after insert or update on request for each row
+          when (new.closed_by is not null
+            and (new.closed_by, new.state) <> ('(operator)', 'withdrawn')
+            and not is_person(new.closed_by))
+          execute function refuse_write();
+        alter table request drop constraint request_closed_by_fkey
+        """,
+    ),
+    db.step(
+      "let_operator_revoke",
+      """
+        create trigger grant_names_its_revoker after insert or update on role_grant for each row
+          when (new.revoked_by is not null and new.revoked_by <> '(operator)'
+            and not is_person(new.revoked_by))
+          execute function refuse_write();
+        alter table role_grant drop constraint role_grant_revoked_by_fkey
+        """,
+    ),
   ]
 }

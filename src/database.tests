@@ -258,3 +258,28 @@ test "people and roles aren't changed or deleted, even before any history names 
     expect_refused("role_is_kept", ["delete from role"])
   })
 }
+
+test "a request is closed and a grant revoked by a person, or else by the operator's lock-out" {
+  with_history(() => {
+    expect_refused("request_names_its_closer", [
+      "update request set state = 'withdrawn', closed_by = 'nobody', closed_at = now() where id = 4",
+    ])
+    expect_refused("request_names_its_closer", [
+      "update request set state = 'refused', closed_by = '(operator)', closed_at = now() where id = 4",
+    ])
+    expect_refused("request_names_its_closer", [
+      """
+        insert into request
+        values (5, 'dba', 'ann', 'ann', null, 60, 'an outage', now(), 'refused', 'nobody', now())
+        """,
+    ])
+    expect_refused("grant_names_its_revoker", [
+      turn,
+      """
+        update role_grant set revoked_at = (select at from clock), revoked_by = 'nobody',
+          revoked_with = 2
+        where id = 2
+        """,
+    ])
+  })
+}

@@ -7,8 +7,8 @@ import server/http { Attempt }
 import server/owned
 import server/row_ids { Id }
 import server/verbs { Verbs }
-import ./access { Account, Grants, Person }
-import ./clock { Present }
+import ./access { Account, Grants, Operator, Person }
+import ./clock { Present, Turn }
 import ./names { Name }
 
 pub fn add_routes(edit router: http.Router<Account>) {
@@ -37,7 +37,7 @@ pub data Grant is Row {
   expires_at: Moment,
   ends_at: Moment,  // when it was revoked, or else when it expires
   revoked_by: Text?,
-  revoked_with: Int?,  // the grant that was named: this one, or one that it descends from
+  revoked_with: Int?,  // the first in its chain that was revoked with it, maybe this one
   state: State,
 }
 
@@ -97,4 +97,19 @@ fn revoke_grant(person: Person, edit tx: Tx, id: Int) -> Attempt<Revocation> {
 
     Revocation { grant: find(edit same, person, id, turn.present()), descendants_ended: ended - 1 }
   })
+}
+
+// Revokes what `name` holds, with its descendants. Each goes with the first of theirs in its chain,
+// which has the lowest id.
+pub fn revoke_for_lock_out(edit tx: Tx, operator: Operator, turn: Turn, name: Str) {
+  descents = access.descents(operator)
+  tx.execute("""
+    update {access.grants_of_leaver(operator, turn, name)}
+    set revoked_at = {turn.now}, revoked_by = {access.operator_name}, revoked_with = (
+      with recursive chain as (
+        select * from {descents} own where own.id = role_grant.id
+        union all
+        select parent.* from {descents} parent join chain on parent.id = chain.parent_id)
+      select min(chain.id) from chain where chain.holder = {name})
+    """)
 }

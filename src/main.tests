@@ -305,7 +305,9 @@ fn set_up_team_and_operator(name: Str) -> Customer {
   team.never_sees = [([operator()], "select reason from request")]
   team.never_changes.extend([
     (everyone, "select name, kind, token_hash::text from person"),
-    ([operator()], "select id, state from request union all select id, revoked_by from role_grant"),
+    ([operator()], "select id, nullif(closed_by, '(operator)') from request"),
+    ([operator()], "select id, state from request where state in ('approved', 'refused')"),
+    ([operator()], "select id, nullif(revoked_by, '(operator)') from role_grant"),
     ([operator()], "select name from role union select name from shift"),
   ])
   team

@@ -1,4 +1,4 @@
-// The operator adds people, and hands out their tokens.
+// The operator adds people, hands out their tokens and locks them out.
 import error
 import json { Json }
 import sql { Row }
@@ -9,7 +9,10 @@ import server/owned
 import server/row_ids { Id }
 import server/verbs { Verbs }
 import ./access { Account, Kind, Operator, People, Person }
+import ./clock
+import ./grants
 import ./names { Name }
+import ./requests
 
 pub fn add_routes(edit router: http.Router<Account>) {
   router.change("POST /people", add_person)
@@ -17,7 +20,11 @@ pub fn add_routes(edit router: http.Router<Account>) {
 
   // A token is never stored, so a retry can't be sent the same one. It gets a new one.
   router.change("POST /people/:name/token", replace_token, key: :ignored)
-  router.change("DELETE /people/:name/token", remove_token)
+
+  // Requests have no quota, so a stolen account could make enough to outlast any time limit.
+  router.with(http.Options { time_limit: forever }, group => {
+    group.change("DELETE /people/:name/token", lock_out)
+  })
 }
 
 data NewPerson is Json { name: Name, kind: Kind }
@@ -31,8 +38,22 @@ fn add_person(operator: Operator, edit tx: Tx, new: NewPerson) -> Created<Profil
   Created(added else fail error.conflict("that name is taken", code: "name_taken"))
 }
 
-fn list_people(person: Person, paging: owned.Wanted<100>) -> Page<Profile> {
-  db.page<Profile>(access.people(person), "name", paging.page())
+data Standing is Json, Row { name: Id<People>, kind: Kind, locked_out: Bool }
+
+// Anyone without a token is locked out, even if they've never had one.
+fn standings(asker: Person) -> sql.Rows<Standing> {
+  "select name, kind, token_hash is null as locked_out from {access.people(asker)}"
+}
+
+fn list_people(person: Person, paging: owned.Wanted<100>) -> Page<Standing> {
+  db.page<Standing>(standings(person), "name", paging.page())
+}
+
+// Fails if `name` is locked out. Ask in a turn, so that they can't be until the change is saved.
+pub fn require_token(edit tx: Tx, asker: Person, name: Str) {
+  if tx.one<Bool>("select locked_out from {standings(asker)} p where name = {name}") == true {
+    fail error.conflict("whoever would get the role is locked out", code: "locked_out")
+  }
 }
 
 // The person's last token stops working.
@@ -44,9 +65,15 @@ fn replace_token(operator: Operator, edit tx: Tx, name: Name) -> http.Response {
   http.json_with_token(201, "token", token)
 }
 
-// Locks someone out. They're never deleted, since history names them.
-fn remove_token(operator: Operator, edit tx: Tx, name: Name) {
+// They're never deleted, since history names them. An approval either had its turn before this one,
+// and its grant is ended here, or has it afterward, and finds that its request is over.
+fn lock_out(operator: Operator, edit tx: Tx, name: Name) {
+  turn = clock.operator_turn(edit tx, operator)
   tx.must_change(
     "update {access.people_to_manage(operator)} set token_hash = null where name = {name}"
   )
+
+  // Requests go first, or their offers would lapse with their grants and not be withdrawn.
+  requests.withdraw_for_lock_out(edit tx, operator, turn, name)
+  grants.revoke_for_lock_out(edit tx, operator, turn, name)
 }

@@ -28,7 +28,8 @@ test "a stranger adds nobody" {
 test "a token works until it's replaced or removed" {
   with_server(() => {
     ann = hire("ann", "engineer")
-    expect ann.get("/people").json_at("items") == `[{"name":"ann","kind":"engineer"}]`
+    expect ann.get("/people").json_at("items")
+      == `[{"name":"ann","kind":"engineer","locked_out":false}]`
 
     renewed = with_token("ann", operator().post("/people/ann/token", "").text_at("token"))
     expect ann.get("/people").status() == 401 and renewed.get("/people").status() == 200

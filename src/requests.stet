@@ -9,10 +9,11 @@ import server/owned
 import server/row
 import server/row_ids { Id }
 import server/verbs { Verbs }
-import ./access { Account, Approver, Engineer, Kind, Person, Requests, Roles }
+import ./access { Account, Approver, Engineer, Kind, Operator, Person, Requests, Roles }
 import ./clock { Turn }
 import ./grants
 import ./names { Name }
+import ./people
 import ./roles { Minutes, Role }
 
 pub fn add_routes(edit router: http.Router<Account>) {
@@ -105,6 +106,7 @@ fn pass_on(engineer: Engineer, edit tx: Tx, id: Int, new: Delegation) -> Attempt
       )
     }
 
+    people.require_token(edit same, me, new.to)
     add(edit same, turn, engineer, Asked {
       role: parent.role,
       recipient: new.to,
@@ -169,6 +171,17 @@ fn withdraw(engineer: Engineer, edit tx: Tx, id: Int) -> Attempt<Request> {
   clock.change(edit tx, engineer.person, (same, turn) => {
     close(edit same, turn, access.own_requests(engineer, turn), id, engineer.person, :withdrawn)
   })
+}
+
+// Withdraws the pending requests that `name` made or would gain by. One that has lapsed stays so.
+pub fn withdraw_for_lock_out(edit tx: Tx, operator: Operator, turn: Turn, name: Str) {
+  tx.execute("""
+    update {access.requests_of_leaver(operator, turn, name)}
+    set state = 'withdrawn', closed_by = {access.operator_name}, closed_at = {turn.now}
+    where state = 'pending' and not exists (
+      select 1 from {access.grant_ends()} parent
+      where parent.id = request.parent_id and parent.ends_at <= {turn.now})
+    """)
 }
 
 // Closes one of `requests`, and returns it as it then is. It fails unless that was pending.
