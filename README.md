@@ -64,7 +64,7 @@ and its `next` as `after`. To page through holders, also pass the `at` of the fi
 that's repeated with the same `idempotency-key` header is done once, except for replacing a token.
 
 A refusal is `{error}`, and may also have a `code`. An approval can get 409 with `own_request`,
-`circle`, `parent_ended`, `already_closed` or `no_shift`.
+`circle`, `parent_ended`, `already_closed`, `no_shift` or `locked_out`.
 
 ## Locking someone out
 A lock-out removes the person's token, and at the same moment:
@@ -74,6 +74,9 @@ A lock-out removes the person's token, and at the same moment:
 - Withdraws each pending request that they made or would gain by, with `closed_by` `(operator)`.
 
 Asking to pass a role to them then gets 409 `locked_out`. A new token brings nothing back.
+
+An older build's lock-out only removed the token. Repeat it, with a new `idempotency-key` or none, to
+end what it left. Until then, approving a role for that person gets 409 `locked_out`.
 
 A lock-out waits its turn as other changes do, and those wait for it. It isn't held to the 30 s that
 other requests get, and took about 5 s for each 20,000 grants or 100,000 requests that it ended.
@@ -127,7 +130,7 @@ two parts cover that.
 - The saved approvals of a shift never form a circle, whatever their roles, even if they're saved
   together. Each is saved with its grant, under the shift that's running then.
 - A grant matches its request and a peer's approval, and is within its role's limit. That peer is an
-  approver, the holder isn't an officer, and only a grant's holder passes it on.
+  approver, the holder has a token and isn't an officer, and only a grant's holder passes it on.
 - A child lies within its parent's life, even after a revocation.
 - The broker's saved time only moves forward. A grant starts, and is revoked, at the time that its own
   transaction moved it to. No shift is changed, added before that time, or deleted once it has started.
@@ -135,7 +138,8 @@ two parts cover that.
   close a request or revoke a grant once.
 
 These don't stop the database's owner from truncating a table or turning a check off. The checks on
-circles, shifts, dates, limits and kinds of people came later, and didn't look at rows already saved.
+circles, shifts, dates, limits, tokens and kinds of people came later, and didn't look at rows already
+saved.
 
 **Only tested:**
 - Approvals, revocations and lock-outs that arrive together take turns (src/clock.stet), and an

@@ -9,6 +9,7 @@ import ./access { Account, Approvals, Approver }
 import ./circles { Link }
 import ./clock { Turn }
 import ./grants { Grant }
+import ./people
 import ./policy { Refusal }
 import ./requests
 import ./shifts { Shift }
@@ -69,6 +70,9 @@ fn grant_request(edit tx: Tx, turn: Turn, approver: Approver, id: Int) -> Grant 
     requests.close(edit tx, turn, access.requests_to_decide(approver, turn), id, me, :approved)
   shift = shifts.shift_at(edit tx, me, turn.now)
     else fail error.conflict("the first shift hasn't started", code: "no_shift")
+
+  // An older build's lock-out left its requests pending.
+  people.require_token(edit tx, me, request.recipient)
 
   var parent: Grant? = none
   if request.parent_id is some(parent_id) {

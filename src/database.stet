@@ -283,5 +283,10 @@ pub Migrations is db.Schema {
         alter table role_grant drop constraint role_grant_revoked_by_fkey
         """,
     ),
+    db_rules.on_insert(
+      "grant_goes_to_nobody_locked_out",
+      "role_grant",
+      "(select token_hash from person where person.name = new.holder) is not null",
+    ),
   ]
 }

@@ -283,3 +283,10 @@ test "a request is closed and a grant revoked by a person, or else by the operat
     ])
   })
 }
+
+test "no grant is saved for someone who's locked out" {
+  with_history(() => {
+    save(["update person set token_hash = null where name = 'ann'"])
+    expect refuses("grant_goes_to_nobody_locked_out", () => approve_by_hand(4, "bo"))
+  })
+}

@@ -1,11 +1,12 @@
 // Someone who's locked out loses their roles and their requests, and gains no more.
 import keys
+import sql
 import tasks
 import time
-import server/scenarios { Reply, TestClient }
+import server/scenarios { Reply, TestClient, move_clock }
 import ./scene {
   approve, ask, delegate, hire, lock_out, moment_at, new_token, offer, open_office, outcome,
-  test_keys, with_server,
+  register, revoke, test_keys, with_old_rows, with_server, with_token,
 }
 
 with scenarios
@@ -53,6 +54,18 @@ test "a lock-out revokes the person's grants and their descendants at one moment
   })
 }
 
+test "each chain is revoked from the first grant that the person holds in it" {
+  with_server(() => {
+    Office { olga, bo, ann, cy, di } = hire_everyone()
+    passed = delegate(di, approve(bo, ask(di)).int_at("id"), "ann", bo)
+    again = delegate(cy, delegate(ann, passed, "cy", bo), "ann", bo)
+    _ = delegate(ann, again, "di", bo)
+    _ = delegate(ann, approve(bo, ask(ann)).int_at("id"), "cy", bo)
+    expect lock_out("ann").status() == 204
+    expect column(olga.get("/grants"), "revoked_with") == "6 6 2 2 2 2 null"
+  })
+}
+
 test "a lock-out withdraws the requests that the person made or would gain by, for good" {
   with_server(() => {
     Office { olga, bo, ann, cy, di } = hire_everyone()
@@ -86,6 +99,69 @@ test "a lock-out leaves the grants that the person only approved, and a new toke
     _ = new_token("ann")
     expect column(olga.get("/grants"), "state") == "active active"
     expect column(olga.get("/requests"), "state") == "pending approved approved"
+  })
+}
+
+test "a lock-out keeps what had already ended as it was, and ends what's suspended" {
+  with_server(() => {
+    Office { olga, bo, ann, .. } = hire_everyone()
+    _ = offer(ann, approve(bo, ask(ann, minutes: 1)).int_at("id"), "cy")
+    _ = revoke(olga, approve(bo, ask(ann)).int_at("id"))
+    move_clock(10m)
+    _ = offer(ann, approve(bo, ask(ann)).int_at("id"), "cy")
+    move_clock(-5m)
+    expect column(olga.get("/grants"), "state") == "suspended revoked expired"
+
+    expect lock_out("ann").status() == 204
+    move_clock(5m)
+    (grants, requests) = (olga.get("/grants"), olga.get("/requests"))
+    expect column(grants, "revoked_by") == "(operator) olga null"
+    expect column(requests, "state") == "withdrawn approved approved lapsed approved"
+
+    expect lock_out("ann").status() == 204 and lock_out("nobody").status() == 404
+    expect olga.get("/grants").body == grants.body and olga.get("/requests").body == requests.body
+  })
+}
+
+test "someone who has just been added is locked out until they have a token" {
+  with_server(() => {
+    Office { olga, bo, ann, .. } = hire_everyone()
+    _ = register("al", "engineer")
+    expect olga.get("/people").json_at("items.0")
+      == `{"name":"al","kind":"engineer","locked_out":true}`
+    expect outcome(offer(ann, approve(bo, ask(ann)).int_at("id"), "al")) == "409 locked_out"
+  })
+}
+
+// Ann was locked out by a build that left her grant 1 and her request 2. It's one block,
+// since rows have to be saved in the transaction of their turn.
+const left_by_old_lock_out: Sql = """
+  do $$ begin
+    insert into person values ('ann', 'engineer'), ('bo', 'approver'), ('olga', 'officer');
+    insert into role values ('dba', 480);
+    update clock set at = now();
+    insert into shift (name, starts_at, added_by) values ('day', now(), 'olga');
+    insert into request
+      (role, requester, recipient, minutes, reason, requested_at, state, closed_by, closed_at)
+    values ('dba', 'ann', 'ann', 480, 'an outage', now(), 'approved', 'bo', now()),
+      ('dba', 'ann', 'ann', 480, 'another', now(), 'pending', null, null);
+    insert into approval values (1, 1, 'bo', 'ann', 'ann');
+    insert into role_grant
+      (request_id, role, holder, depth, requested_by, approved_by, starts_at, expires_at)
+    values (1, 'dba', 'ann', 0, 'ann', 'bo', now(), now() + interval '8 hours');
+  end $$
+  """
+
+test "an older build's lock-out lets them gain nothing, and ends what it left once it's repeated" {
+  with_old_rows(32, [left_by_old_lock_out], () => {
+    bo = with_token("bo", new_token("bo"))
+    expect outcome(approve(bo, 2)) == "409 locked_out"
+    expect column(bo.get("/grants"), "state") == "active"
+    expect column(bo.get("/requests"), "state") == "pending approved"
+
+    expect lock_out("ann").status() == 204
+    expect column(bo.get("/grants"), "state") == "revoked"
+    expect column(bo.get("/requests"), "state") == "withdrawn approved"
   })
 }
 

@@ -62,7 +62,9 @@ def psql(statements):
 def load_crowd(root):
     """The database searches onward from each new approval. So that those searches are short, this
     saves every other link of the line, then every other one of those that are left, and so on."""
-    psql(f"insert into person select 'p' || i, 'approver' from generate_series(1, {CROWD - 1}) i")
+    psql(f"""
+        insert into person select 'p' || i, 'approver', sha256(int4send(i))
+        from generate_series(1, {CROWD - 1}) i""")
     for power in range(CROWD.bit_length()):
         psql(f"""
             with turn as (update clock set at = clock_timestamp() returning at),
