@@ -1,6 +1,8 @@
 // Input that a route would ignore is refused.
 import keys
 import server/scenarios { anonymous }
+import server/test_db
+import ./examples { example, for_each_route, signed_in }
 import ./scene { approve, ask, hire, moment_at, open_office, test_keys, with_server }
 
 with scenarios
@@ -33,5 +35,92 @@ test "an approver who tries to shorten a grant is refused, and doesn't give all 
     grant = bo.post("{path}/approve", `{}`)
     expect grant.status() == 201
     expect moment_at(grant, "ends_at") - moment_at(grant, "starts_at") == 60m
+  })
+}
+
+// ## Every route
+
+fn everything_saved() -> List<List<Text?>> {
+  test_db.rows("""
+    select person::text from person union all select role::text from role
+    union all select shift::text from shift union all select request::text from request
+    union all select role_grant::text from role_grant order by 1
+    """)
+}
+
+// Those that some route takes, those that are in a path or a body, and near misses.
+const names: List<Text> = [
+  "limit", "after", "holder", "role", "state", "at", "id", "name", "minutes", "Limit", "states",
+  "x",
+]
+
+// No parameter can have this value, so a route that doesn't refuse it has ignored it.
+const nonsense: Str = "no%20such%20thing"
+
+test "no route ignores a query parameter" {
+  set_time_limit(120s)
+  for_each_route((method, pattern) => {
+    call = example(method, pattern)
+    (client, before) = (signed_in(call.caller), everything_saved())
+    for name in names {
+      refusal = client.call(method, "{call.path}?{name}={nonsense}", call.body)
+      expect refusal.status() == 400 and refusal.text_at("error").contains(name)
+    }
+
+    for query in [
+      "x",
+      "x=",
+      "=1",
+      "limit=1&x=1",
+      "%6Cimit={nonsense}",
+      "limit=1&limit=2",
+      "%FF%00",
+    ] {
+      expect client.call(method, "{call.path}?{query}", call.body).status() == 400
+    }
+
+    expect anonymous().call(method, "{call.path}?x=1", call.body).status() == 401
+    expect everything_saved() == before
+    expect client.call(method, "{call.path}?", call.body).status() < 300
+  })
+}
+
+test "no route ignores a body, or a part of one" {
+  for_each_route((method, pattern) => {
+    call = example(method, pattern)
+    (client, before) = (signed_in(call.caller), everything_saved())
+    with_extra = call.body.replace(`{"`, `{"x":1,"`).replace(`{}`, `{"x":null}`)
+    for body in [with_extra, call.body + `{"x":1}`, "[]", "null", "5", " ", "minutes=5"] {
+      expect client.call(method, call.path, body).status() == 400
+      expect anonymous().call(method, call.path, body).status() == 401
+    }
+
+    expect client.call(method, call.path, " ".repeat(65_537)).status() == 413
+    expect everything_saved() == before
+    expect client.call(method, call.path, call.body + "\n").status() < 300
+  })
+}
+
+// This is from README.md.
+test "each list still takes all of its parameters" {
+  with_server(() => {
+    (olga, ann, bo) = (open_office(), hire("ann", "engineer"), hire("bo", "approver"))
+    _ = olga.post("/roles", `{"name":"root","max_minutes":60}`)
+    _ = olga.post("/shifts", `{"name":"next"}`)
+    _ = approve(bo, ask(ann))
+    at = approve(bo, ask(ann)).text_at("starts_at")
+    for list in [
+      "/people?",
+      "/roles?",
+      "/shifts?",
+      "/requests?state=approved&",
+      "/grants?holder=ann&role=dba&state=active&",
+      "/roles/dba/holders?at={at}&",
+    ] {
+      first = olga.get("{list}limit=1")
+      second = olga.get("{list}limit=1&after={first.text_at("next")}")
+      expect second.int_at("items.size") == 1 and second.json_at("items") != first.json_at("items")
+      expect olga.call("HEAD", "{list}limit=1", "").status() == 200
+    }
   })
 }

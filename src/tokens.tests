@@ -3,54 +3,18 @@
 import keys
 import tasks
 import server/db
-import server/scenarios { Reply, TestClient, served_routes, write }
+import server/scenarios { Reply, write }
 import server/test_db
-import ./scene {
-  approve, ask, hire, lock_out, new_token, open_office, register, test_keys, with_server,
-  with_token,
-}
+import ./examples { Call, example, for_each_route, signed_in }
+import ./scene { lock_out, new_token, test_keys }
 
 with scenarios
 with Keys, keys.KeyChecks = test_keys()
 
-data Call { caller: Text, method: Text, path: Text, body: Text }
-
-fn signed_in(name: Str) -> TestClient { with_token(name, new_token(name)) }
-
-// A lock-out ends what Bo had, so each call of his is given a grant or a request of its own.
-fn grant_of_bo() -> Int { approve(signed_in("cy"), ask(signed_in("bo"))).int_at("id") }
-
-// A call that succeeds in the scene of `for_each_route`. A new route has to be added.
-fn example(method: Str, pattern: Str) -> Call {
-  (caller, id, body): (Str, Int, Str) = match "{method} {pattern}" {
-    "POST /roles" => ("olga", 0, `{"name":"root","max_minutes":60}`)
-    "POST /shifts" => ("olga", 0, `{"name":"next"}`)
-    "DELETE /shifts/:id" => ("olga", 2, `{}`)
-    "POST /requests" => ("bo", 0, `{"role":"dba","minutes":60,"reason":"an outage"}`)
-    "POST /grants/:id/pass-on" =>
-      ("bo", grant_of_bo(), `{"to":"ann","minutes":60,"reason":"a handover"}`)
-    "POST /grants/:id/revoke" => ("bo", grant_of_bo(), `{}`)
-    "POST /requests/:id/withdraw" => ("bo", ask(signed_in("bo")), `{}`)
-    "POST /requests/:id/approve" | "POST /requests/:id/refuse" =>
-      ("bo", ask(signed_in("ann")), `{}`)
-    else => if method == "GET" { ("olga", 1, `{}`) } else { panic("give an example of this route") }
-  }
-
-  Call { caller, method, path: pattern.replace(":id", "{id}").replace(":role", "dba"), body }
-}
-
-// Gives `check` the method and the pattern of each route that a person may use.
-fn for_each_route(check: fn(Str, Str)) {
-  with_server(() => {
-    _ = open_office().post("/shifts", `{"name":"later","starts_at":"2030-01-01T00:00:00Z"}`)
-    _ = (hire("ann", "engineer"), hire("bo", "approver"), hire("cy", "approver"), grant_of_bo())
-
-    routes = served_routes().filter(route => {
-      route.1 != "/healthz" and (route.0 == "GET" or not route.1.starts_with("/people"))
-    })
-
-    expect routes.size == 18
-    for (method, pattern) in routes { check(method, pattern) }
+// The operator's token is a setting, which can't end.
+fn for_each_route_of_people(check: fn(Str, Str)) {
+  for_each_route((method, pattern) => {
+    if method == "GET" or not pattern.starts_with("/people") { check(method, pattern) }
   })
 }
 
@@ -90,7 +54,7 @@ fn with_late_body(call: Call, meanwhile: fn()) -> Reply {
 
 test "a token that ends before a request's body arrives can't read or change anything" {
   way = each(Way.all)
-  for_each_route((method, pattern) => {
+  for_each_route_of_people((method, pattern) => {
     call = example(method, pattern)
     before = saved_by_people()
     expect with_late_body(call, () => end_token(call.caller, way)).status() == 401
@@ -126,7 +90,7 @@ test "a token that ends while a change waits for its turn can't make that change
   // A lock-out waits for a turn too. It joins the queue first, and is saved after the call signs
   // in.
   (way, start) = each<(Way, Duration)>((:removed, 250ms), (:replaced, 1s))
-  for_each_route((method, pattern) => if method != "GET" {
+  for_each_route_of_people((method, pattern) => if method != "GET" {
     call = example(method, pattern)
     before = saved_by_people()
     expect behind_another_change(call, start, () => end_token(call.caller, way)).status() == 401
