@@ -31,6 +31,7 @@
    held now.
 10. Once a lock-out is answered, that person's grants and their descendants have ended, and they gain
     none until they have a new token, even if an approval was on its way.
+11. No route but `/healthz` ignores a query parameter or a body. It gets 400, and changes nothing.
 
 ## Other rules that a user would notice
 - Everyone shares one schedule of shifts. Nothing can be approved before the first starts, and the
@@ -57,8 +58,8 @@
 - A write that's repeated under its `idempotency-key` gets its first reply, which may say `active` of
   a grant that has since ended or been suspended. A repeated lock-out leaves a token that was issued
   in between.
-- A query parameter that a route doesn't know is ignored, so `/grants?holdr=cy` lists everyone's. So
-  is a body on a route that takes none, so an approver can't shorten a grant by sending `minutes`.
+- An unknown query parameter or an unwanted body gets its 400 ahead of a 403, or a 404 for a missing
+  row. `{}` may have white space in or around it. An empty `after` asks for the first page.
 - `/healthz` says that the server is up, whether or not its database is.
 - If one copy of the server freezes, changes on the others wait 3 s for each change that it had begun.
 - People and roles are never renamed, changed or deleted. A name has 1 to 64 of `a-z 0-9 . _ -`, and

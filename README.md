@@ -63,6 +63,10 @@ for or got. Times are RFC 3339, to the microsecond. A list has up to 100 `items`
 and its `next` as `after`. To page through holders, also pass the `at` of the first reply. A write
 that's repeated with the same `idempotency-key` header is done once, except for replacing a token.
 
+Every route but `/healthz` answers 400 to a query parameter that it doesn't take, and names it. An empty
+filter, such as `?state=`, gets 400 too. So does any body but an empty one or `{}`, where the table
+shows none.
+
 A refusal is `{error}`, and may also have a `code`. An approval can get 409 with `own_request`,
 `circle`, `parent_ended`, `already_closed`, `no_shift` or `locked_out`.
 
@@ -152,5 +156,6 @@ saved.
   no party to a request or a grant gets the same replies whatever is in it, and so does the operator.
   How long a reply takes isn't tested.
 - A token that's removed or replaced while its request is on the way gets 401, on every route.
+- No route ignores a query parameter or a body.
 - Crashes and retries. A revocation or a lock-out is all or nothing.
 - Size: test/largest.py runs a shift of 20,000 approvals.

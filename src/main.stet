@@ -13,6 +13,7 @@ import ./approvals
 import ./audit
 import ./database
 import ./grants
+import ./inputs
 import ./people
 import ./requests
 import ./roles
@@ -48,7 +49,7 @@ pub fn main() {
     fail config.invalid("OPERATOR_TOKEN", "it's under 16 bytes, so it could be guessed")
   }
 
-  http_config = http.Config { max_body: 65_536 }
+  http_config = http.Config { max_body: inputs.max_body }
 
   // Check the settings first, since a migration can't be undone.
   http_config.validate(host)
@@ -66,6 +67,7 @@ pub fn main() {
         request => access.sign_in(request, operator_token),
         http.json_errors,
         add_routes,
+        order: inputs.NothingIgnored {},
       )
     }
   })

@@ -138,7 +138,8 @@ fn add(edit tx: Tx, turn: Turn, engineer: Engineer, new: Asked) -> Created<Reque
 
 // ## Looking
 
-data Filter is http.Query { state: State? = none }
+data Filter { state: State? = none }
+Filter is http.Query { null_is_none = false }
 
 fn list_requests(person: Person, filter: Filter, paging: owned.Wanted<100>) -> Page<Request> {
   var stored = access.visible_requests(person)
