@@ -1,17 +1,7 @@
 # Notes
 
 ## Open questions
-- **Whom does an approval of a delegation count for?** Here it counts for both the holder who passes
-  the role on and the colleague who gets it, since both gain by it. Passing a role on isn't itself an
-  approval, so Bo may approve Ann's grant and later be passed it, if a third person approves that.
-- **Should a circle that spans a handover be refused?** The spec says "within one shift", so it
-  isn't. Ann may approve Bo just before a handover, and Bo may approve Ann just after it.
-  An officer can start a shift at any moment, and so can clear the way for a circle that was refused.
-- **Who adds people?** The spec doesn't say. Whoever hands out tokens could act as anyone, so that's
-  left to an operator with a token of their own, and not to officers. Nothing records whose token was
-  replaced, so an audit can't tell an approver from an operator who gave themselves that token.
-- **Should requests go stale, or be limited in number?** Neither is so. One from last year can be
-  approved today, and one engineer can bury the approvers' list under requests that are kept for good.
+None.
 
 ## Rules that must always hold
 1. Nobody gets a role unless a peer approved it, and they get just the role that was asked for, for
@@ -34,13 +24,21 @@
 11. No route but `/healthz` ignores a query parameter or a body. It gets 400, and changes nothing.
 
 ## Other rules that a user would notice
+The owner has settled these four:
+- A delegation's approval counts toward circles for both the holder who passes the role on and the
+  colleague who gets it. A grant's approver may later be passed it, if a third person approves that.
+- Circles count within one shift, so two people may approve each other across a handover. An officer
+  may start a shift at any moment, even one that clears the way for a circle that was refused.
+- The operator adds people, and has to be trusted.
+- Requests have no expiry or quota.
+
+The rest:
 - Everyone shares one schedule of shifts. Nothing can be approved before the first starts, and the
   last runs on until another is added. A shift can't start in the past, or after 9999 in UTC.
 - An approval counts toward circles in the shift in which it's given, and for all of that shift, even
   once its grant has ended. It counts whatever the role is. Refusing a request doesn't count.
 - When an approval is refused as a circle, the request stays pending for another approver.
-- A grant's time runs from its approval. A request waits for as long as it takes, but one to pass a
-  grant on lapses when that grant ends.
+- A grant's time runs from its approval. A request to pass a grant on lapses when that grant ends.
 - A child that would outlast its parent is cut short, and not refused. Its parent's holder keeps the
   role meanwhile.
 - A role can be passed on 100 times over, to any engineer but yourself. Officers hold no roles.

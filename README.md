@@ -37,6 +37,9 @@ post $olga /grants/1/revoke    # ends Cy's grant too
 Callers send `Authorization: Bearer TOKEN`. A person is an `engineer`, an `approver` (an engineer
 who may also approve) or an `officer`. The operator is whoever has OPERATOR_TOKEN.
 
+**The operator has to be trusted, since they could act as anyone.** They can give themselves any
+person's token, and an audit can't tell what they do with it from what that person did.
+
 | Route | Who | What it does |
 |-|-|-|
 | `POST /people` `{name, kind}` | operator | Adds a person |
