@@ -161,4 +161,4 @@ saved.
 - A token that's removed or replaced while its request is on the way gets 401, on every route.
 - No route ignores a query parameter or a body.
 - Crashes and retries. A revocation or a lock-out is all or nothing.
-- Size: test/largest.py runs a shift of 20,000 approvals.
+- Size: test/largest.py runs a shift of 20,000 approvals, and a lock-out that ends 100,000 requests.

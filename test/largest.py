@@ -1,11 +1,11 @@
 #!/usr/bin/env python3
-"""Runs the largest inputs, the deepest chains and a very busy shift through the built program."""
+"""Runs the largest inputs, the deepest chains, a very busy shift and a large lock-out through the built program."""
 import contextlib
 import os
 import subprocess
 import time
 
-from broker import approve, ask, call, hire, must, offer, open_office, serving
+from broker import OPERATOR, approve, ask, call, hire, must, offer, open_office, serving
 
 CROWD = int(os.environ.get("CROWD", 20_000))
 
@@ -26,6 +26,8 @@ def largest_fields(officer, approver):
     for reason in ["x" * 1001, "a\0b"]:
         assert call(engineer, "POST", "/requests", dict(request, reason=reason))[0] == 400
     assert call(engineer, "GET", f"/grants/{2**63 - 1}")[0] == 404
+    assert call(engineer, "GET", "/grants?" + "at&" * 1300)[1]["field"] == "at"
+    assert call(engineer, "POST", "/grants/1/revoke", {"x": "x" * 65_000})[0] == 400
 
     for starts_at in ["9999-12-31T23:59:59.999999Z", "9999-12-31T23:59:59+23:59"]:
         must(officer, "POST", "/shifts", {"name": "last", "starts_at": starts_at})
@@ -104,8 +106,26 @@ def busiest_shift(officer, approver):
             assert len(must(officer, "GET", path)["items"]) == 1
 
 
+def largest_lock_out(officer, approver):
+    """A leaver holds every other grant of the deepest chain, and has flooded the approvers."""
+    names = ["leaver", "friend"]
+    tokens = [hire(name, "engineer") for name in names]
+    root = tip = approve(approver, ask(tokens[0]))
+    for depth in range(1, 101):
+        tip = approve(approver, offer(tokens[1 - depth % 2], tip, names[depth % 2]))
+    psql(f"""
+        insert into request (role, requester, recipient, minutes, reason, requested_at)
+        select 'dba', 'leaver', 'leaver', 10, 'flood', now() from generate_series(1, {5 * CROWD})""")
+
+    with timed(f"locking out a chain of 101 and {5 * CROWD} requests"):
+        must(OPERATOR, "DELETE", "/people/leaver/token")
+    assert must(officer, "GET", f"/grants/{tip}")["revoked_with"] == root
+    assert must(officer, "GET", "/requests?state=pending")["items"][0]["requester"] != "leaver"
+
+
 with serving(copies=1):
     olga, bo = open_office(), hire("bo", "approver")
     largest_fields(olga, bo)
     deepest_chains(olga, bo)
     busiest_shift(olga, bo)
+    largest_lock_out(olga, bo)
