@@ -66,9 +66,9 @@ for or got. Times are RFC 3339, to the microsecond. A list has up to 100 `items`
 and its `next` as `after`. To page through holders, also pass the `at` of the first reply. A write
 that's repeated with the same `idempotency-key` header is done once, except for replacing a token.
 
-Every route but `/healthz` answers 400 to a query parameter that it doesn't take, and names it. An empty
-filter, such as `?state=`, gets 400 too. So does any body but an empty one or `{}`, where the table
-shows none.
+Every route but `/healthz` answers 400 to a query parameter that it doesn't take, and names it. An
+empty filter, such as `?state=`, gets 400 too. Where the table shows no body, any but an empty one or
+`{}` gets 400.
 
 A refusal is `{error}`, and may also have a `code`. An approval can get 409 with `own_request`,
 `circle`, `parent_ended`, `already_closed`, `no_shift` or `locked_out`.
@@ -86,8 +86,8 @@ An older build's lock-out only removed the token. Repeat it, with a new `idempot
 end what it left. Until then, approving a role for that person gets 409 `locked_out`.
 
 A lock-out waits its turn as other changes do, and those wait for it. It isn't held to the 30 s that
-other requests get, and took about 5 s for each 20,000 grants or 100,000 requests that it ended.
-Replacing a token doesn't wait for a turn, so do that first to stop an account that's flooding the broker.
+other requests get. In trials, ending 100,000 requests took 5 s, and 20,000 grants took 5 to 12 s.
+Replacing a token takes no turn, so do that first to stop an account that's flooding the broker.
 
 ## If the database's clock is wrong
 The broker takes its time from the database, and saves it as it goes. That saved time never goes back,
@@ -137,7 +137,8 @@ two parts cover that.
 - The saved approvals of a shift never form a circle, whatever their roles, even if they're saved
   together. Each is saved with its grant, under the shift that's running then.
 - A grant matches its request and a peer's approval, and is within its role's limit. That peer is an
-  approver, the holder has a token and isn't an officer, and only a grant's holder passes it on.
+  approver, the holder isn't an officer, and only a grant's holder passes it on.
+- No grant is made for someone who's locked out.
 - A child lies within its parent's life, even after a revocation.
 - The broker's saved time only moves forward. A grant starts, and is revoked, at the time that its own
   transaction moved it to. No shift is changed, added before that time, or deleted once it has started.
