@@ -7,7 +7,7 @@ None.
 1. Nobody gets a role unless a peer approved it, and they get just the role that was asked for, for
    no longer than was asked.
 2. Within a shift, approvals never form a circle: not yourself, not two people, not more, and not
-   when they arrive together.
+   when they arrive together. That includes approvals that wait or have lapsed.
 3. A child grant never outlives its parent.
 4. Once a grant is revoked, nobody holds the role through it, even if their approval was on its way.
 5. History is never lost or rewritten: an officer can always learn who held a role at a past moment,
@@ -22,6 +22,13 @@ None.
 10. Once a lock-out is answered, that person's grants and their descendants have ended, and they gain
     none until they have a new token, even if an approval was on its way.
 11. No route but `/healthz` ignores a query parameter or a body. It gets 400, and changes nothing.
+12. No grant is made without as many different approvers as the role's policy then needs, each allowed
+    by it, and none of whose approvals had lapsed, even when calls arrive together.
+13. While a policy is in force, nobody who isn't eligible holds the role, even if an approval was on
+    its way. Becoming eligible again brings nothing back.
+14. Only officers set policies, and none is ever changed or deleted.
+15. A waiting approval lapses for good when the next shift starts, the role gets any new policy, its
+    giver is locked out, or the request ends without a grant.
 
 ## Other rules that a user would notice
 The owner has settled these four:
@@ -36,9 +43,9 @@ The rest:
 - Everyone shares one schedule of shifts. Nothing can be approved before the first starts, and the
   last runs on until another is added. A shift can't start in the past, or after 9999 in UTC.
 - An approval counts toward circles in the shift in which it's given, and for all of that shift, even
-  once its grant has ended. It counts whatever the role is. Refusing a request doesn't count.
+  if no grant comes of it or that has ended. It counts whatever the role is. Refusing a request doesn't.
 - When an approval is refused as a circle, the request stays pending for another approver.
-- A grant's time runs from its approval. A request to pass a grant on lapses when that grant ends.
+- A grant's time runs from its last approval. A request to pass a grant on lapses when that grant ends.
 - A child that would outlast its parent is cut short, and not refused. Its parent's holder keeps the
   role meanwhile.
 - A role can be passed on 100 times over, to any engineer but yourself. Officers hold no roles.
@@ -47,6 +54,14 @@ The rest:
 - Revoking a grant that has already ended gets 409. A descendant that had ended keeps its own end.
 - A lock-out leaves a request that had lapsed as `lapsed`. An offer between two others lapses if the
   lock-out ends its grant. An offer to an officer gets `not_a_colleague`, even if they're locked out.
+- A policy withdraws a request if either its requester or its recipient isn't eligible. As with a
+  lock-out, one that had lapsed stays `lapsed`, and an offer between two others lapses with its grant.
+- `not_role_approver` comes after `clock_set_back` and a missing request's 404, and ahead of every 409.
+- A policy can be set while the clock is set back, and then ends suspended grants too.
+- A policy is accepted even if too few could approve under it, as when a listed approver is the one
+  who asks. The request then stays pending.
+- An approver who's no longer among the role's may still revoke a grant that they counted toward. One
+  whose approval had lapsed may not. An approval can't be taken back, except by refusing the request.
 - An audit shows each grant as it is now, so it may say `revoked` of one that was held at the moment
   in question. A moment in the future gets 400. A question about now, or about a moment since the last
   change, waits for any change that's being saved.
@@ -55,13 +70,14 @@ The rest:
   remembered under its `idempotency-key`. Other refusals aren't.
 - A write that's repeated under its `idempotency-key` gets its first reply, which may say `active` of
   a grant that has since ended or been suspended. A repeated lock-out leaves a token that was issued
-  in between.
+  in between. A repeated approval gets its 202 even if it has lapsed, so approve again under a new key.
 - An unknown query parameter or an unwanted body gets its 400 ahead of a 403, or a 404 for a missing
   row. `{}` may have white space in or around it. An empty `after` asks for the first page.
 - `/healthz` says that the server is up, whether or not its database is.
 - If one copy of the server freezes, changes on the others wait 3 s for each change that it had begun.
-- People and roles are never renamed, changed or deleted. A name has 1 to 64 of `a-z 0-9 . _ -`, and
-  begins with a letter. A reason has up to 1,000 characters, and a role lasts at most 366 days.
+- People and roles are never renamed, changed or deleted, though a role can get a new policy. A name
+  has 1 to 64 of `a-z 0-9 . _ -`, and begins with a letter. A reason has up to 1,000 characters, and a
+  role lasts at most 366 days.
 - Time is the database's. The broker saves it at each change, at an audit of a later moment, and at
   the first read after a grant expires or a shift starts, which then waits its turn as a change does.
 - While the clock is set back, a grant that had ended still gets `parent_ended` or `already_ended`, an
