@@ -118,7 +118,7 @@ because that would rewrite history. `select at from clock` shows it. The operato
 - Put the clock forward again, as a stopgap. The broker then works at once, but with wrong dates.
 
 ## How sure it is
-**Proved,** of the function that decides each approval (src/policy.stet), for any facts it's given:
+**Proved,** of the function that decides each approval (src/decision.stet), for any facts it's given:
 - Nobody approves themselves, and a shift that has no circle never gets one, of any length.
 - It refuses only an approval that would leave a circle, or whose parent has ended.
 - A grant starts when it's approved and expires when its minutes are up, or when its parent ends if

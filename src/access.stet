@@ -12,7 +12,7 @@ import server/row_ids { Id }
 import server/tables
 import server/verbs { NoDatabase }
 import ./clock { Turn }
-import ./policy { Permit }
+import ./decision { Permit }
 
 // ## Signing in
 

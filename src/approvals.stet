@@ -8,9 +8,9 @@ import server/verbs { Verbs }
 import ./access { Account, Approvals, Approver }
 import ./circles { Link }
 import ./clock { Turn }
+import ./decision { Refusal }
 import ./grants { Grant }
 import ./people
-import ./policy { Refusal }
 import ./requests
 import ./shifts { Shift }
 
@@ -30,10 +30,10 @@ fn approve_request(approver: Approver, edit tx: Tx, id: Int) -> Attempt<Created<
 fn grant_request(edit tx: Tx, turn: Turn, approver: Approver, id: Int) -> Grant {
   // A grant needs a permit, and that's decided on this caller, request and turn.
   claim before access.grants_to_issue(permit) {
-    any policy.decide(_, _, _, _, _) returned given { identical(given, permit) }
+    any decision.decide(_, _, _, _, _) returned given { identical(given, permit) }
   }
 
-  claim before policy.decide(link, minutes, _, _, now) {
+  claim before decision.decide(link, minutes, _, _, now) {
     link.approver == approver.person.name
       and now == turn.now
       and any requests.close(_, _, _, closed_id, _, _) returned request {
@@ -45,7 +45,7 @@ fn grant_request(edit tx: Tx, turn: Turn, approver: Approver, id: Int) -> Grant 
   }
 
   // A child is decided on its own parent's end.
-  claim before policy.decide(_, _, parent_ends_at, _, _) {
+  claim before decision.decide(_, _, parent_ends_at, _, _) {
     any requests.close(_, _, _, _, _, _) returned request {
       (request.parent_id is none and parent_ends_at is none)
         or any grants.find(_, _, found_id, _) returned parent {
@@ -56,7 +56,7 @@ fn grant_request(edit tx: Tx, turn: Turn, approver: Approver, id: Int) -> Grant 
 
   // The search for a circle is given all that was found for the shift at this turn's time.
   claim before shifts.shift_at(_, _, moment) { moment == turn.now }
-  claim before policy.decide(_, _, _, earlier, _) {
+  claim before decision.decide(_, _, _, earlier, _) {
     any shifts.shift_at(_, _, _) returned running {
       any links_in(_, _, searched) returned found { running == some(searched) and earlier == found }
     }
@@ -82,7 +82,13 @@ fn grant_request(edit tx: Tx, turn: Turn, approver: Approver, id: Int) -> Grant 
   approvals = access.approvals(approver, turn)
   earlier = links_in(edit tx, approvals.read_only(), shift)
   link = Link { approver: me.name, requester: request.requester, recipient: request.recipient }
-  permit = policy.decide(link, request.minutes, parent?.ends_at, earlier, turn.now) catch refusal {
+  permit = decision.decide(
+    link,
+    request.minutes,
+    parent?.ends_at,
+    earlier,
+    turn.now,
+  ) catch refusal {
     refuse(refusal)
   }
 

@@ -174,7 +174,7 @@ pub Migrations is db.Schema {
         """,
     ),
 
-    // This searches the saved rows, so it holds even if `policy.decide` is handed the wrong ones.
+    // This searches the saved rows, so it holds even if `decision.decide` is handed the wrong ones.
     // The `distinct` has each person looked up by the index, and not by a pass over the shift.
     db_rules.on_insert(
       "approval_closes_no_circle",
