@@ -45,11 +45,13 @@ person's token, and an audit can't tell what they do with it from what that pers
 | `POST /people` `{name, kind}` | operator | Adds a person |
 | `POST /people/:name/token` | operator | Gives them a token, in place of any that they had. It ends nothing else |
 | `DELETE /people/:name/token` | operator | Locks them out (see below) |
-| `POST /roles` `{name, max_minutes}` | officer | Defines a role |
+| `POST /roles` `{name, max_minutes, policy?}` | officer | Defines a role, with its first policy if it should never be open |
+| `POST /roles/:role/policies` `{eligible, approvers, approvals_needed}` | officer | Sets its policy |
+| `GET /roles/:role/policies` | any person | Newest first |
 | `POST /shifts` `{name, starts_at?}` | officer | Schedules a shift, or starts one now. Each runs until the next starts |
 | `DELETE /shifts/:id` | officer | Cancels a shift that hasn't started |
 | `GET /people` | any person | `locked_out` is true for anyone without a token, even someone just added |
-| `GET /roles`, `/shifts`, `/shifts/current` | any person | |
+| `GET /roles`, `/shifts`, `/shifts/current` | any person | A role shows its current `policy`, or null |
 | `POST /requests` `{role, minutes, reason}` | engineer | Asks for a role |
 | `POST /grants/:id/pass-on` `{to, minutes, reason}` | its holder | Asks to pass it to a colleague |
 | `POST /requests/:id/approve` | approver | Makes the grant, and returns it |

@@ -160,6 +160,20 @@ pub fn roles_to_manage(_: Officer, _turn: Turn) -> sql.Writable<Roles, sql.Every
   Roles.rows()
 }
 
+pub type Policies {}
+Policies is tables.Shared { name = "policy" }
+
+pub Policies is row_ids.Table {
+  Key = Int
+  fn column() -> row_ids.Column { Policies.whole().ids_in("id") }
+}
+
+pub fn policies(_: Person) -> sql.Rows<Policies> { Policies.rows().read_only() }
+
+pub fn policies_to_set(_: Officer, _turn: Turn) -> sql.Writable<Policies, sql.Everyone> {
+  Policies.rows()
+}
+
 pub type Shifts {}
 Shifts is tables.Shared { name = "shift" }
 

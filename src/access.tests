@@ -11,13 +11,14 @@ with Keys, keys.KeyChecks = test_keys()
 fn allowed(route: Str) -> Str {
   match route {
     "POST /people" | "POST /people/:name/token" | "DELETE /people/:name/token" => "operator"
-    "POST /roles" | "POST /shifts" | "DELETE /shifts/:id" | "GET /roles/:role/holders" => "officer"
+    "POST /roles" | "POST /roles/:role/policies" | "POST /shifts" | "DELETE /shifts/:id"
+      | "GET /roles/:role/holders" => "officer"
     "POST /requests/:id/approve" | "POST /requests/:id/refuse" => "approver"
     "POST /requests" | "POST /requests/:id/withdraw" | "POST /grants/:id/pass-on" =>
       "engineer approver"
     "GET /people" | "GET /roles" | "GET /shifts" | "GET /shifts/current" | "GET /requests"
-      | "GET /requests/:id" | "GET /grants" | "GET /grants/:id" | "POST /grants/:id/revoke" =>
-        "engineer approver officer"
+      | "GET /requests/:id" | "GET /grants" | "GET /grants/:id" | "POST /grants/:id/revoke"
+      | "GET /roles/:role/policies" => "engineer approver officer"
     else => panic("say who may call this route")
   }
 }
@@ -32,7 +33,7 @@ test "each route lets in just the kinds of caller that it's for, and nobody who'
     }
 
     routes = served_routes().filter(route => route.1 != "/healthz")
-    expect routes.size == 21
+    expect routes.size == 23
     for (method, pattern) in routes {
       path = pattern.replace(":id", "1").replace(":name", "nobody").replace(":role", "dba")
       admitted = callers.filter(caller => caller.call(method, path, "").status() != 403)

@@ -288,5 +288,25 @@ pub Migrations is db.Schema {
       "role_grant",
       "(select token_hash from person where person.name = new.holder) is not null",
     ),
+
+    // An older build would ignore policies, so it must not start.
+    db.step(
+      "create_policy",
+      """
+        create table policy (
+          id bigserial primary key,
+          role text not null references role,
+          eligible text[],
+          approvers text[],
+          approvals_needed integer not null check (approvals_needed between 1 and 3),
+          set_by text not null references person,
+          set_at timestamptz not null);
+        create index policy_by_role on policy (role, id);
+        create trigger policy_is_set_in_its_turn after insert on policy for each row
+          when ((new.set_at = time_of_turn()) is not true) execute function refuse_write()
+        """,
+    ).block_rollback(),
+    db_rules.on_update("policy_is_final", "policy", "false"),
+    db_rules.on_delete("policy_is_kept", "policy", "false"),
   ]
 }

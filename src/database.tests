@@ -290,3 +290,13 @@ test "no grant is saved for someone who's locked out" {
     expect refuses("grant_goes_to_nobody_locked_out", () => approve_by_hand(4, "bo"))
   })
 }
+
+test "a policy is set in its turn, and is never changed or deleted" {
+  add: Sql = "insert into policy select 1, 'dba', null, null, 2, 'olga', at from clock"
+  with_history(() => {
+    expect_refused("policy_is_set_in_its_turn", [add])
+    save([turn, add])
+    expect_refused("policy_is_final", ["update policy set approvals_needed = 1"])
+    expect_refused("policy_is_kept", ["delete from policy"])
+  })
+}

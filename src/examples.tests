@@ -17,6 +17,8 @@ pub fn example(method: Str, pattern: Str) -> Call {
     "POST /people" => ("operator", 0, `{"name":"eve","kind":"engineer"}`)
     "POST /people/:name/token" | "DELETE /people/:name/token" => ("operator", 0, `{}`)
     "POST /roles" => ("olga", 0, `{"name":"root","max_minutes":60}`)
+    "POST /roles/:role/policies" =>
+      ("olga", 0, `{"eligible":null,"approvers":null,"approvals_needed":1}`)
     "POST /shifts" => ("olga", 0, `{"name":"next"}`)
     "DELETE /shifts/:id" => ("olga", 2, `{}`)
     "POST /requests" => ("bo", 0, `{"role":"dba","minutes":60,"reason":"an outage"}`)
@@ -40,7 +42,7 @@ pub fn for_each_route(check: fn(Str, Str)) {
     _ = (hire("ann", "engineer"), hire("bo", "approver"), hire("cy", "approver"), grant_of_bo())
 
     routes = served_routes().filter(route => route.1 != "/healthz")
-    expect routes.size == 21
+    expect routes.size == 23
     for (method, pattern) in routes { check(method, pattern) }
   })
 }

@@ -13,12 +13,14 @@ data Takes { parameters: List<Str> = [], has_body: Bool = false }
 // What each route's handler reads. One that isn't listed takes nothing.
 fn takes(route: Str) -> Takes {
   match route {
-    "GET /people" | "GET /roles" | "GET /shifts" => Takes { parameters: ["limit", "after"] }
+    "GET /people" | "GET /roles" | "GET /roles/:role/policies" | "GET /shifts" => Takes {
+      parameters: ["limit", "after"],
+    }
     "GET /requests" => Takes { parameters: ["limit", "after", "state"] }
     "GET /grants" => Takes { parameters: ["limit", "after", "holder", "role", "state"] }
     "GET /roles/:role/holders" => Takes { parameters: ["limit", "after", "at"] }
-    "POST /people" | "POST /roles" | "POST /shifts" | "POST /requests"
-      | "POST /grants/:id/pass-on" => Takes { has_body: true }
+    "POST /people" | "POST /roles" | "POST /roles/:role/policies" | "POST /shifts"
+      | "POST /requests" | "POST /grants/:id/pass-on" => Takes { has_body: true }
     else => Takes {}
   }
 }

@@ -3,7 +3,7 @@ import keys
 import server/scenarios { anonymous }
 import server/test_db
 import ./examples { example, for_each_route, signed_in }
-import ./scene { approve, ask, hire, moment_at, open_office, test_keys, with_server }
+import ./scene { approve, ask, hire, moment_at, open_office, set_policy, test_keys, with_server }
 
 with scenarios
 with Keys, keys.KeyChecks = test_keys()
@@ -44,7 +44,8 @@ fn everything_saved() -> List<List<Text?>> {
   test_db.rows("""
     select person::text from person union all select role::text from role
     union all select shift::text from shift union all select request::text from request
-    union all select role_grant::text from role_grant order by 1
+    union all select role_grant::text from role_grant
+    union all select policy::text from policy order by 1
     """)
 }
 
@@ -107,11 +108,12 @@ test "each list still takes all of its parameters" {
     (olga, ann, bo) = (open_office(), hire("ann", "engineer"), hire("bo", "approver"))
     _ = olga.post("/roles", `{"name":"root","max_minutes":60}`)
     _ = olga.post("/shifts", `{"name":"next"}`)
-    _ = approve(bo, ask(ann))
+    _ = (set_policy(olga), set_policy(olga), approve(bo, ask(ann)))
     at = approve(bo, ask(ann)).text_at("starts_at")
     for list in [
       "/people?",
       "/roles?",
+      "/roles/dba/policies?",
       "/shifts?",
       "/requests?state=approved&",
       "/grants?holder=ann&role=dba&state=active&",

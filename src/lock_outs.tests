@@ -3,9 +3,9 @@ import keys
 import sql
 import tasks
 import time
-import server/scenarios { Reply, TestClient, move_clock }
+import server/scenarios { TestClient, move_clock }
 import ./scene {
-  approve, ask, delegate, hire, lock_out, moment_at, new_token, offer, open_office, outcome,
+  approve, ask, column, delegate, hire, lock_out, moment_at, new_token, offer, open_office, outcome,
   register, revoke, test_keys, with_old_rows, with_server, with_token,
 }
 
@@ -22,13 +22,6 @@ fn hire_everyone() -> Office {
     cy: hire("cy", "engineer"),
     di: hire("di", "engineer"),
   }
-}
-
-// One field of each item in a list, as in "pending withdrawn".
-fn column(list: Reply, field: Str) -> Text {
-  List
-    .filled_by(list.int_at("items.size"), i => list.json_at("items.{i}.{field}").replace(`"`, ""))
-    .join(" ")
 }
 
 fn holders_at(olga: TestClient, at: Moment) -> Text {

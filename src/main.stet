@@ -15,6 +15,7 @@ import ./database
 import ./grants
 import ./inputs
 import ./people
+import ./policies
 import ./requests
 import ./roles
 import ./shifts
@@ -30,6 +31,7 @@ claim never uses access.grants_of_leaver except [grants.revoke_for_lock_out]
 fn add_routes(edit router: http.Router<Account>) {
   people.add_routes(edit router)
   roles.add_routes(edit router)
+  policies.add_routes(edit router)
   shifts.add_routes(edit router)
   requests.add_routes(edit router)
   approvals.add_routes(edit router)

@@ -9,7 +9,7 @@ import server/scenarios { TestClient, checkpoint, move_clock, set_peer }
 import server/test_db
 import ./scene {
   approve, ask, delegate, hire, lock_out, new_token, offer, open_office, operator, outcome, revoke,
-  set_clock, test_keys, with_server, with_token,
+  set_clock, set_policy, test_keys, with_server, with_token,
 }
 
 with scenarios
@@ -253,6 +253,7 @@ fn with_office(scene: fn()) {
 fn set_up_team(name: Str) -> Customer {
   (engineer, colleague) = (hire(name, "engineer"), hire("{name}-colleague", "engineer"))
   (approver, officer) = (hire("{name}-approver", "approver"), hire("{name}-officer", "officer"))
+  _ = (set_policy(officer), set_policy(officer))
   grant_id = approve(approver, ask(engineer)).int_at("id")
   _ = delegate(engineer, grant_id, "{name}-colleague", approver)
   _ = offer(engineer, grant_id, "{name}-colleague")
@@ -268,6 +269,7 @@ fn set_up_team(name: Str) -> Customer {
     staff: [officer, approver],
     staff_only: [
       "POST /roles",
+      "POST /roles/:role/policies",
       "GET /roles/:role/holders",
       "POST DELETE /shifts/*",
       "POST /requests/:id/approve",
@@ -276,6 +278,7 @@ fn set_up_team(name: Str) -> Customer {
     never_changes: [
       ([engineer, colleague, officer], "select id, holder, role, expires_at from role_grant"),
       ([engineer, colleague, approver], "select name from role union select name from shift"),
+      ([engineer, colleague, approver], "select policy::text from policy"),
     ],
   }
 }
@@ -291,7 +294,7 @@ fn set_up_team_and_operator(name: Str) -> Customer {
   _ = operator().delete("/people/{name}-spare/token")
   _ = officer.post("/roles", `{"name":"NAME-role","max_minutes":60}`.replace("NAME", name))
   _ = officer.post("/shifts", `{"name":"now"}`)
-  for list in ["/grants", "/roles", "/shifts"] {
+  for list in ["/grants", "/roles", "/roles/dba/policies", "/shifts"] {
     _ = everyone[0].get("{list}?after={everyone[0].get("{list}?limit=1").text_at("next")}")
   }
 
@@ -309,6 +312,7 @@ fn set_up_team_and_operator(name: Str) -> Customer {
     ([operator()], "select id, state from request where state in ('approved', 'refused')"),
     ([operator()], "select id, nullif(revoked_by, '(operator)') from role_grant"),
     ([operator()], "select name from role union select name from shift"),
+    ([operator()], "select policy::text from policy"),
   ])
   team
 }
@@ -318,6 +322,7 @@ test "no route shows or changes what isn't its caller's, and only the operator m
   access_test.run(with_office, set_up_team_and_operator, read_rows: test_db.rows, except: [
     :shared("GET /people"),
     :shared("GET /roles"),
+    :shared("GET /roles/:role/policies"),
     :shared("GET /shifts/*"),
     :shared_input("POST /grants/:id/pass-on", "to"),
   ])

@@ -13,6 +13,6 @@ test "an officer defines a role, and everyone can see it" {
     expect olga.post("/roles", role).status() == 201
     expect outcome(olga.post("/roles", role)) == "409 name_taken"
     expect olga.post("/roles", `{"name":"root","max_minutes":0}`).status() == 400
-    expect bo.get("/roles").json_at("items") == "[{role}]"
+    expect bo.get("/roles").json_at("items") == `[{"name":"dba","max_minutes":480,"policy":null}]`
   })
 }

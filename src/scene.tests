@@ -52,6 +52,47 @@ pub fn open_office() -> TestClient {
   olga
 }
 
+pub data Office {
+  olga: TestClient,
+  bo: TestClient,
+  eve: TestClient,
+  fay: TestClient,
+  ann: TestClient,
+  cy: TestClient,
+  di: TestClient,
+}
+
+// Like `open_office`, with the role "logs" too, three approvers and three engineers.
+pub fn staffed_office() -> Office {
+  olga = open_office()
+  expect olga.post("/roles", `{"name":"logs","max_minutes":480}`).status() == 201
+  Office {
+    olga,
+    bo: hire("bo", "approver"),
+    eve: hire("eve", "approver"),
+    fay: hire("fay", "approver"),
+    ann: hire("ann", "engineer"),
+    cy: hire("cy", "engineer"),
+    di: hire("di", "engineer"),
+  }
+}
+
+pub const two_person: Str = `{"eligible":null,"approvers":null,"approvals_needed":2}`
+
+// The lists are given as JSON.
+pub fn set_policy(
+  officer: TestClient,
+  eligible: Str = "null",
+  approvers: Str = "null",
+  needed: Int = 1,
+  role: Str = "dba",
+) -> Reply {
+  officer.post(
+    "/roles/{role}/policies",
+    "\{\"eligible\":{eligible},\"approvers\":{approvers},\"approvals_needed\":{needed}}",
+  )
+}
+
 // Returns the request's id.
 pub fn ask(client: TestClient, minutes: Int = 60, role: Str = "dba") -> Int {
   body = json.object().put("role", role).put("minutes", minutes).put("reason", "an outage")
@@ -80,6 +121,13 @@ pub fn revoke(client: TestClient, grant_id: Int) -> Reply {
 pub fn outcome(reply: Reply) -> Text {
   if not reply.body.contains(`"code":`) { return "{reply.status()}" }
   "{reply.status()} {reply.text_at("code")}"
+}
+
+// One field of each item in a list, as in "pending withdrawn".
+pub fn column(list: Reply, field: Str) -> Text {
+  List
+    .filled_by(list.int_at("items.size"), i => list.json_at("items.{i}.{field}").replace(`"`, ""))
+    .join(" ")
 }
 
 pub fn moment_at(reply: Reply, path: Str) -> Moment {

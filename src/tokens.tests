@@ -32,7 +32,7 @@ fn end_token(name: Str, way: Way) {
 fn saved_by_people() -> List<List<Text?>> {
   test_db.rows("""
     select role::text from role union all select shift::text from shift
-    union all select approval::text from approval
+    union all select approval::text from approval union all select policy::text from policy
     union all select (id, nullif(closed_by, '(operator)'))::text from request
     union all select (id, holder, nullif(revoked_by, '(operator)'))::text from role_grant
     order by 1
