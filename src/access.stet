@@ -228,6 +228,17 @@ pub fn requests_of_leaver(
   Requests.rows().where_any(["requester = {name}", "recipient = {name}"])
 }
 
+// The requests for `role` that someone who isn't `eligible` made, or would gain by.
+pub fn requests_of_ineligible(
+  _: Officer,
+  _turn: Turn,
+  role: Str,
+  eligible: [Text],
+) -> sql.Writable<Requests, sql.Everyone> {
+  Requests.rows()
+    .where("role = {role} and (requester <> all({eligible}) or recipient <> all({eligible}))")
+}
+
 pub type Approvals {}
 Approvals is tables.Shared { name = "approval" }
 
@@ -284,6 +295,15 @@ pub fn grants_to_revoke(person: Person, turn: Turn, id: Int) -> sql.Writable<Gra
 
 pub fn grants_of_leaver(_: Operator, turn: Turn, name: Str) -> sql.Writable<Grants, sql.Everyone> {
   live_families(turn, "holder = {name}")
+}
+
+pub fn grants_of_ineligible(
+  _: Officer,
+  turn: Turn,
+  role: Str,
+  eligible: [Text],
+) -> sql.Writable<Grants, sql.Everyone> {
+  live_families(turn, "role = {role} and holder <> all({eligible})")
 }
 
 pub data Descent is Row { id: Int, parent_id: Int?, holder: Text }

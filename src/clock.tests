@@ -169,8 +169,9 @@ test "a suspended grant is active again once the clock is within a minute, and e
 }
 
 fn saved_time() -> Moment {
-  rows = test_db.rows("select (extract(epoch from at) * 1000)::bigint from clock")
-  Moment.from_ms(rows[0][0]?.to_int() else panic("the clock has a time"))
+  rows = test_db.rows("select (extract(epoch from at) * 1000000)::bigint from clock")
+  micros = rows[0][0]?.to_int() else panic("the clock has a time")
+  Moment.checked_from_micros(micros) else panic("the clock's time is a moment")
 }
 
 // Checks every route that reads, so a new one is covered. Returns whether a grant is suspended.

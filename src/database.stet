@@ -308,5 +308,27 @@ pub Migrations is db.Schema {
     ).block_rollback(),
     db_rules.on_update("policy_is_final", "policy", "false"),
     db_rules.on_delete("policy_is_kept", "policy", "false"),
+
+    // Between them, these keep a role from anyone who isn't eligible for it.
+    db_rules.on_insert(
+      "grant_goes_to_someone_eligible",
+      "role_grant",
+      """
+        coalesce(
+          (select new.holder = any(eligible) from policy where policy.role = new.role
+           order by policy.id desc limit 1),
+          true)
+        """,
+    ),
+    db_rules.on_insert(
+      "policy_leaves_only_eligible_holders",
+      "policy",
+      """
+        new.eligible is null or not exists (
+          select 1 from role_grant held
+          where held.role = new.role and held.ends_at > new.set_at
+            and held.holder <> all(new.eligible))
+        """,
+    ),
   ]
 }

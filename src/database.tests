@@ -300,3 +300,15 @@ test "a policy is set in its turn, and is never changed or deleted" {
     expect_refused("policy_is_kept", ["delete from policy"])
   })
 }
+
+test "no grant is saved for someone who isn't eligible, and no policy leaves one with them" {
+  with_history(() => {
+    expect_refused("policy_leaves_only_eligible_holders", [
+      turn,
+      "insert into policy select 1, 'dba', array['ann'], null, 1, 'olga', at from clock",
+    ])
+    move_clock(1h)
+    save([turn, "insert into policy select 1, 'dba', array['cy'], null, 1, 'olga', at from clock"])
+    expect refuses("grant_goes_to_someone_eligible", () => approve_by_hand(4, "bo"))
+  })
+}

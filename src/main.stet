@@ -27,6 +27,7 @@ claim never uses access.approvals except [approvals.grant_request]
 // The rows for revoking could be added to as well, with no permit, so only revoking takes those.
 claim never uses access.grants_to_revoke except [grants.revoke_grant]
 claim never uses access.grants_of_leaver except [grants.revoke_for_lock_out]
+claim never uses access.grants_of_ineligible except [grants.revoke_for_policy]
 
 fn add_routes(edit router: http.Router<Account>) {
   people.add_routes(edit router)

@@ -249,11 +249,24 @@ fn with_office(scene: fn()) {
   })
 }
 
+// A role that's only for the team, from the start.
+fn add_guarded_role(name: Str, officer: TestClient) {
+  _ = hire("{name}-second", "approver")
+  policy = """
+    \{"eligible":["{name}","{name}-colleague"],"approvers":["{name}-approver","{name}-second"],
+    "approvals_needed":2}
+    """
+  role = `{"name":"NAME-guarded","max_minutes":60,"policy":`.replace("NAME", name) + policy + `}`
+  expect officer.post("/roles", role).status() == 201
+  expect officer.post("/roles/{name}-guarded/policies", policy).status() == 201
+}
+
 // An engineer with a grant, a colleague that they passed it to, and requests that are still open.
 fn set_up_team(name: Str) -> Customer {
   (engineer, colleague) = (hire(name, "engineer"), hire("{name}-colleague", "engineer"))
   (approver, officer) = (hire("{name}-approver", "approver"), hire("{name}-officer", "officer"))
   _ = (set_policy(officer), set_policy(officer))
+  add_guarded_role(name, officer)
   grant_id = approve(approver, ask(engineer)).int_at("id")
   _ = delegate(engineer, grant_id, "{name}-colleague", approver)
   _ = offer(engineer, grant_id, "{name}-colleague")

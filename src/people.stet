@@ -74,6 +74,7 @@ fn lock_out(operator: Operator, edit tx: Tx, name: Name) {
   )
 
   // Requests go first, or their offers would lapse with their grants and not be withdrawn.
-  requests.withdraw_for_lock_out(edit tx, operator, turn, name)
+  theirs = access.requests_of_leaver(operator, turn, name)
+  requests.withdraw_all(edit tx, turn, theirs, access.operator_name)
   grants.revoke_for_lock_out(edit tx, operator, turn, name)
 }

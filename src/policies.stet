@@ -11,12 +11,18 @@ import server/row_ids { Id }
 import server/verbs { Verbs }
 import ./access { Account, Kind, Officer, Person, Policies, Roles }
 import ./clock { Turn }
+import ./grants
 import ./names { Name }
+import ./requests
 import ./roles { Role }
 
 pub fn add_routes(edit router: http.Router<Account>) {
-  router.change("POST /roles/:role/policies", add_policy)
   router.query("GET /roles/:role/policies", list_policies)
+
+  // Requests have no quota, so whoever a policy shuts out could make enough to outlast any limit.
+  router.with(http.Options { time_limit: forever }, group => {
+    group.change("POST /roles/:role/policies", add_policy)
+  })
 }
 
 pub type ApprovalsNeeded = Int where 1 <= it <= 3
@@ -32,6 +38,14 @@ pub data Policy is Row {
 }
 
 pub Policy is Json { writes_null = true }
+
+pub fn is_eligible(policy: Policy?, name: Text) -> Bool {
+  if policy is some(newest) and newest.eligible is some(names) { names.has(name) } else { true }
+}
+
+pub fn not_eligible() -> error.Error {
+  error.conflict("whoever would get the role isn't eligible for it", code: "not_eligible")
+}
 
 // ## Setting
 
@@ -54,6 +68,8 @@ fn add_policy(
   })
 }
 
+// An approval either had its turn before this one, and its grant is ended here if need be, or has
+// it afterward, and finds this policy.
 pub fn set(edit tx: Tx, turn: Turn, officer: Officer, role: Str, new: NewPolicy) -> Policy {
   eligible = error.check_field("eligible", new.eligible, "is needed, though it may be null")
   approvers = error.check_field("approvers", new.approvers, "is needed, though it may be null")
@@ -67,6 +83,13 @@ pub fn set(edit tx: Tx, turn: Turn, officer: Officer, role: Str, new: NewPolicy)
       error.bad_request("must name only approvers, and at least as many as are needed"),
       "approvers",
     )
+  }
+
+  if eligible is some(names) {
+    // Requests go first, or their offers would lapse with their grants and not be withdrawn.
+    theirs = access.requests_of_ineligible(officer, turn, role, names)
+    requests.withdraw_all(edit tx, turn, theirs, officer.person.name)
+    grants.revoke_for_policy(edit tx, officer, turn, role, names)
   }
 
   row.required(tx.execute_one<Policy>("""
@@ -107,4 +130,8 @@ pub fn of_roles(edit tx: Tx, person: Person, names: [Text]) -> Map<Text, Policy>
       select * from {access.policies(person)} where role = wanted.name order by id desc limit 1) newest
     """)
   Map.of(found, each => (copy each.role, copy each.policy))
+}
+
+pub fn of_role(edit tx: Tx, person: Person, role: Text) -> Policy? {
+  of_roles(edit tx, person, [role]).get(role)
 }

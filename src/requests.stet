@@ -9,11 +9,12 @@ import server/owned
 import server/row
 import server/row_ids { Id }
 import server/verbs { Verbs }
-import ./access { Account, Approver, Engineer, Kind, Operator, Person, Requests, Roles }
+import ./access { Account, Approver, Engineer, Kind, Person, Requests, Roles }
 import ./clock { Turn }
 import ./grants
 import ./names { Name }
 import ./people
+import ./policies
 import ./roles { Minutes, Role }
 
 pub fn add_routes(edit router: http.Router<Account>) {
@@ -127,6 +128,9 @@ fn add(edit tx: Tx, turn: Turn, engineer: Engineer, new: Asked) -> Created<Reque
     fail error.bad_request("that role lasts at most {role.max_minutes} minutes", code: "too_long")
   }
 
+  policy = policies.of_role(edit tx, engineer.person, new.role)
+  if not policies.is_eligible(policy, new.recipient) { fail policies.not_eligible() }
+
   Created(row.required(tx.execute_one<Request>("""
     insert into {access.own_requests(engineer, turn)}
       (role, requester, recipient, parent_id, minutes, reason, requested_at)
@@ -174,11 +178,16 @@ fn withdraw(engineer: Engineer, edit tx: Tx, id: Int) -> Attempt<Request> {
   })
 }
 
-// Withdraws the pending requests that `name` made or would gain by. One that has lapsed stays so.
-pub fn withdraw_for_lock_out(edit tx: Tx, operator: Operator, turn: Turn, name: Str) {
+// Withdraws those of `requests` that are pending. One that has lapsed stays so.
+pub fn withdraw_all(
+  edit tx: Tx,
+  turn: Turn,
+  requests: sql.Writable<Requests, sql.Everyone>,
+  by: Str,
+) {
   tx.execute("""
-    update {access.requests_of_leaver(operator, turn, name)}
-    set state = 'withdrawn', closed_by = {access.operator_name}, closed_at = {turn.now}
+    update {requests}
+    set state = 'withdrawn', closed_by = {by}, closed_at = {turn.now}
     where state = 'pending' and not exists (
       select 1 from {access.grant_ends()} parent
       where parent.id = request.parent_id and parent.ends_at <= {turn.now})
