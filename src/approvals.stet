@@ -11,6 +11,7 @@ import ./clock { Turn }
 import ./decision { Refusal }
 import ./grants { Grant }
 import ./people
+import ./policies
 import ./requests
 import ./shifts { Shift }
 
@@ -36,8 +37,8 @@ fn grant_request(edit tx: Tx, turn: Turn, approver: Approver, id: Int) -> Grant 
   claim before decision.decide(link, minutes, _, _, now) {
     link.approver == approver.person.name
       and now == turn.now
-      and any requests.close(_, _, _, closed_id, _, _) returned request {
-        closed_id == id
+      and any requests.find(_, _, found_id, _) returned request {
+        found_id == id
           and minutes == request.minutes
           and link.requester == request.requester
           and link.recipient == request.recipient
@@ -46,7 +47,7 @@ fn grant_request(edit tx: Tx, turn: Turn, approver: Approver, id: Int) -> Grant 
 
   // A child is decided on its own parent's end.
   claim before decision.decide(_, _, parent_ends_at, _, _) {
-    any requests.close(_, _, _, _, _, _) returned request {
+    any requests.find(_, _, _, _) returned request {
       (request.parent_id is none and parent_ends_at is none)
         or any grants.find(_, _, found_id, _) returned parent {
           request.parent_id == some(found_id) and parent_ends_at == some(parent.ends_at)
@@ -66,8 +67,12 @@ fn grant_request(edit tx: Tx, turn: Turn, approver: Approver, id: Int) -> Grant 
   if turn.is_set_back { fail clock.set_back() }
 
   me = approver.person
-  request =
-    requests.close(edit tx, turn, access.requests_to_decide(approver, turn), id, me, :approved)
+  to_decide = access.requests_to_decide(approver, turn)
+  request = requests.find(edit tx, to_decide.read_only(), id, turn.now)
+  policy = policies.of_role(edit tx, me, request.role)
+  if not policies.is_approver(policy, me.name) { fail policies.not_role_approver() }
+
+  _ = requests.close(edit tx, turn, to_decide, request, me, :approved)
   shift = shifts.shift_at(edit tx, me, turn.now)
     else fail error.conflict("the first shift hasn't started", code: "no_shift")
 
@@ -99,9 +104,11 @@ fn grant_request(edit tx: Tx, turn: Turn, approver: Approver, id: Int) -> Grant 
   depth = parent.map(grant => grant.depth + 1) else 0
   grant_id = row.required(tx.execute_one<Int>("""
     insert into {access.grants_to_issue(permit)}
-      (request_id, role, holder, parent_id, depth, requested_by, approved_by, starts_at, expires_at)
+      (request_id, role, holder, parent_id, depth, requested_by, approved_by, starts_at, expires_at,
+        policy_id)
     values ({id}, {request.role}, {permit.link.recipient}, {request.parent_id}, {depth},
-      {permit.link.requester}, {permit.link.approver}, {permit.starts_at}, {permit.expires_at})
+      {permit.link.requester}, {permit.link.approver}, {permit.starts_at}, {permit.expires_at},
+      {policy?.id})
     returning id
     """))
   grants.find(edit tx, me, grant_id, turn.present())

@@ -3,7 +3,8 @@ import keys
 import tasks
 import server/scenarios { move_clock }
 import ./scene {
-  approve, ask, hire, moment_at, offer, open_office, outcome, revoke, test_keys, with_server,
+  Office, approve, ask, hire, moment_at, offer, open_office, outcome, revoke, set_policy,
+  staffed_office, test_keys, with_server,
 }
 
 with scenarios
@@ -128,5 +129,28 @@ test "while the clock is set far back, nothing is approved, but grants can be re
     expect revoke(olga, grant_id).status() == 200
     move_clock(24h)
     expect approve(bo, request_id).status() == 201
+  })
+}
+
+test "only a role's own approvers approve or refuse it, and its grant names its policy" {
+  with_server(() => {
+    Office { olga, bo, eve, fay, ann, di, .. } = staffed_office()
+    earlier = ask(ann)
+    policy = set_policy(olga, eligible: `["cy","ann"]`, approvers: `["bo","eve"]`)
+    id = ask(ann)
+    grant = approve(bo, ask(ann))
+    expect grant.status() == 201 and grant.int_at("policy_id") == policy.int_at("id")
+
+    offered = offer(ann, grant.int_at("id"), "cy").int_at("id")
+    for each_id in [earlier, id, offered, grant.int_at("request_id")] {
+      expect outcome(approve(fay, each_id)) == "403 not_role_approver"
+      expect outcome(fay.post("/requests/{each_id}/refuse", "")) == "403 not_role_approver"
+    }
+
+    expect eve.post("/requests/{id}/refuse", "").text_at("state") == "refused"
+    expect approve(fay, ask(di, role: "logs")).json_at("policy_id") == "null"
+    _ = set_policy(olga)
+    expect approve(fay, earlier).int_at("policy_id") == policy.int_at("id") + 1
+    expect ann.get("/grants/{grant.int_at("id")}").body == grant.body
   })
 }

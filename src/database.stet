@@ -330,5 +330,30 @@ pub Migrations is db.Schema {
             and held.holder <> all(new.eligible))
         """,
     ),
+    db.step(
+      "add_grant_policy",
+      "alter table role_grant add column policy_id bigint references policy",
+    ),
+    db_rules.on_insert(
+      "grant_is_under_newest_policy",
+      "role_grant",
+      "new.policy_id is not distinct from (select max(id) from policy where policy.role = new.role)",
+    ),
+    db_rules.on_update(
+      "grant_keeps_its_policy",
+      "role_grant",
+      "new.policy_id is not distinct from old.policy_id",
+    ),
+    db_rules.on_insert(
+      "approver_is_among_the_roles",
+      "approval",
+      """
+        coalesce(
+          (select new.approver = any(approvers) from policy
+           where policy.role = (select role from request where request.id = new.request_id)
+           order by policy.id desc limit 1),
+          true)
+        """,
+    ),
   ]
 }

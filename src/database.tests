@@ -5,7 +5,9 @@ import sql
 import tasks
 import server/scenarios { move_clock }
 import server/test_db
-import ./scene { approve, ask, delegate, hire, offer, open_office, revoke, test_keys, with_server }
+import ./scene {
+  approve, ask, delegate, hire, offer, open_office, revoke, set_policy, test_keys, with_server,
+}
 
 with scenarios
 with Keys, keys.KeyChecks = test_keys()
@@ -94,7 +96,13 @@ test "a grant has to be the one that a peer approved" {
 }
 
 // Saves all that an approval does, with none of the route's tests.
-fn approve_by_hand(request_id: Int, approver: Str, shift_id: Int = 1, backdated_by: Duration = 0s) {
+fn approve_by_hand(
+  request_id: Int,
+  approver: Str,
+  shift_id: Int = 1,
+  backdated_by: Duration = 0s,
+  policy_id: Int? = none,
+) {
   with db.Pool = db.new_pool(), db.Db = test_db.of_scene() {
     db.read_committed(tx => {
       tx.execute(db.unchecked(turn))
@@ -106,9 +114,9 @@ fn approve_by_hand(request_id: Int, approver: Str, shift_id: Int = 1, backdated_
         approved as (
           insert into approval select id, {shift_id}, closed_by, requester, recipient from closed)
         insert into role_grant (request_id, role, holder, parent_id, depth, requested_by,
-          approved_by, starts_at, expires_at)
+          approved_by, starts_at, expires_at, policy_id)
         select id, role, recipient, parent_id, num_nonnulls(parent_id), requester, closed_by,
-          closed_at, closed_at + interval '1 minute'
+          closed_at, closed_at + interval '1 minute', {policy_id}
         from closed
         """))
     })
@@ -309,6 +317,19 @@ test "no grant is saved for someone who isn't eligible, and no policy leaves one
     ])
     move_clock(1h)
     save([turn, "insert into policy select 1, 'dba', array['cy'], null, 1, 'olga', at from clock"])
-    expect refuses("grant_goes_to_someone_eligible", () => approve_by_hand(4, "bo"))
+    expect refuses("grant_goes_to_someone_eligible", () => approve_by_hand(4, "bo", policy_id: 1))
+  })
+}
+
+test "a grant is saved under its role's newest policy, on the word of one of its approvers" {
+  with_server(() => {
+    (olga, ann) = (open_office(), hire("ann", "engineer"))
+    _ = (hire("bo", "approver"), hire("eve", "approver"))
+    _ = (ask(ann), set_policy(olga), set_policy(olga, approvers: `["eve"]`))
+    expect refuses("approver_is_among_the_roles", () => approve_by_hand(1, "bo", policy_id: 2))
+    expect refuses("grant_is_under_newest_policy", () => approve_by_hand(1, "eve"))
+    expect refuses("grant_is_under_newest_policy", () => approve_by_hand(1, "eve", policy_id: 1))
+    approve_by_hand(1, "eve", policy_id: 2)
+    expect_refused("grant_keeps_its_policy", ["update role_grant set policy_id = 1"])
   })
 }

@@ -33,6 +33,7 @@ pub data Grant is Row {
   depth: Int,       // how many times it was passed on
   requested_by: Text,
   approved_by: Text,
+  policy_id: Int?,  // the policy that it was made under
   starts_at: Moment,
   expires_at: Moment,
   ends_at: Moment,  // when it was revoked, or else when it expires

@@ -43,6 +43,14 @@ pub fn is_eligible(policy: Policy?, name: Text) -> Bool {
   if policy is some(newest) and newest.eligible is some(names) { names.has(name) } else { true }
 }
 
+pub fn is_approver(policy: Policy?, name: Text) -> Bool {
+  if policy is some(newest) and newest.approvers is some(names) { names.has(name) } else { true }
+}
+
+pub fn not_role_approver() -> error.Error {
+  error.forbidden("you aren't one of that role's approvers", code: "not_role_approver")
+}
+
 pub fn not_eligible() -> error.Error {
   error.conflict("whoever would get the role isn't eligible for it", code: "not_eligible")
 }

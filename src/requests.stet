@@ -161,20 +161,31 @@ fn list_requests(person: Person, filter: Filter, paging: owned.Wanted<100>) -> P
 
 fn show_request(person: Person, id: Int) -> Request {
   requests = access.visible_requests(person)
-  error.found(clock.read((tx, now) => tx.find<Request>(as_of(requests, now.at), id)))
+  clock.read((tx, now) => find(edit tx, requests, id, now.at))
+}
+
+// Fails with 404 unless it's one of `requests`.
+pub fn find(edit tx: Tx, requests: sql.Rows<Requests>, id: Int, now: Moment) -> Request {
+  error.found(tx.find<Request>(as_of(requests, now), id))
 }
 
 // ## Closing
 
 fn refuse(approver: Approver, edit tx: Tx, id: Int) -> Attempt<Request> {
   clock.change(edit tx, approver.person, (same, turn) => {
-    close(edit same, turn, access.requests_to_decide(approver, turn), id, approver.person, :refused)
+    (me, requests) = (approver.person, access.requests_to_decide(approver, turn))
+    request = find(edit same, requests.read_only(), id, turn.now)
+    policy = policies.of_role(edit same, me, request.role)
+    if not policies.is_approver(policy, me.name) { fail policies.not_role_approver() }
+    close(edit same, turn, requests, request, me, :refused)
   })
 }
 
 fn withdraw(engineer: Engineer, edit tx: Tx, id: Int) -> Attempt<Request> {
   clock.change(edit tx, engineer.person, (same, turn) => {
-    close(edit same, turn, access.own_requests(engineer, turn), id, engineer.person, :withdrawn)
+    requests = access.own_requests(engineer, turn)
+    request = find(edit same, requests.read_only(), id, turn.now)
+    close(edit same, turn, requests, request, engineer.person, :withdrawn)
   })
 }
 
@@ -199,11 +210,10 @@ pub fn close(
   edit tx: Tx,
   turn: Turn,
   requests: sql.Writable<Requests, sql.Everyone>,
-  id: Int,
+  pending: Request,
   by: Person,
   state: State,
 ) -> Request {
-  pending = error.found(tx.find<Request>(as_of(requests.read_only(), turn.now), id))
   if pending.state == :lapsed { fail parent_ended() }
   if pending.state != :pending {
     fail error.conflict("that request is already {pending.state}", code: "already_closed")
