@@ -242,7 +242,15 @@ pub fn requests_of_ineligible(
 pub type Approvals {}
 Approvals is tables.Shared { name = "approval" }
 
-// Even reading these takes a turn, since a circle could be closed by one that isn't saved yet.
+// An approval is seen with its request.
+pub fn visible_approvals(person: Person) -> sql.Rows<Approvals> {
+  match person.kind {
+    :approver | :officer => Approvals.rows().read_only()
+    :engineer => Approvals.rows().where("{person.name} in (requester, recipient)").read_only()
+  }
+}
+
+// Searching these takes a turn, since a circle could be closed by one that isn't saved yet.
 pub fn approvals(_: Approver, _turn: Turn) -> sql.Writable<Approvals, sql.Everyone> {
   Approvals.rows()
 }

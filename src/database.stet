@@ -355,5 +355,27 @@ pub Migrations is db.Schema {
           true)
         """,
     ),
+
+    // Those who approved before `approved_by`, oldest first.
+    db.step(
+      "add_earlier_approvers",
+      "alter table role_grant add column earlier_approvers text[] not null default array[]::text[]",
+    ),
+    db_rules.on_update(
+      "grant_keeps_its_approvers",
+      "role_grant",
+      "new.earlier_approvers = old.earlier_approvers",
+    ),
+
+    // Saved approvals can't be changed, so theirs stays null. The default suits an older build too.
+    db.step(
+      "add_approval_time",
+      """
+        alter table approval add column at timestamptz;
+        alter table approval alter column at set default time_of_turn();
+        create trigger approval_is_given_in_its_turn after insert on approval for each row
+          when ((new.at = time_of_turn()) is not true) execute function refuse_write()
+        """,
+    ),
   ]
 }

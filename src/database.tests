@@ -47,6 +47,9 @@ test "history can't be deleted or rewritten" {
     expect_refused("approval_is_final", ["update approval set approver = 'olga'"])
     expect_refused("request_is_closed_once", ["update request set closed_by = 'olga' where id = 1"])
     expect_refused("request_is_closed_once", ["update request set minutes = 480 where id = 4"])
+    expect_refused("grant_keeps_its_approvers", [
+      "update role_grant set earlier_approvers = array['cy'] where id = 1",
+    ])
     expect_refused("grant_is_only_revoked_once", [
       "update role_grant set expires_at = expires_at + interval '1 hour' where id = 1",
     ])
@@ -222,6 +225,10 @@ test "no grant starts or is revoked in the past, and the clock doesn't go back" 
     """
   with_history(() => {
     expect refuses("grant_starts_in_its_turn", () => approve_by_hand(4, "bo", backdated_by: 1us))
+    expect_refused("approval_is_given_in_its_turn", [
+      turn,
+      "insert into approval select 4, 1, 'bo', 'ann', 'ann', at - interval '1 microsecond' from clock",
+    ])
     expect_refused("grant_is_revoked_in_its_turn", [revoke_child])
     expect_refused("grant_is_revoked_in_its_turn", [revoke_child, turn])
     save([turn, revoke_child])

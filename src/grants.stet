@@ -33,7 +33,8 @@ pub data Grant is Row {
   depth: Int,       // how many times it was passed on
   requested_by: Text,
   approved_by: Text,
-  policy_id: Int?,  // the policy that it was made under
+  approvers: List<Text>,  // all who counted, oldest first, so `approved_by` is the last
+  policy_id: Int?,        // the policy that it was made under
   starts_at: Moment,
   expires_at: Moment,
   ends_at: Moment,  // when it was revoked, or else when it expires
@@ -47,7 +48,7 @@ pub Grant is Json { writes_null = true }
 // Adds the state that each grant has now. One has ended at the very moment of its end.
 pub fn with_state(grants: sql.Rows<Grants>, now: Present) -> sql.Rows<Grant> {
   """
-    select *,
+    select *, earlier_approvers || approved_by as approvers,
       case when revoked_at is not null then 'revoked' when ends_at <= {now.at} then 'expired'
         when {now.is_set_back} then 'suspended' else 'active' end as state
     from {grants}

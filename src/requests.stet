@@ -1,6 +1,7 @@
 // Requests to get a role, or to pass one on. Each is closed once, when it's approved, refused or
 // withdrawn.
 import error
+import format
 import json { Json }
 import sql { Row }
 import server/db { Page, Tx }
@@ -16,6 +17,7 @@ import ./names { Name }
 import ./people
 import ./policies
 import ./roles { Minutes, Role }
+import ./tally
 
 pub fn add_routes(edit router: http.Router<Account>) {
   router.change("POST /requests", request_role)
@@ -64,13 +66,34 @@ pub fn parent_ended() -> clock.TooLate {
   clock.too_late("the grant to be passed on has ended", code: "parent_ended")
 }
 
+data Approval is Json { by: Text, at: Moment, counts: Bool }
+
+// What a caller is shown of a request.
+pub data RequestView { request: format.Flat<Request>, approvals: List<Approval> }
+pub RequestView is Json { writes_null = true }
+pub RequestView is row_ids.Searchable { skip approvals }
+
+fn views(edit tx: Tx, person: Person, requests: [Request]) -> List<RequestView> {
+  given = tally.given_to(edit tx, person, requests.map(request => request.id.value))
+  requests.map(request => {
+    approvals = given
+      .filter(each => each.request_id == request.id.value)
+      .map(each => Approval { by: each.by, at: each.at, counts: each.went_into_grant })
+    RequestView { request: format.Flat(request), approvals }
+  })
+}
+
+pub fn view(edit tx: Tx, person: Person, request: Request) -> RequestView {
+  views(edit tx, person, [request])[0]
+}
+
 // ## Asking
 
 data Asked { role: Text, recipient: Text, parent_id: Int?, minutes: Minutes, reason: Text }
 
 data NewRequest is Json { role: Name, minutes: Minutes, reason: Reason }
 
-fn request_role(engineer: Engineer, edit tx: Tx, new: NewRequest) -> Attempt<Created<Request>> {
+fn request_role(engineer: Engineer, edit tx: Tx, new: NewRequest) -> Attempt<Created<RequestView>> {
   clock.change(edit tx, engineer.person, (same, turn) => {
     add(edit same, turn, engineer, Asked {
       role: new.role,
@@ -88,7 +111,12 @@ const max_depth = 100
 
 data Delegation is Json { to: Name, minutes: Minutes, reason: Reason }
 
-fn pass_on(engineer: Engineer, edit tx: Tx, id: Int, new: Delegation) -> Attempt<Created<Request>> {
+fn pass_on(
+  engineer: Engineer,
+  edit tx: Tx,
+  id: Int,
+  new: Delegation,
+) -> Attempt<Created<RequestView>> {
   clock.change(edit tx, engineer.person, (same, turn) => {
     me = engineer.person
     parent = grants.find(edit same, me, id, turn.present())
@@ -118,7 +146,7 @@ fn pass_on(engineer: Engineer, edit tx: Tx, id: Int, new: Delegation) -> Attempt
   })
 }
 
-fn add(edit tx: Tx, turn: Turn, engineer: Engineer, new: Asked) -> Created<Request> {
+fn add(edit tx: Tx, turn: Turn, engineer: Engineer, new: Asked) -> Created<RequestView> {
   role = error.check_field(
     "role",
     tx.find<Role>(access.roles(engineer.person), Id<Roles>(new.role)),
@@ -131,13 +159,14 @@ fn add(edit tx: Tx, turn: Turn, engineer: Engineer, new: Asked) -> Created<Reque
   policy = policies.of_role(edit tx, engineer.person, new.role)
   if not policies.is_eligible(policy, new.recipient) { fail policies.not_eligible() }
 
-  Created(row.required(tx.execute_one<Request>("""
+  added = row.required(tx.execute_one<Request>("""
     insert into {access.own_requests(engineer, turn)}
       (role, requester, recipient, parent_id, minutes, reason, requested_at)
     values ({new.role}, {engineer.person.name}, {new.recipient}, {new.parent_id}, {new.minutes},
       {new.reason}, {turn.now})
     returning *
-    """)))
+    """))
+  Created(RequestView { request: format.Flat(added), approvals: [] })
 }
 
 // ## Looking
@@ -145,7 +174,7 @@ fn add(edit tx: Tx, turn: Turn, engineer: Engineer, new: Asked) -> Created<Reque
 data Filter { state: State? = none }
 Filter is http.Query { null_is_none = false }
 
-fn list_requests(person: Person, filter: Filter, paging: owned.Wanted<100>) -> Page<Request> {
+fn list_requests(person: Person, filter: Filter, paging: owned.Wanted<100>) -> Page<RequestView> {
   var stored = access.visible_requests(person)
   if filter.state is some(state) {
     // This only narrows the search, by what an index holds.
@@ -155,13 +184,14 @@ fn list_requests(person: Person, filter: Filter, paging: owned.Wanted<100>) -> P
   clock.read((tx, now) => {
     var rows = as_of(stored, now.at)
     if filter.state is some(state) { rows = rows.where("state = {state}") }
-    tx.page<Request>(rows, "id desc", paging.page())
+    page = tx.page<Request>(rows, "id desc", paging.page())
+    Page { items: views(edit tx, person, page.items), next: page.next }
   })
 }
 
-fn show_request(person: Person, id: Int) -> Request {
+fn show_request(person: Person, id: Int) -> RequestView {
   requests = access.visible_requests(person)
-  clock.read((tx, now) => find(edit tx, requests, id, now.at))
+  clock.read((tx, now) => view(edit tx, person, find(edit tx, requests, id, now.at)))
 }
 
 // Fails with 404 unless it's one of `requests`.
@@ -171,21 +201,21 @@ pub fn find(edit tx: Tx, requests: sql.Rows<Requests>, id: Int, now: Moment) -> 
 
 // ## Closing
 
-fn refuse(approver: Approver, edit tx: Tx, id: Int) -> Attempt<Request> {
+fn refuse(approver: Approver, edit tx: Tx, id: Int) -> Attempt<RequestView> {
   clock.change(edit tx, approver.person, (same, turn) => {
     (me, requests) = (approver.person, access.requests_to_decide(approver, turn))
     request = find(edit same, requests.read_only(), id, turn.now)
     policy = policies.of_role(edit same, me, request.role)
     if not policies.is_approver(policy, me.name) { fail policies.not_role_approver() }
-    close(edit same, turn, requests, request, me, :refused)
+    view(edit same, me, close(edit same, turn, requests, request, me, :refused))
   })
 }
 
-fn withdraw(engineer: Engineer, edit tx: Tx, id: Int) -> Attempt<Request> {
+fn withdraw(engineer: Engineer, edit tx: Tx, id: Int) -> Attempt<RequestView> {
   clock.change(edit tx, engineer.person, (same, turn) => {
-    requests = access.own_requests(engineer, turn)
+    (me, requests) = (engineer.person, access.own_requests(engineer, turn))
     request = find(edit same, requests.read_only(), id, turn.now)
-    close(edit same, turn, requests, request, engineer.person, :withdrawn)
+    view(edit same, me, close(edit same, turn, requests, request, me, :withdrawn))
   })
 }
 
