@@ -13,6 +13,7 @@ import server/tables
 import server/verbs { NoDatabase }
 import ./clock { Turn }
 import ./decision { Permit }
+import ./tally { Quorum }
 
 // ## Signing in
 
@@ -278,7 +279,9 @@ pub data GrantEnd is Row { id: Int, ends_at: Moment }
 // Whoever sees a request to pass a grant on learns whether that has ended, and no more about it.
 pub fn grant_ends() -> sql.Rows<GrantEnd> { "select id, ends_at from {Grants.rows()}" }
 
-pub fn grants_to_issue(_: Permit) -> sql.Writable<Grants, sql.Everyone> { Grants.rows() }
+pub fn grants_to_issue(_: Permit, _quorum: Quorum) -> sql.Writable<Grants, sql.Everyone> {
+  Grants.rows()
+}
 
 // The grants that `named` picks out and their descendants, leaving out those that have ended.
 fn live_families(turn: Turn, named: sql.Where<Grants>) -> sql.Writable<Grants, sql.Everyone> {
@@ -297,7 +300,8 @@ fn live_families(turn: Turn, named: sql.Where<Grants>) -> sql.Writable<Grants, s
 pub fn grants_to_revoke(person: Person, turn: Turn, id: Int) -> sql.Writable<Grants, sql.Everyone> {
   live_families(turn, """
     id = {id}
-      and ({person.kind == :officer} or {person.name} in (holder, requested_by, approved_by))
+      and ({person.kind == :officer} or {person.name} in (holder, requested_by, approved_by)
+        or {person.name} = any(earlier_approvers))
     """)
 }
 

@@ -2,7 +2,7 @@
 import error
 import sql
 import server/db { Tx }
-import server/http { Attempt, Created }
+import server/http { Accepted, Attempt, Created, Reply }
 import server/row
 import server/verbs { Verbs }
 import ./access { Account, Approvals, Approver }
@@ -12,25 +12,37 @@ import ./decision { Refusal }
 import ./grants { Grant }
 import ./people
 import ./policies
-import ./requests
+import ./requests { RequestView }
 import ./shifts { Shift }
+import ./tally { Objection }
 
 pub fn add_routes(edit router: http.Router<Account>) {
   router.change("POST /requests/:id/approve", approve_request)
 }
 
-fn approve_request(approver: Approver, edit tx: Tx, id: Int) -> Attempt<Created<Grant>> {
+type Outcome = waiting(RequestView) | granted(Grant)
+
+Outcome is Reply {
+  fn respond(take self) -> http.Response {
+    match take self {
+      :waiting(request) => Accepted(request).respond()
+      :granted(grant) => Created(grant).respond()
+    }
+  }
+}
+
+fn approve_request(approver: Approver, edit tx: Tx, id: Int) -> Attempt<Outcome> {
   clock.change(
     edit tx,
     approver.person,
-    (same, turn) => Created(grant_request(edit same, turn, approver, id)),
+    (same, turn) => give_approval(edit same, turn, approver, id),
   )
 }
 
 // A refusal undoes all of this, so the request stays pending for another approver.
-fn grant_request(edit tx: Tx, turn: Turn, approver: Approver, id: Int) -> Grant {
+fn give_approval(edit tx: Tx, turn: Turn, approver: Approver, id: Int) -> Outcome {
   // A grant needs a permit, and that's decided on this caller, request and turn.
-  claim before access.grants_to_issue(permit) {
+  claim before access.grants_to_issue(permit, _) {
     any decision.decide(_, _, _, _, _) returned given { identical(given, permit) }
   }
 
@@ -72,7 +84,7 @@ fn grant_request(edit tx: Tx, turn: Turn, approver: Approver, id: Int) -> Grant 
   policy = policies.of_role(edit tx, me, request.role)
   if not policies.is_approver(policy, me.name) { fail policies.not_role_approver() }
 
-  _ = requests.close(edit tx, turn, to_decide, request, me, :approved)
+  requests.require_pending(request)
   shift = shifts.shift_at(edit tx, me, turn.now)
     else fail error.conflict("the first shift hasn't started", code: "no_shift")
 
@@ -97,21 +109,27 @@ fn grant_request(edit tx: Tx, turn: Turn, approver: Approver, id: Int) -> Grant 
     refuse(refusal)
   }
 
+  given = tally.given_to(edit tx, me, [id])
+  counted = tally.count(link, given, shift.id.value, policy) catch objection { object(objection) }
+
   tx.execute("""
-    insert into {approvals} (request_id, shift_id, approver, requester, recipient)
-    values ({id}, {shift.id}, {link.approver}, {link.requester}, {link.recipient})
+    insert into {approvals} (request_id, shift_id, approver, requester, recipient, at)
+    values ({id}, {shift.id}, {link.approver}, {link.requester}, {link.recipient}, {turn.now})
     """)
+  quorum = counted else return :waiting(requests.view(edit tx, me, request, turn.now))
+
+  _ = requests.close(edit tx, turn, to_decide, request, me, :approved)
   depth = parent.map(grant => grant.depth + 1) else 0
   grant_id = row.required(tx.execute_one<Int>("""
-    insert into {access.grants_to_issue(permit)}
+    insert into {access.grants_to_issue(permit, quorum)}
       (request_id, role, holder, parent_id, depth, requested_by, approved_by, starts_at, expires_at,
-        policy_id)
+        earlier_approvers, policy_id)
     values ({id}, {request.role}, {permit.link.recipient}, {request.parent_id}, {depth},
       {permit.link.requester}, {permit.link.approver}, {permit.starts_at}, {permit.expires_at},
-      {policy?.id})
+      {quorum.earlier_approvers}::text[], {quorum.policy_id})
     returning id
     """))
-  grants.find(edit tx, me, grant_id, turn.present())
+  :granted(grants.find(edit tx, me, grant_id, turn.present()))
 }
 
 fn links_in(edit tx: Tx, approvals: sql.Rows<Approvals>, shift: Shift) -> List<Link> {
@@ -126,5 +144,13 @@ fn refuse(refusal: Refusal) -> never {
     :parent_ended => fail requests.parent_ended()
     :circle =>
       fail error.conflict("that would close a circle of approvals in this shift", code: "circle")
+  }
+}
+
+fn object(objection: Objection) -> never {
+  match objection {
+    :not_eligible => fail policies.not_eligible()  // An older build that's still serving took it.
+    :already_approved =>
+      fail error.conflict("your approval is waiting for others", code: "already_approved")
   }
 }

@@ -377,5 +377,68 @@ pub Migrations is db.Schema {
           when ((new.at = time_of_turn()) is not true) execute function refuse_write()
         """,
     ),
+
+    // A request may now have several approvals. `grant_is_what_was_approved` still ties its grant
+    // to the last of them.
+    db.step(
+      "index_approval_by_request",
+      "create unique index concurrently if not exists approval_by_request on approval (request_id, at)",
+    ),
+    db.step(
+      "refer_grant_to_request",
+      """
+        alter table role_grant drop constraint role_grant_request_id_fkey,
+          add constraint role_grant_request_id_fkey foreign key (request_id) references request
+            not valid
+        """,
+    ),
+    db.step(
+      "validate_grant_request",
+      "alter table role_grant validate constraint role_grant_request_id_fkey",
+    ),
+    db.step("allow_several_approvals", "alter table approval drop constraint approval_pkey"),
+    db_rules.on_insert(
+      "approval_is_in_running_shift",
+      "approval",
+      """
+        new.shift_id = (
+          select shift.id from shift where shift.starts_at <= new.at
+          order by shift.starts_at desc limit 1)
+        """,
+    ),
+    db_rules.on_insert(
+      "approval_waits_or_makes_its_grant",
+      "approval",
+      """
+        exists (
+          select 1 from request
+          where (request.id, request.requester, request.recipient)
+              = (new.request_id, new.requester, new.recipient)
+            and case request.state
+              when 'pending' then 1 < (
+                select approvals_needed from policy where policy.role = request.role
+                order by policy.id desc limit 1)
+              else exists (
+                select 1 from role_grant made
+                where (made.request_id, made.approved_by, made.starts_at)
+                  = (new.request_id, new.approver, new.at)) end)
+        """,
+    ),
+    db_rules.drop("approval_is_in_its_shift"),
+
+    // A trigger keeps this, so that a lock-out by an older build that's still serving is dated too.
+    db.step(
+      "date_lock_outs",
+      """
+        alter table person add column locked_out_at timestamptz;
+        create function date_lock_out() returns trigger language plpgsql as $$ begin
+          new.locked_out_at :=
+            case when new.token_hash is null then (select at from clock) else old.locked_out_at end;
+          return new;
+        end $$;
+        create trigger lock_out_is_dated before update on person for each row
+          execute function date_lock_out()
+        """,
+    ),
   ]
 }

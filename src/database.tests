@@ -72,23 +72,26 @@ test "a parent can't be revoked without its child" {
   })
 }
 
+fn grant_for(length: Duration) -> Sql {
+  """
+    insert into role_grant
+      (request_id, role, holder, depth, requested_by, approved_by, starts_at, expires_at)
+    select 4, 'dba', 'ann', 0, 'ann', 'bo', at, at + {length}::interval from clock
+    """
+}
+
 test "a grant has to be the one that a peer approved" {
   close: Sql = """
     update request set state = 'approved', closed_by = 'bo', closed_at = (select at from clock)
     where id = 4
     """
   approval: Sql = "insert into approval values (4, 1, 'bo', 'ann', 'ann')"
-  too_long: Sql = """
-    insert into role_grant
-      (request_id, role, holder, depth, requested_by, approved_by, starts_at, expires_at)
-    select 4, 'dba', 'ann', 0, 'ann', 'bo', at, at + interval '61 minutes' from clock
-    """
   with_history(() => {
     expect_refused("approver_is_a_peer", [
       "insert into approval values (4, 1, 'ann', 'ann', 'ann')",
     ])
-    expect_refused("role_grant_request_id_fkey", [turn, close, too_long])
-    expect_refused("grant_is_what_was_approved", [turn, close, approval, too_long])
+    expect_refused("grant_is_what_was_approved", [turn, close, grant_for(60m)])
+    expect_refused("grant_is_what_was_approved", [turn, close, approval, grant_for(61m)])
     expect_refused("only_a_holder_passes_on", [
       """
         insert into request (role, requester, recipient, parent_id, minutes, reason, requested_at)
@@ -174,7 +177,7 @@ test "two halves of a circle can't be saved together" {
   })
 }
 
-test "an approval is saved with its grant, under the shift that's running" {
+test "an approval that's enough is saved with its grant, under the shift that's running" {
   with_history(() => {
     save([
       turn,
@@ -182,10 +185,10 @@ test "an approval is saved with its grant, under the shift that's running" {
       "insert into shift select 3, 'coming', at + interval '1 hour', 'olga' from clock",
     ])
     for shift_id in [1, 3] {
-      expect refuses("approval_is_in_its_shift", () => approve_by_hand(4, "bo", shift_id))
+      expect refuses("approval_is_in_running_shift", () => approve_by_hand(4, "bo", shift_id))
     }
 
-    expect_refused("approval_is_in_its_shift", [
+    expect_refused("approval_waits_or_makes_its_grant", [
       turn,
       "insert into approval values (4, 2, 'bo', 'ann', 'ann')",
     ])

@@ -21,8 +21,8 @@ import ./roles
 import ./shifts
 
 // Only approving takes the tables for issuing a grant and saving its approval.
-claim never uses access.grants_to_issue except [approvals.grant_request]
-claim never uses access.approvals except [approvals.grant_request]
+claim never uses access.grants_to_issue except [approvals.give_approval]
+claim never uses access.approvals except [approvals.give_approval]
 
 // The rows for revoking could be added to as well, with no permit, so only revoking takes those.
 claim never uses access.grants_to_revoke except [grants.revoke_grant]

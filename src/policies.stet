@@ -47,6 +47,8 @@ pub fn is_approver(policy: Policy?, name: Text) -> Bool {
   if policy is some(newest) and newest.approvers is some(names) { names.has(name) } else { true }
 }
 
+pub fn approvals_needed(policy: Policy?) -> ApprovalsNeeded { policy?.approvals_needed else 1 }
+
 pub fn not_role_approver() -> error.Error {
   error.forbidden("you aren't one of that role's approvers", code: "not_role_approver")
 }

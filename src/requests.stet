@@ -15,8 +15,9 @@ import ./clock { Turn }
 import ./grants
 import ./names { Name }
 import ./people
-import ./policies
+import ./policies { Policy }
 import ./roles { Minutes, Role }
+import ./shifts { Shift }
 import ./tally
 
 pub fn add_routes(edit router: http.Router<Account>) {
@@ -69,22 +70,47 @@ pub fn parent_ended() -> clock.TooLate {
 data Approval is Json { by: Text, at: Moment, counts: Bool }
 
 // What a caller is shown of a request.
-pub data RequestView { request: format.Flat<Request>, approvals: List<Approval> }
+pub data RequestView {
+  request: format.Flat<Request>,
+  approvals: List<Approval>,
+  approvals_left: Int?,
+}
+
 pub RequestView is Json { writes_null = true }
 pub RequestView is row_ids.Searchable { skip approvals }
 
-fn views(edit tx: Tx, person: Person, requests: [Request]) -> List<RequestView> {
+fn views(edit tx: Tx, person: Person, requests: [Request], now: Moment) -> List<RequestView> {
   given = tally.given_to(edit tx, person, requests.map(request => request.id.value))
+    .group_by(each => each.request_id)
+
+  // These only matter to a request that's pending.
+  var in_force = Map<Text, Policy>(), shift: Shift? = none
+  pending = requests.filter(request => request.state == :pending)
+  if not pending.is_empty() {
+    in_force =
+      policies.of_roles(edit tx, person, Set.of(pending.map(request => copy request.role)).keys())
+    shift = shifts.shift_at(edit tx, person, now)
+  }
+
   requests.map(request => {
-    approvals = given
-      .filter(each => each.request_id == request.id.value)
-      .map(each => Approval { by: each.by, at: each.at, counts: each.went_into_grant })
-    RequestView { request: format.Flat(request), approvals }
+    (policy, is_pending) = (in_force.get(request.role), request.state == :pending)
+    approvals = (given.get(request.id.value) else []).map(each => {
+      is_waiting =
+        is_pending and shift is some(running) and each.is_waiting(running.id.value, policy)
+      Approval { by: each.by, at: each.at, counts: is_waiting or each.went_into_grant }
+    })
+
+    left = policies.approvals_needed(policy) - approvals.count(approval => approval.counts)
+    RequestView {
+      request: format.Flat(request),
+      approvals,
+      approvals_left: if is_pending { left } else { none },
+    }
   })
 }
 
-pub fn view(edit tx: Tx, person: Person, request: Request) -> RequestView {
-  views(edit tx, person, [request])[0]
+pub fn view(edit tx: Tx, person: Person, request: Request, now: Moment) -> RequestView {
+  views(edit tx, person, [request], now)[0]
 }
 
 // ## Asking
@@ -166,7 +192,11 @@ fn add(edit tx: Tx, turn: Turn, engineer: Engineer, new: Asked) -> Created<Reque
       {new.reason}, {turn.now})
     returning *
     """))
-  Created(RequestView { request: format.Flat(added), approvals: [] })
+  Created(RequestView {
+    request: format.Flat(added),
+    approvals: [],
+    approvals_left: policies.approvals_needed(policy),
+  })
 }
 
 // ## Looking
@@ -185,13 +215,13 @@ fn list_requests(person: Person, filter: Filter, paging: owned.Wanted<100>) -> P
     var rows = as_of(stored, now.at)
     if filter.state is some(state) { rows = rows.where("state = {state}") }
     page = tx.page<Request>(rows, "id desc", paging.page())
-    Page { items: views(edit tx, person, page.items), next: page.next }
+    Page { items: views(edit tx, person, page.items, now.at), next: page.next }
   })
 }
 
 fn show_request(person: Person, id: Int) -> RequestView {
   requests = access.visible_requests(person)
-  clock.read((tx, now) => view(edit tx, person, find(edit tx, requests, id, now.at)))
+  clock.read((tx, now) => view(edit tx, person, find(edit tx, requests, id, now.at), now.at))
 }
 
 // Fails with 404 unless it's one of `requests`.
@@ -207,7 +237,7 @@ fn refuse(approver: Approver, edit tx: Tx, id: Int) -> Attempt<RequestView> {
     request = find(edit same, requests.read_only(), id, turn.now)
     policy = policies.of_role(edit same, me, request.role)
     if not policies.is_approver(policy, me.name) { fail policies.not_role_approver() }
-    view(edit same, me, close(edit same, turn, requests, request, me, :refused))
+    view(edit same, me, close(edit same, turn, requests, request, me, :refused), turn.now)
   })
 }
 
@@ -215,7 +245,7 @@ fn withdraw(engineer: Engineer, edit tx: Tx, id: Int) -> Attempt<RequestView> {
   clock.change(edit tx, engineer.person, (same, turn) => {
     (me, requests) = (engineer.person, access.own_requests(engineer, turn))
     request = find(edit same, requests.read_only(), id, turn.now)
-    view(edit same, me, close(edit same, turn, requests, request, me, :withdrawn))
+    view(edit same, me, close(edit same, turn, requests, request, me, :withdrawn), turn.now)
   })
 }
 
@@ -235,6 +265,13 @@ pub fn withdraw_all(
     """)
 }
 
+pub fn require_pending(request: Request) {
+  if request.state == :lapsed { fail parent_ended() }
+  if request.state != :pending {
+    fail error.conflict("that request is already {request.state}", code: "already_closed")
+  }
+}
+
 // Closes one of `requests`, and returns it as it then is. It fails unless that was pending.
 pub fn close(
   edit tx: Tx,
@@ -244,11 +281,7 @@ pub fn close(
   by: Person,
   state: State,
 ) -> Request {
-  if pending.state == :lapsed { fail parent_ended() }
-  if pending.state != :pending {
-    fail error.conflict("that request is already {pending.state}", code: "already_closed")
-  }
-
+  require_pending(pending)
   closed = Request { ..copy pending, state, closed_by: by.name, closed_at: turn.now }
   tx.save(requests, pending, closed)
   closed

@@ -1,22 +1,62 @@
-// The approvals that a request has been given, and which of them count.
+// The approvals that a request has been given, which of them count, and whether that's enough.
 import sql { Row }
 import server/db { Tx }
 import ./access { Person }
+import ./circles { Link }
+import ./policies { Policy }
 
-pub data Given is Row { request_id: Int, by: Text, at: Moment, went_into_grant: Bool }
+pub data Given is Row {
+  request_id: Int,
+  by: Text,
+  at: Moment,
+  shift_id: Int,
+  giver_locked_out_at: Moment?,  // the last time that they were
+  went_into_grant: Bool,
+}
 
 // All the approvals of these requests, oldest first. An older build saved each with its grant, and
-// with no time of its own.
+// with no time of its own. Only someone's last approval can be in a grant, since any other lapsed.
 pub fn given_to(edit tx: Tx, person: Person, request_ids: [Int]) -> List<Given> {
   grants = access.visible_grants(person)
   tx.all<Given>("""
-    select request_id, approver as by,
+    select request_id, approver as by, shift_id,
       coalesce(at, (select starts_at from {grants} made where made.request_id = given.request_id)) as at,
-      exists (
+      (select locked_out_at from {access.people(person)} where name = given.approver)
+        as giver_locked_out_at,
+      row_number() over (partition by request_id, approver order by given.at desc) = 1 and exists (
         select 1 from {grants} made
         where made.request_id = given.request_id
           and given.approver = any(made.earlier_approvers || made.approved_by)) as went_into_grant
     from {access.visible_approvals(person)} given
     where request_id = any({request_ids}) order by given.at
     """)
+}
+
+// Whether an approval of a pending request still counts, in the running shift and under the newest
+// policy. No lapse is stored, since a shift can start with no write.
+pub fn Given.is_waiting(self, shift_id: Int, policy: Policy?) -> Bool {
+  if policy is some(newest) and newest.set_at >= @at { return false }
+  if @giver_locked_out_at is some(moment) and moment >= @at { return false }
+  @shift_id == shift_id and policies.is_approver(policy, @by)
+}
+
+pub type Objection = not_eligible | already_approved
+
+// Enough approvers agree. A grant can only be made with one of these.
+pub check Quorum { pub earlier_approvers: List<Text>, pub policy_id: Int? }
+
+// Adds the approval `link` to those that its request was `given`. It's none if more are needed.
+pub fn count(link: Link, given: [Given], shift_id: Int, policy: Policy?) -> Quorum? {
+  require policies.is_approver(policy, link.approver)
+
+  if not policies.is_eligible(policy, link.recipient) { fail Objection.not_eligible }
+
+  var waiting = List<Text>()
+  for each in given {
+    if each.is_waiting(shift_id, policy) { waiting.push_unique(each.by) }
+  }
+
+  if waiting.has(link.approver) { fail Objection.already_approved }
+  if waiting.size + 1 < policies.approvals_needed(policy) { return none }
+  Quorum { earlier_approvers: waiting, policy_id: policy.map(newest => newest.id.value) }
 }

@@ -1,8 +1,8 @@
 import keys
-import server/scenarios { Reply }
+import server/scenarios { Reply, kill, move_clock, start }
 import ./scene {
-  Office, approve, ask, new_token, staffed_office, test_keys, with_old_rows, with_server,
-  with_token,
+  Office, approve, ask, lock_out, moment_at, new_token, offer, outcome, revoke, set_policy,
+  staffed_office, two_person, test_keys, with_old_rows, with_server, with_token,
 }
 
 with scenarios
@@ -18,6 +18,8 @@ fn approvals(request: Reply) -> Text {
     .join(" ")
 }
 
+fn left(request: Reply) -> Text { request.json_at("approvals_left") }
+
 test "a request shows its approval, and a grant its approver" {
   with_server(() => {
     Office { bo, ann, .. } = staffed_office()
@@ -31,6 +33,92 @@ test "a request shows its approval, and a grant its approver" {
       == `[{"by":"bo","at":AT,"counts":true}]`.replace("AT", grant.json_at("starts_at"))
     refused = bo.post("/requests/2/refuse", "")
     expect ann.get("/requests").json_at("items") == "[{refused.body},{approved.body}]"
+  })
+}
+
+test "a grant waits for its last approval, runs from then, and any who counted may revoke it" {
+  with_server(() => {
+    Office { olga, bo, eve, fay, ann, .. } = staffed_office()
+    _ = set_policy(olga, needed: 2)
+    asked = ann.post("/requests", `{"role":"dba","minutes":60,"reason":"an outage"}`)
+    first = approve(bo, 1)
+    expect left(asked) == "2" and first.status() == 202 and first.text_at("state") == "pending"
+    expect left(first) == "1"
+      and approvals(first) == "bo"
+      and ann.get("/requests/1").body == first.body
+    expect olga.get("/roles/dba/holders").json_at("items") == "[]"
+    expect outcome(approve(bo, 1)) == "409 already_approved"
+
+    move_clock(10m)
+    (grant, request) = (approve(eve, 1), ann.get("/requests/1"))
+    starts_at = moment_at(grant, "starts_at")
+    expect grant.status() == 201 and starts_at == moment_at(request, "approvals.1.at")
+    expect starts_at - moment_at(request, "approvals.0.at") >= 10m
+    expect moment_at(grant, "expires_at") == starts_at + 60m
+    expect grant.json_at("approvers") == `["bo","eve"]` and grant.text_at("approved_by") == "eve"
+    expect approvals(request) == "bo eve" and left(request) == "null"
+    expect olga.get("/roles/dba/holders").json_at("items.0.chain.0") == grant.body
+
+    offered = offer(ann, 1, "cy", minutes: 120).int_at("id")
+    expect approve(eve, offered).status() == 202
+    expect approve(fay, offered).text_at("expires_at") == grant.text_at("expires_at")
+    expect revoke(fay, 1).status() == 403 and revoke(bo, 1).int_at("descendants_ended") == 1
+    expect ann.get("/requests/1").body == request.body
+  })
+}
+
+test "a role that's added with a policy is never open" {
+  with_server(() => {
+    Office { olga, bo, ann, .. } = staffed_office()
+    _ = olga.post("/roles", `{"name":"root","max_minutes":60,"policy":` + two_person + `}`)
+    expect approve(bo, ask(ann, role: "root")).status() == 202
+  })
+}
+
+test "an approval counts toward circles for its whole shift, even if no grant comes of it" {
+  with_server(() => {
+    Office { olga, bo, eve, fay, .. } = staffed_office()
+    _ = set_policy(olga, needed: 2)
+    (of_bo, of_eve) = (ask(bo), ask(eve))
+    expect outcome(approve(bo, of_bo)) == "409 own_request" and approve(eve, of_bo).status() == 202
+    expect outcome(approve(bo, of_eve)) == "409 circle"
+    expect approvals(bo.get("/requests/{of_eve}")) == ""
+
+    refused = fay.post("/requests/{of_bo}/refuse", "")
+    expect refused.status() == 200 and approvals(refused) == "(eve)" and left(refused) == "null"
+    expect outcome(approve(bo, of_eve)) == "409 circle"
+    _ = olga.post("/shifts", `{"name":"next"}`)
+    expect approve(bo, of_eve).status() == 202
+  })
+}
+
+test "a new shift, a lock-out and a new policy each lapse an approval, and a new token doesn't" {
+  with_server(() => {
+    Office { olga, bo, eve, fay, ann, .. } = staffed_office()
+    _ = olga.post("/shifts", `{"name":"late","starts_at":"2027-03-01T10:00:00Z"}`)
+    _ = (set_policy(olga, needed: 2), ask(ann))
+    expect approve(bo, 1).status() == 202
+    move_clock(2h)
+    expect approvals(ann.get("/requests/1")) == "(bo)" and left(ann.get("/requests/1")) == "2"
+    move_clock(-2h)
+    expect approvals(ann.get("/requests/1")) == "(bo)"
+    move_clock(2h)
+
+    expect approve(eve, 1).status() == 202
+    _ = lock_out("eve")
+    eve_again = with_token("eve", new_token("eve"))
+    expect approve(fay, 1).status() == 202
+    _ = set_policy(olga, needed: 2)
+    expect approve(bo, 1).status() == 202
+    _ = (new_token("bo"), set_policy(olga, role: "logs"))
+    expect approve(eve_again, 1).json_at("approvers") == `["bo","eve"]`
+    expect approvals(ann.get("/requests/1")) == "(bo) (eve) (fay) bo eve"
+    expect revoke(fay, 1).status() == 403
+
+    // Nothing changes what went into a grant.
+    _ = (lock_out("bo"), set_policy(olga, needed: 3), olga.post("/shifts", `{"name":"next"}`))
+    expect approvals(ann.get("/requests/1")) == "(bo) (eve) (fay) bo eve"
+    expect ann.get("/grants/1").text_at("state") == "active"
   })
 }
 
@@ -55,13 +143,28 @@ const before_policies: Sql = """
   end $$
   """
 
-test "a database from before policies shows each grant's one approval" {
+test "a database from before policies shows each grant's one approval, and takes new policies" {
   with_old_rows(35, [before_policies], () => {
     bo = with_token("bo", new_token("bo"))
     (grant, approved) = (bo.get("/grants/1"), bo.get("/requests/1"))
     expect grant.json_at("approvers") == `["bo"]` and grant.json_at("policy_id") == "null"
     expect approvals(approved) == "bo"
     expect approved.text_at("approvals.0.at") == grant.text_at("starts_at")
-    expect approvals(bo.get("/requests/2")) == ""
+    expect approvals(bo.get("/requests/2")) == "" and left(bo.get("/requests/2")) == "1"
+
+    [olga, eve, fay, di] = ["olga", "eve", "fay", "di"].map(
+      name => with_token(name, new_token(name))
+    ) else panic("there are four")
+    (two, three) = (set_policy(olga, needed: 2), set_policy(olga, needed: 3))
+    expect approve(bo, 2).status() == 202
+    kill()
+    start([])
+    expect di.get("/roles/dba/policies").json_at("items") == "[{three.body},{two.body}]"
+    expect di.get("/roles").json_at("items.0.policy") == three.body
+    expect di.get("/roles").json_at("items.1.policy") == "null"
+    expect approve(eve, 2).status() == 202
+    expect approve(fay, 2).json_at("approvers") == `["bo","eve","fay"]`
+    expect bo.get("/grants/1").body == grant.body and grant.text_at("state") == "active"
+    expect bo.get("/requests/1").body == approved.body
   })
 }
