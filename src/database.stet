@@ -440,5 +440,25 @@ pub Migrations is db.Schema {
           execute function date_lock_out()
         """,
     ),
+
+    // This finds the lapses for itself, so it holds even if `tally.count` is handed the wrong rows.
+    db_rules.on_insert(
+      "grant_has_enough_approvers",
+      "role_grant",
+      """
+        cardinality(new.earlier_approvers) + 1
+            >= coalesce((select approvals_needed from policy where policy.id = new.policy_id), 1)
+          and cardinality(new.earlier_approvers) + 1 = (
+            select count(distinct given.approver)
+            from approval given join person giver on giver.name = given.approver
+            where given.request_id = new.request_id
+              and given.approver = any(new.earlier_approvers || new.approved_by)
+              and (giver.locked_out_at is null or giver.locked_out_at < given.at)
+              and given.at > all (select set_at from policy where policy.id = new.policy_id)
+              and not exists (
+                select 1 from shift
+                where shift.starts_at > given.at and shift.starts_at <= new.starts_at))
+        """,
+    ),
   ]
 }

@@ -6,7 +6,8 @@ import tasks
 import server/scenarios { move_clock }
 import server/test_db
 import ./scene {
-  approve, ask, delegate, hire, offer, open_office, revoke, set_policy, test_keys, with_server,
+  approve, ask, Office, delegate, hire, new_token, staffed_office, offer, open_office, revoke,
+  set_policy, test_keys, with_server,
 }
 
 with scenarios
@@ -108,6 +109,7 @@ fn approve_by_hand(
   shift_id: Int = 1,
   backdated_by: Duration = 0s,
   policy_id: Int? = none,
+  after: List<Text> = [],
 ) {
   with db.Pool = db.new_pool(), db.Db = test_db.of_scene() {
     db.read_committed(tx => {
@@ -120,9 +122,9 @@ fn approve_by_hand(
         approved as (
           insert into approval select id, {shift_id}, closed_by, requester, recipient from closed)
         insert into role_grant (request_id, role, holder, parent_id, depth, requested_by,
-          approved_by, starts_at, expires_at, policy_id)
+          approved_by, starts_at, expires_at, policy_id, earlier_approvers)
         select id, role, recipient, parent_id, num_nonnulls(parent_id), requester, closed_by,
-          closed_at, closed_at + interval '1 minute', {policy_id}
+          closed_at, closed_at + interval '1 minute', {policy_id}, {after}::text[]
         from closed
         """))
     })
@@ -341,5 +343,59 @@ test "a grant is saved under its role's newest policy, on the word of one of its
     expect refuses("grant_is_under_newest_policy", () => approve_by_hand(1, "eve", policy_id: 1))
     approve_by_hand(1, "eve", policy_id: 2)
     expect_refused("grant_keeps_its_policy", ["update role_grant set policy_id = 1"])
+  })
+}
+
+test "no grant is saved without enough different approvers, who each approved that request" {
+  with_server(() => {
+    Office { olga, bo, eve, ann, .. } = staffed_office()
+    _ = hire("gus", "approver")
+    _ = (set_policy(olga, needed: 3), ask(ann), ask(ann))
+    _ = (approve(bo, 1), approve(eve, 1), approve(hire("hal", "approver"), 2))
+    for names in ["", "bo", "bo bo", "bo fay", "bo gus", "bo hal", "bo eve gus"] {
+      after: List<Text> = names.words().map(name => copy name)
+      expect refuses(
+        "grant_has_enough_approvers",
+        () => approve_by_hand(1, "fay", policy_id: 1, after: after),
+      )
+    }
+
+    approve_by_hand(1, "fay", policy_id: 1, after: ["bo", "eve"])
+  })
+}
+
+test "no grant is saved on an approval that has lapsed" {
+  way = each(0..3)
+  with_server(() => {
+    Office { olga, bo, ann, .. } = staffed_office()
+    _ = (set_policy(olga, needed: 2), approve(bo, ask(ann)))
+    var shift_id = 1, policy_id = 1
+    match way {
+      0 => shift_id = olga.post("/shifts", `{"name":"next"}`).int_at("id")
+      1 => policy_id = set_policy(olga, needed: 2).int_at("id")
+      else => {
+        // This is all that an older build's lock-out does to an approver.
+        save([turn, "update person set token_hash = null where name = 'bo'"])
+        _ = new_token("bo")
+        save(["update person set locked_out_at = null"])
+      }
+    }
+
+    expect refuses("grant_has_enough_approvers", () => {
+      approve_by_hand(1, "eve", shift_id, policy_id: policy_id, after: ["bo"])
+    })
+
+    expect ann.get("/requests/1").int_at("approvals_left") == 2
+  })
+}
+
+test "an approval that waits is for its own request's people, while that's pending" {
+  with_server(() => {
+    Office { olga, ann, .. } = staffed_office()
+    _ = (set_policy(olga, needed: 2), ask(ann), ann.post("/requests/{ask(ann)}/withdraw", ""))
+    rule: Str = "approval_waits_or_makes_its_grant"
+    expect_refused(rule, [turn, "insert into approval values (1, 1, 'bo', 'cy', 'cy')"])
+    expect_refused(rule, [turn, "insert into approval values (2, 1, 'bo', 'ann', 'ann')"])
+    save([turn, "insert into approval values (1, 1, 'bo', 'ann', 'ann')"])
   })
 }
