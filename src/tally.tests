@@ -1,7 +1,8 @@
 import keys
+import tasks
 import server/scenarios { Reply, kill, move_clock, start }
 import ./scene {
-  Office, approve, ask, lock_out, moment_at, new_token, offer, outcome, revoke, set_policy,
+  Office, approve, ask, column, lock_out, moment_at, new_token, offer, outcome, revoke, set_policy,
   staffed_office, two_person, test_keys, with_old_rows, with_server, with_token,
 }
 
@@ -121,6 +122,101 @@ test "a new shift, a lock-out and a new policy each lapse an approval, and a new
     expect ann.get("/grants/1").text_at("state") == "active"
   })
 }
+
+test "an approval lapses however its request ends without a grant" {
+  way = each(0..5)
+  with_server(() => {
+    Office { olga, bo, ann, .. } = staffed_office()
+    offered = offer(ann, approve(bo, ask(ann)).int_at("id"), "cy").int_at("id")
+    _ = set_policy(olga, needed: 2)
+    expect approvals(approve(bo, offered)) == "bo"
+    match way {
+      0 => expect approvals(ann.post("/requests/{offered}/withdraw", "")) == "(bo)"
+      1 => expect approvals(bo.post("/requests/{offered}/refuse", "")) == "(bo)"
+      2 => _ = lock_out("cy")
+      3 => _ = revoke(olga, 1)
+      else => move_clock(1h)
+    }
+
+    ended = ann.get("/requests/{offered}")
+    expect approvals(ended) == "(bo)" and left(ended) == "null"
+    expect outcome(approve(bo, offered))
+      == if way < 3 { "409 already_closed" } else { "409 parent_ended" }
+  })
+}
+
+// ## Calls that arrive together
+
+test "of three approvals that arrive together where two are needed, one waits and one grants" {
+  with_server(() => {
+    Office { olga, bo, eve, fay, ann, .. } = staffed_office()
+    _ = (set_policy(olga, needed: 2), ask(ann))
+    outcomes =
+      simulate(only: [], () => tasks.map([bo, eve, fay], each => outcome(approve(each, 1))))
+    expect outcomes.sorted() == ["201", "202", "409 already_closed"]
+    expect olga.get("/grants").int_at("items.size") == 1
+  })
+}
+
+test "one approver isn't two, even if they approve twice at once" {
+  with_server(() => {
+    Office { olga, bo, ann, .. } = staffed_office()
+    _ = (set_policy(olga, needed: 2), ask(ann))
+    outcomes = simulate(only: [], () => tasks.map_index(2, _ => outcome(approve(bo, 1))))
+    expect outcomes.sorted() == ["202", "409 already_approved"]
+  })
+}
+
+test "two approvals that would wait can't close a circle together" {
+  with_server(() => {
+    Office { olga, bo, eve, .. } = staffed_office()
+    _ = (set_policy(olga, needed: 2), ask(bo), ask(eve))
+    (of_bo, of_eve) =
+      simulate(only: [], () => tasks.all(() => approve(eve, 1), () => approve(bo, 2)))
+    expect [outcome(of_bo), outcome(of_eve)].sorted() == ["202", "409 circle"]
+  })
+}
+
+test "a last approval that's on its way as its recipient stops being eligible leaves them nothing" {
+  with_server(() => {
+    Office { olga, bo, eve, cy, .. } = staffed_office()
+    _ = (set_policy(olga, needed: 2), approve(bo, ask(cy)))
+    (approved, set) = simulate(only: [], () => {
+      tasks.all(() => approve(eve, 1), () => set_policy(olga, eligible: `["ann","di"]`, needed: 2))
+    })
+
+    expect set.status() == 201
+    after = (outcome(approved), column(olga.get("/grants"), "revoked_by"))
+    expect after == ("201", "olga") or after == ("409 already_closed", "")
+  })
+}
+
+test "a last approval that's on its way as the first one's giver is locked out grants or waits" {
+  with_server(() => {
+    Office { olga, bo, eve, di, .. } = staffed_office()
+    _ = (set_policy(olga, needed: 2), approve(bo, ask(di)))
+    (approved, locked) =
+      simulate(only: [], () => tasks.all(() => approve(eve, 1), () => lock_out("bo")))
+
+    expect locked.status() == 204
+    after =
+      (approved.status(), column(olga.get("/grants"), "state"), approvals(di.get("/requests/1")))
+    expect after == (201, "active", "bo eve") or after == (202, "", "(bo) eve")
+  })
+}
+
+test "whatever fails, a retried approval is given once, and gets its 202 again" {
+  set_time_limit(120s)
+  with_server(() => {
+    Office { olga, bo, ann, .. } = staffed_office()
+    _ = (set_policy(olga, needed: 2), ask(ann))
+    retrying = bo.with_header("idempotency-key", "k")
+    _ = simulate(() => approve(retrying, 1))
+    expect approve(retrying, 1).status() == 202 and approvals(ann.get("/requests/1")) == "bo"
+  })
+}
+
+// ## Old data
 
 // Ann holds grant 1, on Bo's approval, and Cy's request 2 is pending. It's one block, since rows
 // have to be saved in the transaction of their turn.

@@ -70,8 +70,12 @@ def open_office():
     return officer
 
 
-def ask(token):
-    return must(token, "POST", "/requests", {"role": "dba", "minutes": 60, "reason": "an outage"})["id"]
+def policy(needed, eligible=None, approvers=None):
+    return {"eligible": eligible, "approvers": approvers, "approvals_needed": needed}
+
+
+def ask(token, role="dba"):
+    return must(token, "POST", "/requests", {"role": role, "minutes": 60, "reason": "an outage"})["id"]
 
 
 def offer(token, grant, to):

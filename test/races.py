@@ -1,9 +1,9 @@
 #!/usr/bin/env python3
-"""Races approvals, revocations, lock-outs and audits across two real copies of the server."""
+"""Races approvals, revocations, lock-outs, policies and audits across two real copies of the server."""
 import threading
 from concurrent.futures import ThreadPoolExecutor
 
-from broker import OPERATOR, approve, ask, call, hire, must, offer, open_office, serving
+from broker import OPERATOR, approve, ask, call, hire, must, offer, open_office, policy, serving
 
 
 def post_together(calls):
@@ -11,7 +11,7 @@ def post_together(calls):
 
 
 def send_together(calls):
-    """Sends each (token, method, path) at the same moment, to the two copies in turn."""
+    """Sends each (token, method, path, body?) at the same moment, to the two copies in turn."""
     start = threading.Barrier(len(calls))
 
     def send(index):
@@ -94,6 +94,36 @@ def race_leaver(officer, approver, attempt):
     assert state == ("revoked" if leaver == giver else "active")
 
 
+def race_two_person_rule(officer, ann, cy, approvers, attempt):
+    """A role's last approval arrives with other approvals, with a policy, and with a lock-out."""
+    role, bo = f"root{attempt}", hire(f"bo{attempt}", "approver")
+    must(officer, "POST", "/roles", {"name": role, "max_minutes": 60, "policy": policy(2)})
+
+    def grants(holder):
+        found = must(officer, "GET", f"/grants?role={role}&holder={holder}")["items"]
+        return [(grant["state"], grant["revoked_by"]) for grant in found]
+
+    def last_approval_beside(engineer, other):
+        path = f"/requests/{ask(engineer, role)}/approve"
+        assert call(bo, "POST", path)[0] == 202
+        order = 1 if attempt % 2 else -1
+        approved, done = send_together([(approvers[0], "POST", path), other][::order])[::order]
+        assert done[0] < 300, done
+        return outcome(approved)
+
+    request = ask(ann, role)
+    replies = post_together([(person, f"/requests/{request}/approve") for person in approvers[:3]])
+    assert sorted(map(outcome, replies)) == ["201", "202", "already_closed"], replies
+    assert grants("ann") == [("active", None)]
+
+    only_ann = (officer, "POST", f"/roles/{role}/policies", policy(2, eligible=["ann"]))
+    after = last_approval_beside(cy, only_ann), grants("cy")
+    assert after in [("201", [("revoked", "olga")]), ("already_closed", [])], after
+
+    after = last_approval_beside(ann, (OPERATOR, "DELETE", f"/people/bo{attempt}/token")), grants("ann")
+    assert after in [("201", [("active", None)] * 2), ("202", [("active", None)])], after
+
+
 def holders(officer, query="", copy=0):
     status, reply = call(officer, "GET", "/roles/dba/holders" + query, copy=copy)
     assert status == 200 and "next" not in reply, reply
@@ -129,3 +159,4 @@ with serving(copies=2):
         race_revocation(olga, ann, cy, approvers[0], attempt % 7)
         race_lock_out(olga, ann, f"leaver{attempt}")
         race_leaver(olga, approvers[0], attempt)
+        race_two_person_rule(olga, ann, cy, approvers, attempt)
