@@ -93,7 +93,8 @@ fn views(edit tx: Tx, person: Person, requests: [Request], now: Moment) -> List<
   }
 
   requests.map(request => {
-    (policy, is_pending) = (in_force.get(request.role), request.state == :pending)
+    policy = copy in_force.get(request.role)
+    is_pending = request.state == :pending
     approvals = (given.get(request.id.value) else []).map(each => {
       is_waiting =
         is_pending and shift is some(running) and each.is_waiting(running.id.value, policy)
