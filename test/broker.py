@@ -58,6 +58,17 @@ def wait_until_ready(copy):
     raise AssertionError("the server didn't start:\n" + open(f"server{copy}.log").read())
 
 
+@contextlib.contextmanager
+def timed(what):
+    start = time.monotonic()
+    yield
+    print(f"{what}: {time.monotonic() - start:.3f} s")
+
+
+def psql(statements):
+    subprocess.run(["psql", "-qX", os.environ["DATABASE_URL"], "-c", statements], check=True)
+
+
 def hire(name, kind):
     must(OPERATOR, "POST", "/people", {"name": name, "kind": kind})
     return must(OPERATOR, "POST", f"/people/{name}/token")["token"]

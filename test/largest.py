@@ -1,20 +1,10 @@
 #!/usr/bin/env python3
-"""Runs the largest inputs, the deepest chains, a very busy shift and a large lock-out through the built program."""
-import contextlib
+"""Runs the largest inputs, the deepest chains and a very busy shift through the built program."""
 import os
-import subprocess
-import time
 
-from broker import OPERATOR, approve, ask, call, hire, must, offer, open_office, serving
+from broker import approve, ask, call, hire, must, offer, open_office, psql, serving, timed
 
 CROWD = int(os.environ.get("CROWD", 20_000))
-
-
-@contextlib.contextmanager
-def timed(what):
-    start = time.monotonic()
-    yield
-    print(f"{what}: {time.monotonic() - start:.3f} s")
 
 
 def largest_fields(officer, approver):
@@ -55,10 +45,6 @@ def deepest_chains(officer, approver):
     assert [len(holding["chain"]) for holding in page["items"]] == [101] * 100
     with timed("revoking them"):
         assert must(officer, "POST", f"/grants/{root}/revoke")["descendants_ended"] == 199
-
-
-def psql(statements):
-    subprocess.run(["psql", "-qX", os.environ["DATABASE_URL"], "-c", statements], check=True)
 
 
 def load_crowd(root):
@@ -106,26 +92,8 @@ def busiest_shift(officer, approver):
             assert len(must(officer, "GET", path)["items"]) == 1
 
 
-def largest_lock_out(officer, approver):
-    """A leaver holds every other grant of the deepest chain, and has flooded the approvers."""
-    names = ["leaver", "friend"]
-    tokens = [hire(name, "engineer") for name in names]
-    root = tip = approve(approver, ask(tokens[0]))
-    for depth in range(1, 101):
-        tip = approve(approver, offer(tokens[1 - depth % 2], tip, names[depth % 2]))
-    psql(f"""
-        insert into request (role, requester, recipient, minutes, reason, requested_at)
-        select 'dba', 'leaver', 'leaver', 10, 'flood', now() from generate_series(1, {5 * CROWD})""")
-
-    with timed(f"locking out a chain of 101 and {5 * CROWD} requests"):
-        must(OPERATOR, "DELETE", "/people/leaver/token")
-    assert must(officer, "GET", f"/grants/{tip}")["revoked_with"] == root
-    assert must(officer, "GET", "/requests?state=pending")["items"][0]["requester"] != "leaver"
-
-
 with serving(copies=1):
     olga, bo = open_office(), hire("bo", "approver")
     largest_fields(olga, bo)
     deepest_chains(olga, bo)
     busiest_shift(olga, bo)
-    largest_lock_out(olga, bo)
