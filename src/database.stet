@@ -339,20 +339,27 @@ pub Migrations is db.Schema {
       "role_grant",
       "new.policy_id is not distinct from (select max(id) from policy where policy.role = new.role)",
     ),
-    db_rules.on_update(
-      "grant_keeps_its_policy",
-      "role_grant",
-      "new.policy_id is not distinct from old.policy_id",
-    ),
-    db_rules.on_insert(
-      "approver_is_among_the_roles",
-      "approval",
+
+    // Where a check from here on is a plain trigger, it's because a rule from db_rules would slow
+    // each update of a request or a grant that it reads, and so a large lock-out.
+    db.step(
+      "keep_grant_policy",
       """
-        coalesce(
-          (select new.approver = any(approvers) from policy
-           where policy.role = (select role from request where request.id = new.request_id)
-           order by policy.id desc limit 1),
-          true)
+        create trigger grant_keeps_its_policy after update on role_grant for each row
+          when (new.policy_id is distinct from old.policy_id) execute function refuse_write()
+        """,
+    ),
+    db.step(
+      "check_role_approvers",
+      """
+        create function policy_of_request(bigint) returns policy language plpgsql as $$ begin
+          return (
+            select policy from policy where role = (select role from request where id = $1)
+            order by id desc limit 1);
+        end $$;
+        create trigger approver_is_among_the_roles after insert on approval for each row
+          when (new.approver <> all((policy_of_request(new.request_id)).approvers))
+          execute function refuse_write()
         """,
     ),
 
@@ -361,10 +368,12 @@ pub Migrations is db.Schema {
       "add_earlier_approvers",
       "alter table role_grant add column earlier_approvers text[] not null default array[]::text[]",
     ),
-    db_rules.on_update(
-      "grant_keeps_its_approvers",
-      "role_grant",
-      "new.earlier_approvers = old.earlier_approvers",
+    db.step(
+      "keep_grant_approvers",
+      """
+        create trigger grant_keeps_its_approvers after update on role_grant for each row
+          when (new.earlier_approvers <> old.earlier_approvers) execute function refuse_write()
+        """,
     ),
 
     // Saved approvals can't be changed, so theirs stays null. The default suits an older build too.
@@ -406,22 +415,27 @@ pub Migrations is db.Schema {
           order by shift.starts_at desc limit 1)
         """,
     ),
-    db_rules.on_insert(
-      "approval_waits_or_makes_its_grant",
-      "approval",
+    db.step(
+      "check_waiting_approvals",
       """
-        exists (
-          select 1 from request
-          where (request.id, request.requester, request.recipient)
-              = (new.request_id, new.requester, new.recipient)
-            and case request.state
-              when 'pending' then 1 < (
-                select approvals_needed from policy where policy.role = request.role
-                order by policy.id desc limit 1)
-              else exists (
-                select 1 from role_grant made
-                where (made.request_id, made.approved_by, made.starts_at)
-                  = (new.request_id, new.approver, new.at)) end)
+        create function check_approval() returns trigger language plpgsql as $$ begin
+          if not exists (
+            select 1 from request
+            where (request.id, request.requester, request.recipient)
+                = (new.request_id, new.requester, new.recipient)
+              and case request.state
+                when 'pending' then (policy_of_request(request.id)).approvals_needed > 1
+                else exists (
+                  select 1 from role_grant made
+                  where (made.request_id, made.approved_by, made.starts_at)
+                    = (new.request_id, new.approver, new.at)) end)
+          then
+            raise integrity_constraint_violation using constraint = tg_name;
+          end if;
+          return null;
+        end $$;
+        create constraint trigger approval_waits_or_makes_its_grant after insert on approval
+          deferrable initially deferred for each row execute function check_approval()
         """,
     ),
     db_rules.drop("approval_is_in_its_shift"),
