@@ -75,6 +75,28 @@ fn give_approval(edit tx: Tx, turn: Turn, approver: Approver, id: Int) -> Outcom
     }
   }
 
+  // Even an approval that only waits has passed that decision.
+  claim if succeeds { decision.decide returned _ }
+
+  // A grant needs a quorum too. That's counted for the same approval, from this request's others,
+  // in the running shift and under the policy of this request's role.
+  claim before access.grants_to_issue(_, quorum) {
+    any tally.count(_, _, _, _) returned counted { identical(counted, some(quorum)) }
+  }
+
+  claim before tally.count(link, given, shift_id, policy) {
+    (any decision.decide(_, _, _, _, _) returned permit { permit.link == link })
+      and (any tally.given_to(_, _, ids) returned found { ids == [id] and given == found })
+      and (any shifts.shift_at(_, _, _) returned running {
+        running is some(shift) and shift.id.value == shift_id
+      })
+      and any requests.find(_, _, _, _) returned request {
+        any policies.of_role(_, _, role) returned newest {
+          role == request.role and newest == policy
+        }
+      }
+  }
+
   // The grant's time wouldn't start to run out until the clock had caught up.
   if turn.is_set_back { fail clock.set_back() }
 
