@@ -1,9 +1,10 @@
 # Timed Privilege Broker
 
-An HTTP service on Postgres that grants temporary administrator roles after a peer's approval. It
-refuses approvals that would form a circle within a shift, lets a holder pass a role on, revokes a
-grant together with its descendants, and tells an officer who held a role at any past moment. It
-keeps the record of who holds what, and the systems that honor a role ask it.
+An HTTP service on Postgres that grants temporary administrator roles after peer approval. Each role
+can say who may hold it, who approves it, and how many must agree. The broker refuses approvals that
+would form a circle within a shift, lets a holder pass a role on, revokes a grant together with its
+descendants, and tells an officer who held a role at any past moment. It keeps the record of who holds
+what, and the systems that honor a role ask it.
 
 ## Running it
 It needs Postgres 14 or later. To try it on a development database, at http://127.0.0.1:8080:
@@ -46,7 +47,7 @@ person's token, and an audit can't tell what they do with it from what that pers
 | `POST /people/:name/token` | operator | Gives them a token, in place of any that they had. It ends nothing else |
 | `DELETE /people/:name/token` | operator | Locks them out (see below) |
 | `POST /roles` `{name, max_minutes, policy?}` | officer | Defines a role, with its first policy if it should never be open |
-| `POST /roles/:role/policies` `{eligible, approvers, approvals_needed}` | officer | Sets its policy |
+| `POST /roles/:role/policies` `{eligible, approvers, approvals_needed}` | officer | Sets its policy (see below) |
 | `GET /roles/:role/policies` | any person | Newest first |
 | `POST /shifts` `{name, starts_at?}` | officer | Schedules a shift, or starts one now. Each runs until the next starts |
 | `DELETE /shifts/:id` | officer | Cancels a shift that hasn't started |
@@ -54,12 +55,12 @@ person's token, and an audit can't tell what they do with it from what that pers
 | `GET /roles`, `/shifts`, `/shifts/current` | any person | A role shows its current `policy`, or null |
 | `POST /requests` `{role, minutes, reason}` | engineer | Asks for a role |
 | `POST /grants/:id/pass-on` `{to, minutes, reason}` | its holder | Asks to pass it to a colleague |
-| `POST /requests/:id/approve` | approver | Makes the grant, and returns it |
-| `POST /requests/:id/refuse` | approver | |
+| `POST /requests/:id/approve` | one of the role's approvers | The last one needed gets 201 and the grant. An earlier one gets 202 and the request |
+| `POST /requests/:id/refuse` | one of the role's approvers | One refusal closes it |
 | `POST /requests/:id/withdraw` | its requester | |
 | `GET /requests?state=`, `/requests/:id` | any person | `pending`, `approved`, `refused`, `withdrawn` or `lapsed` |
 | `GET /grants?holder=&role=&state=`, `/grants/:id` | any person | `active`, `suspended`, `expired` or `revoked`. Only an `active` grant is held |
-| `POST /grants/:id/revoke` | an officer, or whoever holds, passed on or approved it | Ends it and its descendants |
+| `POST /grants/:id/revoke` | an officer, or whoever holds it, passed it on or is among its `approvers` | Ends it and its descendants |
 | `GET /roles/:role/holders?at=` | officer | Who held it then, or now, each with the `chain` of grants from the first down to theirs |
 | `GET /healthz` | anyone | |
 
@@ -73,7 +74,37 @@ empty filter, such as `?state=`, gets 400 too. Where the table shows no body, an
 `{}` gets 400.
 
 A refusal is `{error}`, and may also have a `code`. An approval can get 409 with `own_request`,
-`circle`, `parent_ended`, `already_closed`, `no_shift` or `locked_out`.
+`circle`, `parent_ended`, `already_closed`, `already_approved`, `no_shift` or `locked_out`.
+
+## Policies
+A role with no policy is open to any engineer, on any one approver's word. A policy has three fields,
+and none may be left out:
+- `eligible`: the engineers or approvers who may hold the role, or null for any. `[]` retires the role.
+- `approvers`: the approvers who may approve or refuse it, or null for any. A list needs at least
+  `approvals_needed` names.
+- `approvals_needed`: 1 to 3, for asking and for passing on alike.
+
+A list has up to 200 names, without repeats, and may name someone who's locked out. A policy also
+shows its `id`, `set_by` and `set_at`. The newest applies at once, to pending requests too.
+
+**Holding.** Asking for a role, or to pass it on, gets 409 `not_eligible` if whoever would get it isn't
+eligible, unless it's refused for another reason. At its `set_at`, a policy ends that role's grants and
+pending requests for everyone who isn't eligible, as a lock-out would (see below), and at about the same
+cost. `revoked_by` and `closed_by` name the officer, and `revoked_with` is the chain's first grant whose
+holder isn't eligible. Other grants stay, however they were approved.
+
+**Approving.** An approver who isn't among the role's gets 403 `not_role_approver`. An approval that
+isn't the last one needed waits, and counts toward circles for that whole shift. It lapses for good when
+the next shift starts, the role gets any new policy, its giver is locked out, or the request ends
+without a grant. Its giver may then approve again.
+- A request has `approvals`, oldest first, each `{by, at, counts}`. One counts if it's waiting or went
+  into the grant. `approvals_left` is how many more it needs, or null unless it's pending.
+- A grant has `approvers`, who are those that counted, oldest first. `approved_by` is the last, and its
+  time runs from their approval. `policy_id` is the policy that it was made under, or null.
+
+**Stop every copy of a build from before policies before you set one.** Such a build won't start on
+this database, but one that's still running ignores policies. The database refuses its grants for a
+role that has one, but it would let anyone ask for that role, and any approver refuse.
 
 ## Locking someone out
 A lock-out removes the person's token, and at the same moment:
@@ -81,6 +112,7 @@ A lock-out removes the person's token, and at the same moment:
   `(operator)`, which is nobody's name, and `revoked_with` is the first of their grants in that chain.
   Grants that they only approved stay.
 - Withdraws each pending request that they made or would gain by, with `closed_by` `(operator)`.
+- Lapses each approval of theirs that's waiting. Replacing their token doesn't.
 
 Asking to pass a role to them then gets 409 `locked_out`. A new token brings nothing back.
 
@@ -88,7 +120,7 @@ An older build's lock-out only removed the token. Repeat it, with a new `idempot
 end what it left. Until then, approving a role for that person gets 409 `locked_out`.
 
 A lock-out waits its turn as other changes do, and those wait for it. It isn't held to the 30 s that
-other requests get. In trials, ending 100,000 requests took 5 s, and 20,000 grants took 5 to 12 s.
+other requests get. In trials, ending 100,000 requests took 5 to 10 s, and 20,000 grants took 5 to 12 s.
 Replacing a token takes no turn, so do that first to stop an account that's flooding the broker.
 
 ## If the database's clock is wrong
@@ -126,42 +158,56 @@ because that would rewrite history. `select at from clock` shows it. The operato
 - A grant starts when it's approved and expires when its minutes are up, or when its parent ends if
   that's sooner.
 
-It's also proved that approving makes a grant only once that decision has allowed it, and that the
-decision is given the caller's name, the change's own time, and the request, the parent and the shift's
-earlier approvals that were looked up for it (src/approvals.stet). And an audit's chain leads from a
-grant with no parent down to the holder's, by looking up each parent in turn.
+And of the function that counts a request's approvals (src/tally.stet), for any facts it's given:
+- It allows a grant just when enough different people agree: the caller, and those whose approvals were
+  given in this shift, after the policy was set and after their last lock-out. The policy allows each.
+- It refuses just if the recipient isn't eligible, or the caller's approval is already waiting.
+
+It's also proved that an approval succeeds only once the decision has allowed it, and makes a grant only
+once the count has too (src/approvals.stet). The decision is given the caller's name, the change's own
+time, and the request, the parent and the shift's earlier approvals that were looked up for it. The count
+is given the approvals that were looked up for that request, and the policy for its role. And an audit's
+chain leads from a grant with no parent down to the holder's, by looking up each parent in turn.
 
 The proofs don't say which code a refusal gets, and they stop at SQL. They don't say that a statement
-finds the right rows, such as a shift's earlier approvals, or that it saves what was decided. The next
-two parts cover that.
+finds the right rows, such as a shift's earlier approvals or a role's newest policy, or that it saves what
+was decided. The next two parts cover that.
 
 **Checked by the database on every write** (src/database.stet), and not proved:
 - The saved approvals of a shift never form a circle, whatever their roles, even if they're saved
-  together. Each is saved with its grant, under the shift that's running then.
+  together. Each is saved under the shift that's running then, and comes from one of the role's
+  approvers. It's saved with its grant, unless the role needs several and the request is pending.
+- A grant is made under its role's newest policy, with as many different approvers as that needs, none
+  of whose approvals had lapsed.
+- No grant is made for someone who isn't eligible, and no policy leaves one with them.
 - A grant matches its request and a peer's approval, and is within its role's limit. That peer is an
   approver, the holder isn't an officer, and only a grant's holder passes it on.
 - No grant is made for someone who's locked out.
 - A child lies within its parent's life, even after a revocation.
-- The broker's saved time only moves forward. A grant starts, and is revoked, at the time that its own
-  transaction moved it to. No shift is changed, added before that time, or deleted once it has started.
-- No person, role, request, approval or grant is deleted or changed, except to replace a token, or to
-  close a request or revoke a grant once.
+- The broker's saved time only moves forward. A grant starts or is revoked, an approval is given and a
+  policy is set at the time that its own transaction moved it to. No shift is changed, added before that
+  time, or deleted once it has started.
+- No person, role, policy, request, approval or grant is deleted or changed, except to replace or remove
+  a token, or to close a request or revoke a grant once.
 
 These don't stop the database's owner from truncating a table or turning a check off. The checks on
 circles, shifts, dates, limits, tokens and kinds of people came later, and didn't look at rows already
 saved.
 
 **Only tested:**
-- Approvals, revocations and lock-outs that arrive together take turns (src/clock.stet), and an
-  audit's answer is final even while they do: in simulation, and across two real copies of the server.
+- Approvals, revocations, lock-outs and policies that arrive together take turns (src/clock.stet), and
+  an audit's answer is final during the first three: in simulation, and across two real copies of the
+  server.
 - What a read or a refusal has shown to be over stays over when the database's clock is set back.
   While that's over a minute behind, no route says that a role is held now.
-- Which approvals are accepted, who holds a role now, what a revocation or a lock-out ends, and which
-  grants an audit finds, against a plain model.
+- Who may ask, which approvals are accepted and shown as waiting, who holds a role now, what a
+  revocation, a lock-out or a policy ends, and which grants an audit finds, against a plain model.
+- Which policies are accepted, who may refuse a request, and that a database from before policies opens.
 - Who may call each route, the operator's included, and what they may see and change. An engineer who's
   no party to a request or a grant gets the same replies whatever is in it, and so does the operator.
   How long a reply takes isn't tested.
 - A token that's removed or replaced while its request is on the way gets 401, on every route.
 - No route ignores a query parameter or a body.
-- Crashes and retries. A revocation or a lock-out is all or nothing.
-- Size: test/largest.py runs a shift of 20,000 approvals, and a lock-out that ends 100,000 requests.
+- Crashes and retries. A revocation, a lock-out or a policy is all or nothing.
+- Size: the scripts in test/ run a shift of 20,000 approvals, the longest policies, and a lock-out and
+  a policy that each end 100,000 requests.
