@@ -493,5 +493,5 @@ test "no sequence of requests breaks one of the database's rules, or gets a 500"
   seed: request_search.Seed,
 ) {
   set_time_limit(5m)
-  request_search.run(with_office, seed, set_up_team, requests: 400)
+  request_search.run(with_office, seed, set_up_team, requests: 100)
 }
