@@ -489,9 +489,11 @@ test "no route shows or changes what isn't its caller's, and only the operator m
   ])
 }
 
-test "no sequence of requests breaks one of the database's rules, or gets a 500" (
-  seed: request_search.Seed,
-) {
-  set_time_limit(5m)
-  request_search.run(with_office, seed, set_up_team, requests: 100)
+// Before it searches, each seed runs the set-up about 100 times, and more for each request that's
+// added to that. So a few long seeds cost far less than many short ones.
+type LongSeed = request_search.Seed where it < 32
+
+test "no sequence of requests breaks one of the database's rules, or gets a 500" (seed: LongSeed) {
+  set_time_limit(10m)
+  request_search.run(with_office, seed, set_up_team, requests: 1600)
 }
