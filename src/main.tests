@@ -397,9 +397,8 @@ fn with_office(scene: fn()) {
   })
 }
 
-// A role that's only for the team, from the start.
+// A role that's only for the team, from the start, and needs both of its approvers.
 fn add_guarded_role(name: Str, officer: TestClient) {
-  _ = hire("{name}-second", "approver")
   policy = """
     \{"eligible":["{name}","{name}-colleague"],"approvers":["{name}-approver","{name}-second"],
     "approvals_needed":2}
@@ -410,15 +409,17 @@ fn add_guarded_role(name: Str, officer: TestClient) {
 }
 
 // An engineer with a grant, a colleague that they passed it to, and requests that are still open.
+// One of those has an approval waiting.
 fn set_up_team(name: Str) -> Customer {
   (engineer, colleague) = (hire(name, "engineer"), hire("{name}-colleague", "engineer"))
   (approver, officer) = (hire("{name}-approver", "approver"), hire("{name}-officer", "officer"))
-  _ = (set_policy(officer), set_policy(officer))
+  second = hire("{name}-second", "approver")
   add_guarded_role(name, officer)
   grant_id = approve(approver, ask(engineer)).int_at("id")
   _ = delegate(engineer, grant_id, "{name}-colleague", approver)
   _ = offer(engineer, grant_id, "{name}-colleague")
   _ = ask(engineer)
+  expect approve(approver, ask(engineer, role: "{name}-guarded")).status() == 202
 
   // A shift that's canceled, and one that still can be.
   next_shift =
@@ -427,7 +428,7 @@ fn set_up_team(name: Str) -> Customer {
   _ = officer.post("/shifts", next_shift)
   Customer {
     people: [engineer, colleague],
-    staff: [officer, approver],
+    staff: [officer, approver, second],
     staff_only: [
       "POST /roles",
       "POST /roles/:role/policies",
@@ -455,6 +456,7 @@ fn set_up_team_and_operator(name: Str) -> Customer {
   _ = operator().delete("/people/{name}-spare/token")
   _ = officer.post("/roles", `{"name":"NAME-role","max_minutes":60}`.replace("NAME", name))
   _ = officer.post("/shifts", `{"name":"now"}`)
+  _ = (set_policy(officer), set_policy(officer))
   for list in ["/grants", "/roles", "/roles/dba/policies", "/shifts"] {
     _ = everyone[0].get("{list}?after={everyone[0].get("{list}?limit=1").text_at("next")}")
   }
