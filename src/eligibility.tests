@@ -57,6 +57,7 @@ test "a policy ends the role's grants and requests for those who aren't eligible
     requests = olga.get("/requests?limit=4")
     expect column(requests, "state") == "pending pending withdrawn withdrawn"
     expect column(requests, "closed_by") == "null null olga olga"
+    expect column(requests, "approvals_left") == "1 2 null null"
     for i in [2, 3] { expect moment_at(requests, "items.{i}.closed_at") == set_at }
 
     _ = set_policy(olga, eligible: "[]")
