@@ -1,14 +1,16 @@
 # Notes
 
 ## Open questions
-None.
+- What should shortening do if the new end has already passed, as with 60 minutes when 90 have gone?
+  Taking it at its word would rewrite who held the role (rule 5). For now it gets 200, and the grant
+  expires at that moment, since the caller wants to give the rest back. It could be refused instead.
 
 ## Rules that must always hold
 1. Nobody gets a role unless a peer approved it, and they get just the role that was asked for, for
    no longer than was asked.
 2. Within a shift, approvals never form a circle: not yourself, not two people, not more, and not
    when they arrive together. That includes approvals that wait or have lapsed.
-3. A child grant never outlives its parent.
+3. A child grant never outlives its parent, even if that's shortened.
 4. Once a grant is revoked, nobody holds the role through it, even if their approval was on its way.
 5. History is never lost or rewritten: an officer can always learn who held a role at a past moment,
    through which grants and on whose approval, and never gets two answers about one moment.
@@ -29,6 +31,9 @@ None.
 14. Only officers set policies, and none is ever changed or deleted.
 15. A waiting approval lapses for good when the next shift starts, the role gets any new policy, its
     giver is locked out, or the request ends without a grant.
+16. Shortening never makes a grant last longer, even when calls arrive together.
+17. A shortened grant isn't held at or after its new `expires_at`.
+18. Only someone who may revoke a grant can shorten it. As with revoking, its descendants go with it.
 
 ## Other rules that a user would notice
 The owner has settled these four:
@@ -52,6 +57,9 @@ The rest:
 - A grant is held from its `starts_at` up to, but not at, its `ends_at`. Someone may hold one role by
   several grants, and revoking one leaves the others.
 - Revoking a grant that has already ended gets 409. A descendant that had ended keeps its own end.
+- A descendant that's cut short with its ancestor shows that call's `shortened_by` and `shortened_at`.
+  One that would end by then anyway is left as it is. So is one that was revoked, whose `expires_at`
+  may then be later than its parent's.
 - A lock-out leaves a request that had lapsed as `lapsed`. An offer between two others lapses if the
   lock-out ends its grant. An offer to an officer gets `not_a_colleague`, even if they're locked out.
 - A policy withdraws a request if either its requester or its recipient isn't eligible. As with a
@@ -60,8 +68,9 @@ The rest:
 - A policy can be set while the clock is set back, and then ends suspended grants too.
 - A policy is accepted even if too few could approve under it, as when a listed approver is the one
   who asks. The request then stays pending.
-- An approver who's no longer among the role's may still revoke a grant that they counted toward. One
-  whose approval had lapsed may not. An approval can't be taken back, except by refusing the request.
+- An approver who's no longer among the role's may still revoke or shorten a grant that they counted
+  toward. One whose approval had lapsed may not. An approval can't be taken back, except by refusing
+  the request.
 - An audit shows each grant as it is now, so it may say `revoked` of one that was held at the moment
   in question. A moment in the future gets 400. A question about now, or about a moment since the last
   change, waits for any change that's being saved.
@@ -69,8 +78,9 @@ The rest:
 - A refusal for being too late (`already_ended`, `parent_ended`, `shift_started`, `in_the_past`) is
   remembered under its `idempotency-key`. Other refusals aren't.
 - A write that's repeated under its `idempotency-key` gets its first reply, which may say `active` of
-  a grant that has since ended or been suspended. A repeated lock-out leaves a token that was issued
-  in between. A repeated approval gets its 202 even if it has lapsed, so approve again under a new key.
+  a grant that has since ended or been suspended, or show an end that has since been brought forward.
+  A repeated lock-out leaves a token that was issued in between. A repeated approval gets its 202 even
+  if it has lapsed, so approve again under a new key.
 - An unknown query parameter or an unwanted body gets its 400 ahead of a 403, or a 404 for a missing
   row. `{}` may have white space in or around it. An empty `after` asks for the first page.
 - `/healthz` says that the server is up, whether or not its database is.
