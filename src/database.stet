@@ -474,5 +474,46 @@ pub Migrations is db.Schema {
                 where shift.starts_at > given.at and shift.starts_at <= new.starts_at))
         """,
     ),
+
+    // A grant's expiry may now be brought forward, though never into the past.
+    db.step(
+      "add_grant_shortening",
+      """
+        alter table role_grant add column shortened_by text, add column shortened_at timestamptz;
+        create trigger grant_is_shortened_in_its_turn after update on role_grant for each row
+          when ((new.expires_at, new.shortened_by, new.shortened_at)
+              is distinct from (old.expires_at, old.shortened_by, old.shortened_at)
+            and (new.shortened_at = time_of_turn() and is_person(new.shortened_by)
+              and new.shortened_at <= new.expires_at and new.expires_at < old.expires_at) is not true)
+          execute function refuse_write()
+        """,
+    ),
+    db_rules.on_update(
+      "grant_only_ends_sooner",
+      "role_grant",
+      """
+        old.revoked_at is null and new.expires_at <= old.expires_at
+          and (new.id, new.request_id, new.role, new.holder, new.requested_by, new.approved_by)
+            = (old.id, old.request_id, old.role, old.holder, old.requested_by, old.approved_by)
+          and (new.depth, new.starts_at) = (old.depth, old.starts_at)
+          and new.parent_id is not distinct from old.parent_id
+        """,
+    ),
+    db_rules.drop("grant_is_only_revoked_once"),
+
+    // A child that was revoked can't be changed, so it keeps its expiry if its parent is shortened.
+    db_rules.always(
+      "child_ends_within_parent",
+      "role_grant",
+      """
+        parent_id is null or exists (
+          select 1 from role_grant parent
+          where parent.id = role_grant.parent_id and parent.depth + 1 = role_grant.depth
+            and parent.starts_at < role_grant.starts_at and role_grant.ends_at <= parent.ends_at
+            and (role_grant.expires_at <= parent.expires_at
+              or role_grant.revoked_at < parent.shortened_at))
+        """,
+    ),
+    db_rules.drop("child_is_within_parent"),
   ]
 }

@@ -7,7 +7,7 @@ import server/scenarios { move_clock }
 import server/test_db
 import ./scene {
   approve, ask, Office, delegate, hire, new_token, staffed_office, offer, open_office, revoke,
-  set_policy, test_keys, with_server,
+  set_policy, test_keys, with_server, with_token,
 }
 
 with scenarios
@@ -51,10 +51,11 @@ test "history can't be deleted or rewritten" {
     expect_refused("grant_keeps_its_approvers", [
       "update role_grant set earlier_approvers = array['cy'] where id = 1",
     ])
-    expect_refused("grant_is_only_revoked_once", [
+    expect_refused("grant_is_shortened_in_its_turn", [
       "update role_grant set expires_at = expires_at + interval '1 hour' where id = 1",
     ])
-    expect_refused("grant_is_only_revoked_once", [
+    expect_refused("grant_only_ends_sooner", ["update role_grant set holder = 'bo' where id = 2"])
+    expect_refused("grant_only_ends_sooner", [
       "update role_grant set revoked_at = null, revoked_by = null, revoked_with = null where id = 3",
     ])
   })
@@ -62,7 +63,7 @@ test "history can't be deleted or rewritten" {
 
 test "a parent can't be revoked without its child" {
   with_history(() => {
-    expect_refused("child_is_within_parent", [
+    expect_refused("child_ends_within_parent", [
       turn,
       """
         update role_grant set revoked_at = (select at from clock), revoked_by = 'olga',
@@ -70,6 +71,44 @@ test "a parent can't be revoked without its child" {
         where id = 1
         """,
     ])
+  })
+}
+
+// Has the grant expire when `left` has passed since the last turn.
+fn shortening(id: Int, left: Duration, by: Str = "olga") -> Sql {
+  """
+    update role_grant set expires_at = (select at from clock) + {left}::interval,
+      shortened_by = {by}, shortened_at = (select at from clock)
+    where id = {id}
+    """
+}
+
+test "a grant's expiry is only brought forward, by a person in their turn, and not into the past" {
+  rule: Str = "grant_is_shortened_in_its_turn"
+  with_history(() => {
+    expect_refused(rule, [shortening(2, 10m)])
+    expect_refused(rule, [turn, shortening(2, -1us)])
+    expect_refused(rule, [turn, shortening(2, 10m, by: "nobody")])
+    expect_refused(rule, [
+      turn,
+      "update role_grant set expires_at = expires_at - interval '1 minute' where id = 2",
+    ])
+    expect_refused("grant_is_revoked_in_its_turn", [turn, shortening(3, 10m)])  // It was revoked.
+
+    save([turn, shortening(2, 10m)])
+    expect_refused(rule, [turn, shortening(2, 11m)])
+    expect_refused(rule, [turn, "update role_grant set shortened_by = 'bo' where id = 2"])
+    save([turn, shortening(2, 0s)])
+    expect_refused(rule, [turn, shortening(2, 0s)])  // It has expired.
+  })
+}
+
+test "a parent can't be shortened without its child, unless that was revoked" {
+  with_history(() => {
+    expect_refused("child_ends_within_parent", [turn, shortening(1, 10m)])
+    save([turn, shortening(1, 10m), shortening(2, 10m)])
+    expect revoke(with_token("cy", new_token("cy")), 2).status() == 200
+    save([turn, shortening(1, 5m)])
   })
 }
 
