@@ -2,7 +2,9 @@
 import keys
 import server/scenarios { anonymous, served_routes }
 import server/two_worlds
-import ./scene { approve, ask, hire, offer, open_office, operator, revoke, test_keys, with_server }
+import ./scene {
+  approve, ask, hire, offer, open_office, operator, revoke, shorten, test_keys, with_server,
+}
 
 with scenarios
 with Keys, keys.KeyChecks = test_keys()
@@ -18,7 +20,7 @@ fn allowed(route: Str) -> Str {
       "engineer approver"
     "GET /people" | "GET /roles" | "GET /shifts" | "GET /shifts/current" | "GET /requests"
       | "GET /requests/:id" | "GET /grants" | "GET /grants/:id" | "POST /grants/:id/revoke"
-      | "GET /roles/:role/policies" => "engineer approver officer"
+      | "POST /grants/:id/shorten" | "GET /roles/:role/policies" => "engineer approver officer"
     else => panic("say who may call this route")
   }
 }
@@ -33,7 +35,7 @@ test "each route lets in just the kinds of caller that it's for, and nobody who'
     }
 
     routes = served_routes().filter(route => route.1 != "/healthz")
-    expect routes.size == 23
+    expect routes.size == 24
     for (method, pattern) in routes {
       path = pattern.replace(":id", "1").replace(":name", "nobody").replace(":role", "dba")
       admitted = callers.filter(caller => caller.call(method, path, "").status() != 403)
@@ -62,10 +64,14 @@ test "an engineer learns nothing of a colleague's requests and grants, and nor d
     grant_id = approve(bo, asked.int_at("id")).int_at("id")
     offered = offer(ann, grant_id, "cy").int_at("id")
     _ = worlds.secretly(owner: ann, outsiders: outsiders, () => approve(bo, offered))
+    _ = worlds.secretly(owner: ann, outsiders: outsiders, () => shorten(ann, grant_id, 20))
     _ = worlds.secretly(owner: ann, outsiders: outsiders, () => revoke(olga, grant_id))
 
     for id in [asked.int_at("id"), offered] { _ = eve.post("/requests/{id}/withdraw", "") }
-    for id in [grant_id, grant_id + 1] { _ = (revoke(eve, id), offer(eve, id, "cy")) }
+    for id in [grant_id, grant_id + 1] {
+      _ = (revoke(eve, id), shorten(eve, id, 25), offer(eve, id, "cy"))
+    }
+
     worlds.also_get([
       "/grants?holder=ann",
       "/grants?role=root",

@@ -25,6 +25,7 @@ pub fn example(method: Str, pattern: Str) -> Call {
     "POST /grants/:id/pass-on" =>
       ("bo", grant_of_bo(), `{"to":"ann","minutes":60,"reason":"a handover"}`)
     "POST /grants/:id/revoke" => ("bo", grant_of_bo(), `{}`)
+    "POST /grants/:id/shorten" => ("bo", grant_of_bo(), `{"minutes":30}`)
     "POST /requests/:id/withdraw" => ("bo", ask(signed_in("bo")), `{}`)
     "POST /requests/:id/approve" | "POST /requests/:id/refuse" =>
       ("bo", ask(signed_in("ann")), `{}`)
@@ -42,7 +43,7 @@ pub fn for_each_route(check: fn(Str, Str)) {
     _ = (hire("ann", "engineer"), hire("bo", "approver"), hire("cy", "approver"), grant_of_bo())
 
     routes = served_routes().filter(route => route.1 != "/healthz")
-    expect routes.size == 23
+    expect routes.size == 24
     for (method, pattern) in routes { check(method, pattern) }
   })
 }

@@ -10,11 +10,13 @@ import server/verbs { Verbs }
 import ./access { Account, Descent, Grants, Officer, Operator, Person }
 import ./clock { Present, Turn }
 import ./names { Name }
+import ./roles { Minutes }
 
 pub fn add_routes(edit router: http.Router<Account>) {
   router.read("GET /grants", list_grants)
   router.read("GET /grants/:id", show_grant)
   router.change("POST /grants/:id/revoke", revoke_grant)
+  router.change("POST /grants/:id/shorten", shorten_grant)
 }
 
 // A grant that hasn't ended is suspended while the database's clock is set back.
@@ -39,7 +41,9 @@ pub data Grant is Row {
   expires_at: Moment,
   ends_at: Moment,  // when it was revoked, or else when it expires
   revoked_by: Text?,
-  revoked_with: Int?,  // the first in its chain that was revoked with it, maybe this one
+  revoked_with: Int?,   // the first in its chain that was revoked with it, maybe this one
+  shortened_by: Text?,  // who last shortened it, or an ancestor that it would have outlived
+  shortened_at: Moment?,
   state: State,
 }
 
@@ -79,16 +83,53 @@ fn list_grants(person: Person, filter: Filter, paging: owned.Wanted<100>) -> Pag
   })
 }
 
+fn find_unended(edit tx: Tx, person: Person, id: Int, turn: Turn) -> Grant {
+  grant = find(edit tx, person, id, turn.present())
+  if grant.state.has_ended() {
+    fail clock.too_late("that grant has already ended", code: "already_ended")
+  }
+
+  grant
+}
+
+data NewLength is Json { minutes: Minutes }
+
+// Descendants that would outlive the grant are cut short with it. An approval of a child either had
+// its turn before this one, and its grant is among those, or has it afterward, and finds the new
+// end.
+fn shorten_grant(person: Person, edit tx: Tx, id: Int, new: NewLength) -> Attempt<Grant> {
+  clock.change(edit tx, person, (same, turn) => {
+    grant = find_unended(edit same, person, id, turn)
+    family = access.grants_to_revoke(person, turn, id)
+    if same.one<Int>("select id from {family} where id = {id}") is none {
+      fail error.forbidden("only an officer or a party to a grant may shorten it")
+    }
+
+    end = shortened_end(grant, new.minutes, turn.now)
+      else fail error.conflict("that wouldn't make the grant any shorter", code: "not_shorter")
+    same.execute("""
+      update {family}
+      set expires_at = {end}, shortened_by = {person.name}, shortened_at = {turn.now}
+      where expires_at > {end}
+      """)
+    find(edit same, person, id, turn.present())
+  })
+}
+
+// It's none unless that's sooner than the grant expires. If the minutes are already up, it ends
+// now, since the role has been held until now and history isn't rewritten.
+fn shortened_end(grant: Grant, minutes: Minutes, now: Moment) -> Moment? {
+  end = max(grant.starts_at + 1m * minutes, now)
+  if end < grant.expires_at { end } else { none }
+}
+
 data Revocation is Json { grant: Grant, descendants_ended: Int }
 
 // An approval of a child either had its turn before this one, and its grant is ended here, or has
 // it afterward, and finds that its parent has ended.
 fn revoke_grant(person: Person, edit tx: Tx, id: Int) -> Attempt<Revocation> {
   clock.change(edit tx, person, (same, turn) => {
-    if find(edit same, person, id, turn.present()).state.has_ended() {
-      fail clock.too_late("that grant has already ended", code: "already_ended")
-    }
-
+    _ = find_unended(edit same, person, id, turn)
     ended = same.execute_and_count("""
       update {access.grants_to_revoke(person, turn, id)}
       set revoked_at = {turn.now}, revoked_by = {person.name}, revoked_with = {id}

@@ -20,7 +20,9 @@ fn takes(route: Str) -> Takes {
     "GET /grants" => Takes { parameters: ["limit", "after", "holder", "role", "state"] }
     "GET /roles/:role/holders" => Takes { parameters: ["limit", "after", "at"] }
     "POST /people" | "POST /roles" | "POST /roles/:role/policies" | "POST /shifts"
-      | "POST /requests" | "POST /grants/:id/pass-on" => Takes { has_body: true }
+      | "POST /requests" | "POST /grants/:id/pass-on" | "POST /grants/:id/shorten" => Takes {
+        has_body: true,
+      }
     else => Takes {}
   }
 }

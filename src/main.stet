@@ -24,8 +24,9 @@ import ./shifts
 claim never uses access.grants_to_issue except [approvals.give_approval]
 claim never uses access.approvals except [approvals.give_approval]
 
-// The rows for revoking could be added to as well, with no permit, so only revoking takes those.
-claim never uses access.grants_to_revoke except [grants.revoke_grant]
+// The rows for revoking could be added to as well, with no permit, so only revoking and shortening
+// take those.
+claim never uses access.grants_to_revoke except [grants.revoke_grant, grants.shorten_grant]
 claim never uses access.grants_of_leaver except [grants.revoke_for_lock_out]
 claim never uses access.grants_of_ineligible except [grants.revoke_for_policy]
 

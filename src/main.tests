@@ -10,7 +10,7 @@ import server/scenarios { TestClient, checkpoint, move_clock, set_peer }
 import server/test_db
 import ./scene {
   approve, ask, delegate, hire, lock_out, new_token, offer, open_office, operator, outcome, revoke,
-  set_clock, set_policy, test_keys, with_server, with_token,
+  set_clock, set_policy, shorten, test_keys, with_server, with_token,
 }
 
 with scenarios
@@ -438,11 +438,25 @@ fn set_up_team(name: Str) -> Customer {
       "POST /requests/:id/refuse",
     ],
     never_changes: [
-      ([engineer, colleague, officer], "select id, holder, role, expires_at from role_grant"),
+      ([engineer, colleague, officer], "select id, holder, role, starts_at from role_grant"),
+      ([colleague], "select id, expires_at, shortened_by from role_grant where id = {grant_id}"),
       ([engineer, colleague, approver], "select name from role union select name from shift"),
       ([engineer, colleague, approver], "select policy::text from policy"),
     ],
   }
+}
+
+// The same call can't work twice, so this goes last in a set-up.
+fn shorten_a_grant(team: Customer) {
+  holder = team.people[0]
+  id = holder.get("/grants?holder={holder.name}").int_at("items.0.id")
+  expect shorten(holder, id, 59).status() == 200
+}
+
+fn set_up_search(name: Str) -> Customer {
+  team = set_up_team(name)
+  shorten_a_grant(team)
+  team
 }
 
 // The request search does without the operator, who would lock out those that it needs.
@@ -474,9 +488,11 @@ fn set_up_team_and_operator(name: Str) -> Customer {
     ([operator()], "select id, nullif(closed_by, '(operator)') from request"),
     ([operator()], "select id, state from request where state in ('approved', 'refused')"),
     ([operator()], "select id, nullif(revoked_by, '(operator)') from role_grant"),
+    ([operator()], "select id, expires_at, shortened_by from role_grant"),
     ([operator()], "select name from role union select name from shift"),
     ([operator()], "select policy::text from policy"),
   ])
+  shorten_a_grant(team)
   team
 }
 
@@ -497,5 +513,5 @@ type LongSeed = request_search.Seed where it < 32
 
 test "no sequence of requests breaks one of the database's rules, or gets a 500" (seed: LongSeed) {
   set_time_limit(10m)
-  request_search.run(with_office, seed, set_up_team, requests: 1600)
+  request_search.run(with_office, seed, set_up_search, requests: 1600)
 }

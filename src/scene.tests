@@ -117,6 +117,10 @@ pub fn revoke(client: TestClient, grant_id: Int) -> Reply {
   client.post("/grants/{grant_id}/revoke", "")
 }
 
+pub fn shorten(client: TestClient, grant_id: Int, minutes: Int) -> Reply {
+  client.post("/grants/{grant_id}/shorten", json.object().put("minutes", minutes).finish())
+}
+
 // A reply's status, and its code if it's a refusal that has one, as in "409 name_taken".
 pub fn outcome(reply: Reply) -> Text {
   if not reply.body.contains(`"code":`) { return "{reply.status()}" }

@@ -28,13 +28,14 @@ fn end_token(name: Str, way: Way) {
 }
 
 // All that people have saved, and not what a lock-out did. The database only lets a request be
-// closed and a grant be revoked, so who did that stands for the rest of the row.
+// closed and a grant be revoked or shortened, so who did that stands for the rest of the row.
 fn saved_by_people() -> List<List<Text?>> {
   test_db.rows("""
     select role::text from role union all select shift::text from shift
     union all select approval::text from approval union all select policy::text from policy
     union all select (id, nullif(closed_by, '(operator)'))::text from request
-    union all select (id, holder, nullif(revoked_by, '(operator)'))::text from role_grant
+    union all select (id, holder, shortened_by, nullif(revoked_by, '(operator)'))::text
+      from role_grant
     order by 1
     """)
 }
