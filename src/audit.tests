@@ -3,8 +3,8 @@ import tasks
 import time
 import server/scenarios { Reply, TestClient, move_clock }
 import ./scene {
-  approve, ask, delegate, hire, lock_out, moment_at, open_office, outcome, revoke, test_keys,
-  with_server,
+  approve, ask, delegate, hire, lock_out, moment_at, open_office, outcome, revoke, shorten,
+  test_keys, with_server,
 }
 
 with scenarios
@@ -74,16 +74,19 @@ test "only an officer asks, and a mistaken question isn't answered with nobody" 
   })
 }
 
-test "an answer about now is final, even during an approval, a revocation or a lock-out" {
-  status = each(201, 200, 204)
+test "an answer about now is final, even during an approval, revocation, shortening or lock-out" {
+  (change, status) =
+    each<(Str, Int)>(("approve", 201), ("revoke", 200), ("shorten", 200), ("lock out", 204))
   with_server(() => {
     (olga, ann, bo) = (open_office(), hire("ann", "engineer"), hire("bo", "approver"))
     (grant_id, request_id) = (approve(bo, ask(ann)).int_at("id"), ask(ann))
+    move_clock(10m)
     (changed, answers) = simulate(only: [], () => {
       tasks.all(
-        () => match status {
-          201 => approve(bo, request_id)
-          200 => revoke(olga, grant_id)
+        () => match change {
+          "approve" => approve(bo, request_id)
+          "revoke" => revoke(olga, grant_id)
+          "shorten" => shorten(ann, grant_id, 5)
           else => lock_out("ann")
         },
         () => List.filled_by(3, _ => olga.get("/roles/dba/holders")),

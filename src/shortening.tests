@@ -1,8 +1,9 @@
 // Shortening a grant.
 import keys
 import sql
+import tasks
 import time
-import server/scenarios { Reply, TestClient, move_clock }
+import server/scenarios { Reply, TestClient, kill, move_clock, start }
 import ./scene {
   Office, approve, ask, moment_at, new_token, offer, operator, outcome, revoke, set_clock,
   set_policy, shorten, staffed_office, test_keys, with_old_rows, with_server, with_token,
@@ -24,7 +25,7 @@ fn with_grant(scene: fn(Office, Moment)) {
 fn expires(grant: Reply) -> Moment { moment_at(grant, "expires_at") }
 
 // Each call takes a little of the test's time.
-fn is_just_after(at: Moment, start: Moment) -> Bool { start <= at < start + 5s }
+fn is_just_after(at: Moment, from: Moment) -> Bool { from <= at < from + 5s }
 
 fn is_unshortened(grant: Reply) -> Bool {
   grant.json_at("shortened_by") == "null" and grant.json_at("shortened_at") == "null"
@@ -252,5 +253,50 @@ test "once it's seen to have run out, setting the clock back doesn't revive it" 
 
     move_clock(-30s)
     expect office.ann.get("/grants/1").text_at("state") == "expired"
+  })
+}
+
+// ## Races and faults
+
+test "of two shortenings that arrive together the shorter stands, even after a restart" {
+  with_grant((office, noon) => {
+    Office { bo, ann, .. } = office
+    (hers, his) =
+      simulate(only: [], () => tasks.all(() => shorten(ann, 1, 120), () => shorten(bo, 1, 60)))
+
+    expect his.status() == 200 and outcome(hers) is "200" | "409 not_shorter"
+    expect expires(his) == noon + 1h and his.text_at("shortened_by") == "bo"
+    kill()
+    start([])
+    expect ann.get("/grants/1").body == his.body
+  })
+}
+
+test "a descendant that's being approved as its root is shortened ends with it" {
+  with_grant((office, noon) => {
+    Office { olga, bo, ann, cy, .. } = office
+    _ = pass_on(ann, 1, "cy", 200, bo)
+    offered = offer(cy, 2, "di", minutes: 200).int_at("id")
+    (approved, short) =
+      simulate(only: [], () => tasks.all(() => approve(bo, offered), () => shorten(ann, 1, 60)))
+
+    expect approved.status() == 201 and short.status() == 200
+    for id in 1..=3 { expect expires(olga.get("/grants/{id}")) == noon + 1h }
+  })
+}
+
+test "whatever fails, a shortening is all or nothing, and its retry isn't refused" {
+  set_time_limit(120s)
+  with_grant((office, noon) => {
+    Office { olga, bo, ann, .. } = office
+    _ = pass_on(ann, 1, "cy", 240, bo)
+    retrying = ann.with_header("idempotency-key", "k")
+    short = simulate(() => shorten(retrying, 1, 120))
+
+    [parent, child] =
+      [1, 2].map(id => expires(olga.get("/grants/{id}"))) else panic("there are two")
+    expect child == parent
+    expect parent == noon + 2h or (parent == noon + 4h and short.end is not :status(200))
+    expect expires(shorten(retrying, 1, 120)) == noon + 2h
   })
 }

@@ -12,7 +12,9 @@ def largest_fields(officer, approver):
     engineer = hire(name, "engineer")
     must(officer, "POST", "/roles", {"name": name, "max_minutes": year})
     request = {"role": name, "minutes": year, "reason": "\N{FIRE}" * 1000}
-    approve(approver, must(engineer, "POST", "/requests", request)["id"])
+    grant = approve(approver, must(engineer, "POST", "/requests", request)["id"])
+    for minutes, status in [(2**63, 400), (year + 1, 400), (year, 409), (year - 1, 200)]:
+        assert call(engineer, "POST", f"/grants/{grant}/shorten", {"minutes": minutes})[0] == status
     for reason in ["x" * 1001, "a\0b"]:
         assert call(engineer, "POST", "/requests", dict(request, reason=reason))[0] == 400
     assert call(engineer, "GET", f"/grants/{2**63 - 1}")[0] == 404
@@ -43,6 +45,9 @@ def deepest_chains(officer, approver):
     with timed("a page of 100 chains of 101 grants"):
         page = must(officer, "GET", f"/roles/dba/holders?after={first['next']}")
     assert [len(holding["chain"]) for holding in page["items"]] == [101] * 100
+    with timed("shortening them"):
+        end = must(officer, "POST", f"/grants/{root}/shorten", {"minutes": 30})["expires_at"]
+    assert must(officer, "GET", f"/grants/{leaves[-1]}")["expires_at"] == end
     with timed("revoking them"):
         assert must(officer, "POST", f"/grants/{root}/revoke")["descendants_ended"] == 199
 
@@ -85,6 +90,9 @@ def busiest_shift(officer, approver):
     for path in ["/roles/dba/holders", "/grants?state=active", "/requests"]:
         with timed(path):
             assert len(must(officer, "GET", path)["items"]) == 100
+    with timed(f"shortening {CROWD} children"):
+        end = must(officer, "POST", f"/grants/{root}/shorten", {"minutes": 9})["expires_at"]
+    assert must(officer, "GET", f"/grants?holder=p{CROWD}")["items"][0]["expires_at"] == end
     with timed(f"revoking {CROWD} children"):
         assert must(officer, "POST", f"/grants/{root}/revoke")["descendants_ended"] == CROWD
     for path in ["/roles/dba/holders", "/grants?state=active&role=dba", "/requests?state=pending"]:

@@ -1,7 +1,9 @@
 #!/usr/bin/env python3
-"""Races approvals, revocations, lock-outs, policies and audits across two real copies of the server."""
+"""Races approvals, revocations, shortenings, lock-outs, policies and audits across two real copies
+of the server."""
 import threading
 from concurrent.futures import ThreadPoolExecutor
+from datetime import datetime, timedelta
 
 from broker import OPERATOR, approve, ask, call, hire, must, offer, open_office, policy, serving
 
@@ -55,6 +57,30 @@ def race_revocation(officer, ann, cy, approver, position):
     for grant in granted:
         stored = must(officer, "GET", f"/grants/{grant}")
         assert (stored["state"], stored["ends_at"]) == ("revoked", revocation["grant"]["ends_at"])
+
+
+def race_shortening(officer, ann, approver, attempt):
+    """Two shortenings arrive with an approval of a child. Returns both grants as they end up."""
+    root = approve(approver, ask(ann))
+    calls = [
+        (ann, "POST", f"/grants/{root}/shorten", {"minutes": 40}),
+        (approver, "POST", f"/grants/{root}/shorten", {"minutes": 20}),
+        (approver, "POST", f"/requests/{offer(ann, root, 'cy')}/approve"),
+    ]
+    turn = attempt % 3
+    replies = send_together(calls[turn:] + calls[:turn])
+    hers, his, approval = replies[-turn:] + replies[:-turn]
+    assert outcome(hers) in ["200", "not_shorter"] and (his[0], approval[0]) == (200, 201), replies
+
+    parent, child = (must(officer, "GET", f"/grants/{id}") for id in [root, approval[1]["id"]])
+    assert parent == his[1] and parent["shortened_by"] == "p0", parent
+    assert moment(parent["expires_at"]) - moment(parent["starts_at"]) == timedelta(minutes=20)
+    assert child["expires_at"] == parent["expires_at"], child
+    return [parent, child]
+
+
+def moment(text):
+    return datetime.fromisoformat(text.replace("Z", "+00:00"))
 
 
 def race_lock_out(officer, engineer, name):
@@ -160,3 +186,7 @@ with serving(copies=2):
         race_lock_out(olga, ann, f"leaver{attempt}")
         race_leaver(olga, approvers[0], attempt)
         race_two_person_rule(olga, ann, cy, approvers, attempt)
+        shortened = race_shortening(olga, ann, approvers[0], attempt)
+
+with serving(copies=1):
+    assert [must(olga, "GET", f"/grants/{grant['id']}") for grant in shortened] == shortened
