@@ -29,7 +29,15 @@ data Asked {
   approvals: List<(Int, Bool)> = [],
 }
 
-data Held { role: Text, holder: Int, parent: Int?, from: Int, until: Int, id: Int }
+data Held {
+  role: Text,
+  holder: Int,
+  parent: Int?,
+  from: Int,
+  until: Int,
+  id: Int,
+  parties: List<Int>,  // who holds it, passed it on or approved it
+}
 
 data Rules { eligible: List<Int>? = none, approvers: List<Int>? = none, needed: Int = 1 }
 
@@ -202,7 +210,45 @@ fn try_approving(edit model: Model, approver: Int, client: TestClient, index: In
     from: model.minute,
     until: model.minute + asked.minutes,
     id: reply.int_at("id"),
+    parties: [asked.recipient, asked.requester, approver] + asked.waiting(),
   })
+}
+
+fn Model.end_of(self, index: Int) -> Int {
+  grant = @grants[index]
+  grant.parent.map(parent => min(grant.until, @end_of(parent))) else grant.until
+}
+
+fn try_shortening(edit model: Model, edit rng: random.Rng, staff: [TestClient]) {
+  (person, minutes) = (rng.below(staff_size), 1 + rng.below(30))
+  if model.grants.is_empty() or model.locked_out.has(person) { return }
+
+  index = model.grants.size - 1 - rng.below(min(model.grants.size, 4))
+  grant = copy model.grants[index]
+
+  // A child starts later in its minute than its parent, so an end in the same minute isn't sooner.
+  expected: Str = if not model.is_held(index, model.minute) {
+    "409 already_ended"
+  } else if not grant.parties.has(person) {
+    "403"
+  } else if grant.from + minutes >= model.end_of(index) {
+    "409 not_shorter"
+  } else {
+    "200"
+  }
+
+  expect outcome(shorten(staff[person], grant.id, minutes)) == expected
+  model.seen.add("shortening got {expected}")
+  if expected != "200" { return }
+
+  // The minutes in which it has already been held stay so.
+  end = max(grant.from + minutes, model.minute)
+  if end > grant.from + minutes { model.seen.add("a new length had gone by") }
+  if model.held_at(end).any(other => model.grants[other].parent == some(index)) {
+    model.seen.add("shortening cut a child short")
+  }
+
+  model.grants[index].until = end
 }
 
 // The id of the first grant that one of `people` holds in the chain down to this one.
@@ -304,7 +350,7 @@ fn listed_ids(olga: TestClient, path: Str) -> List<Int> {
   List.filled_by(reply.int_at("items.size"), i => reply.int_at("items.{i}.id")).sorted()
 }
 
-fn compare_with_model(seed: Int, has_policies: Bool) -> Set<Text> {
+fn compare_with_model(seed: Int, has_policies: Bool, shortens: Bool = false) -> Set<Text> {
   var rng = random.new(seed), model = Model {}
   with_server(() => {
     olga = open_office()
@@ -319,7 +365,11 @@ fn compare_with_model(seed: Int, has_policies: Bool) -> Set<Text> {
       expect listed_ids(olga, "/grants?state=active")
         == model.held_at(minute).map(index => model.grants[index].id)
       check_pending(model, olga)
-      take_step(edit model, edit rng, olga, edit staff, has_policies)
+      if shortens and rng.below(4) == 0 {
+        try_shortening(edit model, edit rng, staff)
+      } else {
+        take_step(edit model, edit rng, olga, edit staff, has_policies)
+      }
     }
 
     move_clock(24h)
@@ -354,6 +404,25 @@ test "it still agrees with the model while officers change the roles' policies" 
     "409 circle with 1 waiting",
     "403 not_role_approver with 0 waiting",
     "olga ended a descendant",
+  ] {
+    expect seen.has(wanted)
+  }
+}
+
+test "it still agrees with the model while people shorten grants" {
+  set_time_limit(5m)
+  var seen = Set<Text>()
+  for seed in 1..=12 {
+    seen.add_all(compare_with_model(seed, has_policies: seed % 3 == 0, shortens: true))
+  }
+
+  for wanted in [
+    "shortening got 200",
+    "shortening got 403",
+    "shortening got 409 already_ended",
+    "shortening got 409 not_shorter",
+    "a new length had gone by",
+    "shortening cut a child short",
   ] {
     expect seen.has(wanted)
   }
