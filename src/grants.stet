@@ -119,6 +119,20 @@ fn shorten_grant(person: Person, edit tx: Tx, id: Int, new: NewLength) -> Attemp
 // It's none unless that's sooner than the grant expires. If the minutes are already up, it ends
 // now, since the role has been held until now and history isn't rewritten.
 fn shortened_end(grant: Grant, minutes: Minutes, now: Moment) -> Moment? {
+  // Nobody gains any time, and nothing changes about a moment that has passed.
+  claim if result is some(end) { now <= end < grant.expires_at }
+
+  // It then lasts just as long as was asked, unless it has already lasted longer.
+  claim if result is some(end) {
+    length = end.micros() - grant.starts_at.micros()
+    length == minutes * 60_000_000 or (end == now and length > minutes * 60_000_000)
+  }
+
+  // While it lasts, only a length that's no shorter is refused.
+  claim if result is none and now < grant.expires_at {
+    grant.expires_at.micros() - grant.starts_at.micros() <= minutes * 60_000_000
+  }
+
   end = max(grant.starts_at + 1m * minutes, now)
   if end < grant.expires_at { end } else { none }
 }
