@@ -2,9 +2,9 @@
 
 An HTTP service on Postgres that grants temporary administrator roles after peer approval. Each role
 can say who may hold it, who approves it, and how many must agree. The broker refuses approvals that
-would form a circle within a shift, lets a holder pass a role on, revokes a grant together with its
-descendants, and tells an officer who held a role at any past moment. It keeps the record of who holds
-what, and the systems that honor a role ask it.
+would form a circle within a shift, lets a holder pass a role on, revokes or shortens a grant together
+with its descendants, and tells an officer who held a role at any past moment. It keeps the record of
+who holds what, and the systems that honor a role ask it.
 
 ## Running it
 It needs Postgres 14 or later. To try it on a development database, at http://127.0.0.1:8080:
@@ -61,6 +61,7 @@ person's token, and an audit can't tell what they do with it from what that pers
 | `GET /requests?state=`, `/requests/:id` | any person | `pending`, `approved`, `refused`, `withdrawn` or `lapsed` |
 | `GET /grants?holder=&role=&state=`, `/grants/:id` | any person | `active`, `suspended`, `expired` or `revoked`. Only an `active` grant is held |
 | `POST /grants/:id/revoke` | an officer, or whoever holds it, passed it on or is among its `approvers` | Ends it and its descendants |
+| `POST /grants/:id/shorten` `{minutes}` | whoever may revoke it | Brings its expiry forward (see below) |
 | `GET /roles/:role/holders?at=` | officer | Who held it then, or now, each with the `chain` of grants from the first down to theirs |
 | `GET /healthz` | anyone | |
 
@@ -106,6 +107,16 @@ without a grant. Its giver may then approve again.
 this database, but one that's still running ignores policies. The database refuses its grants for a
 role that has one, but it would let anyone ask for that role, and any approver refuse.
 
+## Shortening a grant
+`minutes`, from 1 to 527,040, is the grant's new length in all, counted from its `starts_at`. It needs
+no approval, doesn't count toward circles, and works on a suspended grant too. The reply is the grant,
+which then runs out as any does. Its request still shows the minutes that were asked for.
+- The refusals are those of revoking, in order: 404, 409 `already_ended` and 403. Then a length that
+  wouldn't bring `expires_at` any earlier gets 409 `not_shorter`.
+- Descendants that would outlive the new end expire at it too.
+- **If that many minutes have already gone by, the grant expires at once,** and not in the past.
+- Every grant shows who last shortened it and when, in `shortened_by` and `shortened_at`, or null.
+
 ## Locking someone out
 A lock-out removes the person's token, and at the same moment:
 - Revokes each grant that they hold and that hasn't ended, with its descendants. `revoked_by` is
@@ -127,7 +138,8 @@ Replacing a token takes no turn, so do that first to stop an account that's floo
 The broker takes its time from the database, and saves it as it goes. That saved time never goes back,
 so if the clock is set back, it stands still until the clock catches up. While the clock is over a
 minute behind it:
-- Every grant that hasn't ended is `suspended`. Its times don't change, and it can be revoked.
+- Every grant that hasn't ended is `suspended`. Its times don't change, and it can be revoked or
+  shortened.
 - Approving, passing a grant on and asking for a role's holders with no `at` get 503 `clock_set_back`.
   An audit with `at` still works.
 
@@ -163,6 +175,11 @@ And of the function that counts a request's approvals (src/tally.stet), for any 
   given in this shift, after the policy was set and after their last lock-out. The policy allows each.
 - It refuses just if the recipient isn't eligible, or the caller's approval is already waiting.
 
+And of the function that picks a shortened grant's new end (src/grants.stet):
+- That's earlier than the grant's expiry, and not in the past. The grant then lasts just as long as was
+  asked, or ends now if it has already lasted longer.
+- While the grant lasts, it refuses only a length that's no shorter.
+
 It's also proved that an approval succeeds only once the decision has allowed it, and makes a grant only
 once the count has too (src/approvals.stet). The decision is given the caller's name, the change's own
 time, and the request, the parent and the shift's earlier approvals that were looked up for it. The count
@@ -183,31 +200,34 @@ was decided. The next two parts cover that.
 - A grant matches its request and a peer's approval, and is within its role's limit. That peer is an
   approver, the holder isn't an officer, and only a grant's holder passes it on.
 - No grant is made for someone who's locked out.
-- A child lies within its parent's life, even after a revocation.
-- The broker's saved time only moves forward. A grant starts or is revoked, an approval is given and a
-  policy is set at the time that its own transaction moved it to. No shift is changed, added before that
-  time, or deleted once it has started.
+- A child lies within its parent's life, even after a revocation or a shortening.
+- A grant's expiry is only ever brought forward, and never into the past.
+- The broker's saved time only moves forward. A grant starts, is shortened or is revoked, an approval
+  is given and a policy is set at the time that its own transaction moved it to. No shift is changed,
+  added before that time, or deleted once it has started.
 - No person, role, policy, request, approval or grant is deleted or changed, except to replace or remove
-  a token, or to close a request or revoke a grant once.
+  a token, to close a request or revoke a grant once, or to shorten a grant that hasn't ended.
 
 These don't stop the database's owner from truncating a table or turning a check off. The checks on
 circles, shifts, dates, limits, tokens and kinds of people came later, and didn't look at rows already
 saved.
 
 **Only tested:**
-- Approvals, revocations, lock-outs and policies that arrive together take turns (src/clock.stet), and
-  an audit's answer is final during the first three: in simulation, and across two real copies of the
-  server.
+- Approvals, revocations, shortenings, lock-outs and policies that arrive together take turns
+  (src/clock.stet), in simulation and across two real copies of the server. An audit's answer is final
+  during the first four.
 - What a read or a refusal has shown to be over stays over when the database's clock is set back.
   While that's over a minute behind, no route says that a role is held now.
-- Who may ask, which approvals are accepted and shown as waiting, who holds a role now, what a
-  revocation, a lock-out or a policy ends, and which grants an audit finds, against a plain model.
-- Which policies are accepted, who may refuse a request, and that a database from before policies opens.
+- Who may ask, which approvals are accepted and shown as waiting, who holds a role now, who may shorten
+  a grant, what a revocation, a shortening, a lock-out or a policy ends, and which grants an audit
+  finds, against a plain model.
+- Which policies are accepted, who may refuse a request, and that a database from before policies or
+  shortening opens.
 - Who may call each route, the operator's included, and what they may see and change. An engineer who's
   no party to a request or a grant gets the same replies whatever is in it, and so does the operator.
   How long a reply takes isn't tested.
 - A token that's removed or replaced while its request is on the way gets 401, on every route.
 - No route ignores a query parameter or a body.
-- Crashes and retries. A revocation, a lock-out or a policy is all or nothing.
-- Size: the scripts in test/ run a shift of 20,000 approvals, the longest policies, and a lock-out and
-  a policy that each end 100,000 requests.
+- Crashes and retries. A revocation, a shortening, a lock-out or a policy is all or nothing.
+- Size: the scripts in test/ run a shift of 20,000 approvals, a shortening of as many children, the
+  longest policies, and a lock-out and a policy that each end 100,000 requests.
