@@ -164,31 +164,42 @@ because that would rewrite history. `select at from clock` shows it. The operato
 - Put the clock forward again, as a stopgap. The broker then works at once, but with wrong dates.
 
 ## How sure it is
-**Proved,** of the function that decides each approval (src/decision.stet), for any facts it's given:
+**Proved.** These hold of the functions that make each decision, whatever facts they're given.
+
+Circles, and a new grant's length (src/decision.stet):
 - Nobody approves themselves, and a shift that has no circle never gets one, of any length.
-- It refuses only an approval that would leave a circle, or whose parent has ended.
-- A grant starts when it's approved and expires when its minutes are up, or when its parent ends if
-  that's sooner.
+- This step refuses an approval only if the shift would then have a circle, or the grant to be passed
+  on has ended.
+- A new grant starts when it's approved. It's set to expire when its minutes are up, or when its parent
+  ends if that's sooner.
 
-And of the function that counts a request's approvals (src/tally.stet), for any facts it's given:
-- It allows a grant just when enough different people agree: the caller, and those whose approvals were
-  given in this shift, after the policy was set and after their last lock-out. The policy allows each.
-- It refuses just if the recipient isn't eligible, or the caller's approval is already waiting.
+Counting approvals (src/tally.stet):
+- A grant needs as many different approvers as the role's policy asks for, each allowed by that policy.
+  With that many, this step allows it.
+- An earlier approval counts exactly when it was given in this shift, after the policy was set, and
+  after its giver's last lock-out.
+- This step refuses exactly when the recipient isn't eligible, or the caller's approval is already
+  waiting.
 
-And of the function that picks a shortened grant's new end (src/grants.stet):
-- That's earlier than the grant's expiry, and not in the past. The grant then lasts just as long as was
-  asked, or ends now if it has already lasted longer.
-- While the grant lasts, it refuses only a length that's no shorter.
+Approving (src/approvals.stet):
+- Every approval has to pass the first step, and every grant both. They're given the caller, the time,
+  and the request, parent, shift, policy and earlier approvals that were looked up for that call.
 
-It's also proved that an approval succeeds only once the decision has allowed it, and makes a grant only
-once the count has too (src/approvals.stet). The decision is given the caller's name, the change's own
-time, and the request, the parent and the shift's earlier approvals that were looked up for it. The count
-is given the approvals that were looked up for that request, and the policy for its role. And an audit's
-chain leads from a grant with no parent down to the holder's, by looking up each parent in turn.
+Shortening (src/grants.stet):
+- The new end is earlier than the grant's expiry, and not in the past. It gives the length that was
+  asked for, or is now if the grant has already lasted longer.
+- For a grant that hasn't ended, a length is refused only if it's no shorter.
+- Only that arithmetic is proved. That the route gives it the right grant, minutes and time is tested.
 
-The proofs don't say which code a refusal gets, and they stop at SQL. They don't say that a statement
-finds the right rows, such as a shift's earlier approvals or a role's newest policy, or that it saves what
-was decided. The next two parts cover that.
+Audits (src/audit.stet):
+- A chain runs from a grant with no parent down to the holder's, and each grant in it is the one that
+  was looked up as the next one's parent. Finding who held the role is only tested.
+
+**Not proved,** and left to the database's checks and the tests below:
+- That the SQL finds the right rows, such as a shift's earlier approvals, and saves what was decided.
+- That the rules still hold when calls arrive together.
+- That descendants end with a grant that's revoked or shortened, and what a lock-out or a policy ends.
+- Who may call each route, revoke or shorten, and which code a refusal gets.
 
 **Checked by the database on every write** (src/database.stet), and not proved:
 - The saved approvals of a shift never form a circle, whatever their roles, even if they're saved
@@ -214,8 +225,9 @@ saved.
 
 **Only tested:**
 - Approvals, revocations, shortenings, lock-outs and policies that arrive together take turns
-  (src/clock.stet), in simulation and across two real copies of the server. An audit's answer is final
-  during the first four.
+  (src/clock.stet), in simulation and across two real copies of the server.
+- An audit's answer is final, even if it's given during an approval, a revocation, a shortening or a
+  lock-out.
 - What a read or a refusal has shown to be over stays over when the database's clock is set back.
   While that's over a minute behind, no route says that a role is held now.
 - Who may ask, which approvals are accepted and shown as waiting, who holds a role now, who may shorten
