@@ -33,3 +33,51 @@ Each of these was seen and could hurt a user, but may be as you want it. Worst f
    Rule 17 in NOTES.md holds from the reply on. An audit waits for the change, so it isn't affected.
 6. **An approver who's been taken off a role can still cut short a grant that they approved,** by
    shortening it as well as by revoking it. NOTES.md has this.
+
+## 2027-01-07, at 747cf85 (where the review above didn't look)
+**One small bug found.** All of this ran against the built program on Postgres, and the rest held:
+- HTTP itself: chunked, compressed, pipelined and held-back bodies, repeated parameters, headers and
+  fields, other methods, a key reused on another route, and 900 strangers who never finish a body.
+- A million grants over nearly six years, where no call took a second. An audit of 100 separate chains
+  of depth 100, with the longest names and three approvers each, even with 48 such pages at once.
+- 5,400 token replacements racing approvals, lock-outs and policies on two copies. Replacing a token
+  during a flood from 800 connections. 300 readers across an expiry, by the real clock.
+- A lock-out and a policy that waited 75 s for their turn, and a lock-out whose caller hung up.
+- Four copies starting together on an empty database, kills during start-up and migration, upgrades
+  from the first build and the one before policies, a dump and restore, and a database whose defaults
+  have another time zone, date style and isolation level.
+
+### Bug: a chunked body that's too large gets 500
+- **Input:** anyone who's signed in sends over 65,536 bytes with `Transfer-Encoding: chunked`, as a
+  client does when it streams a body:
+
+      head -c 65537 /dev/zero | tr '\0' ' ' |
+        curl -X POST -T - -H "Authorization: Bearer $ann" 127.0.0.1:8080/grants/1/revoke
+
+  A request whose `reason` is a pasted log of 70,000 characters does it too.
+- **Right answer:** 413, which the same bytes get with a `Content-Length`, or else 400. The mistake is
+  the caller's. README.md and rule 11 in NOTES.md say that an unwanted body gets 400, and a 500 tells a
+  client that the write may have been saved and is worth retrying.
+- **What it did:** 500 `{"error":"it failed"}`, on all five routes that I tried, and it logged "the
+  request's body isn't available here". Nothing was changed. A chunked body of 65,536 bytes is handled
+  properly, and a stranger gets 401.
+
+### For the owner to decide
+These were seen too, and are in addition to the six above. Worst first:
+1. **README.md's steps for moving to a backup give roles back.** They say to repeat later revocations,
+   lock-outs and new tokens, but not policies or shortenings. After a restore, Cy again held a role that
+   a policy had taken from him, Di got it on one approval though that policy needed three and left her
+   out, and a grant that was shortened to a minute had its four hours back. Also, a circle that had been
+   refused was accepted, and ids were given out again: approving what had been Ann's request 7 for
+   `dba` gave Di `root`.
+2. **Replacing a stolen token leaves the thief's approval waiting.** Bo's old token gave one of two
+   approvals. After it was replaced, Eve's approval made the grant. Only a lock-out lapses it.
+   README.md has this.
+3. **An older build's lock-out leaves that person's offers open.** Di was locked out under the first
+   build. After the upgrade, her offer to Cy was approved, and he got the role through her. Repeating the
+   lock-out, as README.md says to, ended both grants.
+4. **A locked-out officer's scheduled shifts still start.** One did, and a circle that had just been
+   refused was then accepted. Another officer has to find such shifts and cancel them.
+5. **Nobody can decline a role that's being passed to them.** Cy could read the offer, but got 404 for
+   withdrawing it and 403 for refusing it. He then held the role, as audits will show, and can only
+   revoke it afterward.
