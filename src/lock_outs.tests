@@ -3,10 +3,10 @@ import keys
 import sql
 import tasks
 import time
-import server/scenarios { TestClient, move_clock }
+import server/scenarios { Reply, TestClient, move_clock }
 import ./scene {
-  approve, ask, column, delegate, hire, lock_out, moment_at, new_token, offer, open_office, outcome,
-  register, revoke, test_keys, with_old_rows, with_server, with_token,
+  approve, ask, column, delegate, hire, lock_out, moment_at, new_token, offer, open_office,
+  operator, outcome, register, revoke, test_keys, with_old_rows, with_server, with_token,
 }
 
 with scenarios
@@ -157,6 +157,52 @@ test "an older build's lock-out lets them gain nothing, and ends what it left on
     expect column(bo.get("/requests"), "state") == "withdrawn approved"
   })
 }
+
+// ## Idempotency keys
+
+fn lock_out_di() -> Reply {
+  operator().with_header("idempotency-key", "lock-out-di").delete("/people/di/token")
+}
+
+// Di has been locked out under that key before.
+fn expect_key_is_ignored() {
+  (olga, bo, di) = (open_office(), hire("bo", "approver"), with_token("di", new_token("di")))
+  _ = hire("cy", "engineer")
+  _ = (delegate(di, approve(bo, ask(di)).int_at("id"), "cy", bo), ask(di))
+  expect lock_out_di().status() == 204 and di.get("/roles").status() == 401
+
+  grants = olga.get("/grants")
+  expect column(grants, "state") == "revoked revoked"
+  expect column(grants, "revoked_by") == "(operator) (operator)"
+  expect column(olga.get("/requests"), "state") == "withdrawn approved approved"
+  expect lock_out_di().status() == 204 and olga.get("/grants").body == grants.body
+}
+
+test "a lock-out acts even if an earlier one had the same idempotency key" {
+  with_server(() => {
+    _ = hire("di", "engineer")
+    expect lock_out_di().status() == 204
+    expect_key_is_ignored()
+  })
+}
+
+// This is what the last build that kept a lock-out's key saved for `lock_out_di`.
+const kept_key: Sql = """
+  insert into acted_once (who, key, sum, status, rank, response)
+  values ('setting:operator',
+    chr(10) || chr(10) || '7e839bd105d8f69ad9fe48011952795ae838c18007e39bda9675a12e6275cd29',
+    decode('2b78f1854c57f58b19a23e683922ce523298d0d4f91988e2dd66821d36c95790', 'hex'), 204, 3,
+    decode('6b65707431ea5e9c77a319abc17128be0395f8652a2d76e86bff5b1eb1'
+      || '909be72f12c9baf97f42b5f513386c8c77d25b9accd0d7beb7d98e8328', 'hex'))
+  """
+
+test "a lock-out acts even if an older build kept its idempotency key" {
+  with_old_rows(61, ["insert into person values ('di', 'engineer')", kept_key], () => {
+    expect_key_is_ignored()
+  })
+}
+
+// ## Races and faults
 
 test "an approval that's on its way as either side is locked out leaves no grant behind" {
   leaver = each("ann", "cy")
