@@ -202,6 +202,31 @@ test "a lock-out acts even if an older build kept its idempotency key" {
   })
 }
 
+test "a lock-out ends the person's token and grants every time, whatever its headers" {
+  (header, value) = each<(Str, Text)>(
+    ("idempotency-key", "k"),
+    ("idempotency-key", "for-another-route"),
+    ("idempotency-key", ""),
+    ("idempotency-key", "k".repeat(2000)),
+    ("if-match", `"x"`),
+    ("if-none-match", "*"),
+    ("x-http-method-override", "GET"),
+  )
+  with_server(() => {
+    Office { olga, bo, .. } = hire_everyone()
+    keyed = operator().with_header("idempotency-key", "for-another-route")
+    expect keyed.post("/people", `{"name":"al","kind":"engineer"}`).status() == 201
+
+    for name in ["ann", "ann", "cy", "ann"] {
+      leaver = with_token(name, new_token(name))
+      expect approve(bo, ask(leaver)).status() == 201
+      expect operator().with_header(header, value).delete("/people/{name}/token").status() == 204
+      expect leaver.get("/roles").status() == 401
+      expect olga.get("/grants?state=active").json_at("items") == "[]"
+    }
+  })
+}
+
 // ## Races and faults
 
 test "an approval that's on its way as either side is locked out leaves no grant behind" {
