@@ -21,8 +21,8 @@
    however far its request had got. Only a read that had already arrived in full can still be answered.
 9. While the broker can tell that its clock is over a minute behind, no new reply says that a role is
    held now.
-10. Once a lock-out is answered, that person's grants and their descendants have ended, and they gain
-    none until they have a new token, even if an approval was on its way.
+10. Once a lock-out gets 204, whatever its headers, that person's token, grants and their descendants
+    have ended, and they gain none until they have a new token, even if an approval was on its way.
 11. No route but `/healthz` ignores a query parameter or a body. It gets 400, and changes nothing.
 12. No grant is made without as many different approvers as the role's policy then needs, each allowed
     by it, and none of whose approvals had lapsed, even when calls arrive together.
@@ -79,8 +79,7 @@ The rest:
   remembered under its `idempotency-key`. Other refusals aren't.
 - A write that's repeated under its `idempotency-key` gets its first reply, which may say `active` of
   a grant that has since ended or been suspended, or show an end that has since been brought forward.
-  A repeated lock-out leaves a token that was issued in between. A repeated approval gets its 202 even
-  if it has lapsed, so approve again under a new key.
+  A repeated approval gets its 202 even if it has lapsed, so approve again under a new key.
 - An unknown query parameter or an unwanted body gets its 400 ahead of a 403, or a 404 for a missing
   row. `{}` may have white space in or around it. An empty `after` asks for the first page.
 - `/healthz` says that the server is up, whether or not its database is.

@@ -68,7 +68,8 @@ person's token, and an audit can't tell what they do with it from what that pers
 Approvers and officers see every request and grant, and other engineers only those that they asked
 for or got. Times are RFC 3339, to the microsecond. A list has up to 100 `items`, and takes `limit`,
 and its `next` as `after`. To page through holders, also pass the `at` of the first reply. A write
-that's repeated with the same `idempotency-key` header is done once, except for replacing a token.
+that's repeated with the same `idempotency-key` header is done once. Replacing a token and locking
+someone out ignore that header, and act every time.
 
 Every route but `/healthz` answers 400 to a query parameter that it doesn't take, and names it. An
 empty filter, such as `?state=`, gets 400 too. Where the table shows no body, any but an empty one or
@@ -125,10 +126,11 @@ A lock-out removes the person's token, and at the same moment:
 - Withdraws each pending request that they made or would gain by, with `closed_by` `(operator)`.
 - Lapses each approval of theirs that's waiting. Replacing their token doesn't.
 
-Asking to pass a role to them then gets 409 `locked_out`. A new token brings nothing back.
+Asking to pass a role to them then gets 409 `locked_out`. A new token brings nothing back. A lock-out
+that's retried late removes any token that they've been given since.
 
-An older build's lock-out only removed the token. Repeat it, with a new `idempotency-key` or none, to
-end what it left. Until then, approving a role for that person gets 409 `locked_out`.
+An older build's lock-out only removed the token. Repeat it to end what it left. Until then, approving
+a role for that person gets 409 `locked_out`.
 
 A lock-out waits its turn as other changes do, and those wait for it. It isn't held to the 30 s that
 other requests get. In trials, ending 100,000 requests took 5 to 10 s, and 20,000 grants took 5 to 12 s.

@@ -23,7 +23,8 @@ pub fn add_routes(edit router: http.Router<Account>) {
 
   // Requests have no quota, so a stolen account could make enough to outlast any time limit.
   router.with(http.Options { time_limit: forever }, group => {
-    group.change("DELETE /people/:name/token", lock_out)
+    // A late retry may remove a newer token, which is safer than answering 204 and doing nothing.
+    group.change("DELETE /people/:name/token", lock_out, key: :ignored)
   })
 }
 
