@@ -145,6 +145,36 @@ test "an approval lapses however its request ends without a grant" {
   })
 }
 
+test "replacing a token lapses its waiting approval, and leaves one that went into a grant" {
+  with_server(() => {
+    Office { olga, bo, eve, ann, .. } = staffed_office()
+    _ = (set_policy(olga, needed: 2), ask(ann))
+    expect approve(bo, 1).status() == 202
+    bo_again = with_token("bo", new_token("bo"))
+    expect approvals(ann.get("/requests/1")) == "(bo)" and left(ann.get("/requests/1")) == "2"
+
+    expect approve(eve, 1).status() == 202
+    grant = approve(bo_again, 1)
+    expect grant.status() == 201 and grant.json_at("approvers") == `["eve","bo"]`
+    expect approvals(olga.get("/requests/1")) == "(bo) eve bo"
+
+    _ = (new_token("eve"), new_token("ann"))
+    expect olga.get("/grants/1").body == grant.body and grant.text_at("state") == "active"
+    expect approvals(olga.get("/requests/1")) == "(bo) eve bo"
+  })
+}
+
+test "an approval still counts toward circles once its token is replaced" {
+  with_server(() => {
+    Office { olga, bo, eve, .. } = staffed_office()
+    _ = set_policy(olga, needed: 2)
+    expect approve(bo, ask(eve)).status() == 202
+    of_bo = ask(with_token("bo", new_token("bo")), role: "logs")
+    expect outcome(approve(eve, of_bo)) == "409 circle"
+    expect eve.get("/requests/1").text_at("state") == "pending"
+  })
+}
+
 // ## Calls that arrive together
 
 test "of three approvals that arrive together where two are needed, one waits and one grants" {
