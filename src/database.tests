@@ -428,6 +428,23 @@ test "no grant is saved on an approval that has lapsed" {
   })
 }
 
+test "no grant is saved on an approval whose token has been replaced" {
+  with_server(() => {
+    Office { olga, bo, ann, .. } = staffed_office()
+    _ = (set_policy(olga, needed: 2), approve(bo, ask(ann)))
+
+    // This is all that an older build's replacement does.
+    save(["update person set token_hash = 'another' where name = 'bo'"])
+    save(["update person set token_hash = token_hash"])
+    expect refuses("grant_rests_on_no_replaced_token", () => {
+      approve_by_hand(1, "eve", policy_id: 1, after: ["bo"])
+    })
+
+    expect approve(with_token("bo", new_token("bo")), 1).status() == 202
+    approve_by_hand(1, "eve", policy_id: 1, after: ["bo"])
+  })
+}
+
 test "an approval that waits is for its own request's people, while that's pending" {
   with_server(() => {
     Office { olga, ann, .. } = staffed_office()

@@ -285,6 +285,19 @@ fn try_locking_out(edit model: Model, person: Int, olga: TestClient) {
   expect_ended(edit model, [person], role_names, "(operator)", olga)
 }
 
+// It's often someone whose approval is waiting.
+fn replace_a_token(edit model: Model, edit rng: random.Rng, edit staff: [TestClient]) {
+  givers = model.pending.flat_map(asked => asked.waiting())
+  person = rng.choice(givers + [rng.below(staff_size)]) else panic("there's at least one")
+  staff[person] = with_token("p{person}", new_token("p{person}"))
+  _ = model.locked_out.swap_remove(person)
+  model.lapse_approvals((_, giver) => giver == person)
+  if givers.has(person) { model.seen.add("a new token lapsed an approval") }
+  if givers.has(person) and givers.any(other => other != person) {
+    model.seen.add("a new token left another's approval")
+  }
+}
+
 // Half the time, it's anyone.
 fn some_staff(edit rng: random.Rng, fewest: Size) -> List<Int>? {
   if rng.below(2) == 0 { return none }
@@ -350,7 +363,12 @@ fn listed_ids(olga: TestClient, path: Str) -> List<Int> {
   List.filled_by(reply.int_at("items.size"), i => reply.int_at("items.{i}.id")).sorted()
 }
 
-fn compare_with_model(seed: Int, has_policies: Bool, shortens: Bool = false) -> Set<Text> {
+fn compare_with_model(
+  seed: Int,
+  has_policies: Bool,
+  shortens: Bool = false,
+  replaces_tokens: Bool = false,
+) -> Set<Text> {
   var rng = random.new(seed), model = Model {}
   with_server(() => {
     olga = open_office()
@@ -367,6 +385,8 @@ fn compare_with_model(seed: Int, has_policies: Bool, shortens: Bool = false) -> 
       check_pending(model, olga)
       if shortens and rng.below(4) == 0 {
         try_shortening(edit model, edit rng, staff)
+      } else if replaces_tokens and rng.below(10) == 0 {
+        replace_a_token(edit model, edit rng, edit staff)
       } else {
         take_step(edit model, edit rng, olga, edit staff, has_policies)
       }
@@ -423,6 +443,23 @@ test "it still agrees with the model while people shorten grants" {
     "shortening got 409 not_shorter",
     "a new length had gone by",
     "shortening cut a child short",
+  ] {
+    expect seen.has(wanted)
+  }
+}
+
+test "it still agrees with the model while the operator replaces tokens" {
+  set_time_limit(5m)
+  var seen = Set<Text>()
+  for seed in 1..=10 {
+    seen.add_all(compare_with_model(seed, has_policies: true, replaces_tokens: true))
+  }
+
+  for wanted in [
+    "a new token lapsed an approval",
+    "a new token left another's approval",
+    "202 after a lapse",
+    "201 after a lapse",
   ] {
     expect seen.has(wanted)
   }

@@ -3,6 +3,7 @@
 import json
 import keys { FakeKeys }
 import sql
+import tasks
 import time
 import server/db { Schema }
 import server/scenarios { Reply, TestClient, as_user, checkpoint, move_clock }
@@ -136,6 +137,25 @@ pub fn column(list: Reply, field: Str) -> Text {
 
 pub fn moment_at(reply: Reply, path: Str) -> Moment {
   time.parse(reply.text_at(path)) else panic("that field isn't a time")
+}
+
+// Runs `scene` while another transaction has taken `locks`, which it keeps for `time`.
+pub fn while_locked<R: Owned>(locks: Sql, time: Duration, scene: fn() -> R) -> R {
+  with db.Pool = db.new_pool(), db.Db = test_db.of_scene() {
+    (_, result) = tasks.all(
+      () => db.transaction_no_retry(tx => {
+        _ = tx.execute_and_count(db.unchecked(locks))
+        _ = tasks.sleep(time)
+      }),
+      () => after(100ms, scene),
+    )
+    result
+  }
+}
+
+pub fn after<R: Owned>(delay: Duration, step: fn() -> R) -> R {
+  _ = tasks.sleep(delay)
+  step()
 }
 
 pub fn set_clock(to: Moment) { move_clock(to - Moment.from_ms(checkpoint().at)) }

@@ -2,8 +2,9 @@ import keys
 import tasks
 import server/scenarios { Reply, kill, move_clock, start }
 import ./scene {
-  Office, approve, ask, column, lock_out, moment_at, new_token, offer, outcome, revoke, set_policy,
-  staffed_office, two_person, test_keys, with_old_rows, with_server, with_token,
+  Office, after, approve, ask, column, lock_out, moment_at, new_token, offer, outcome, revoke,
+  set_policy, staffed_office, two_person, test_keys, while_locked, with_old_rows, with_server,
+  with_token,
 }
 
 with scenarios
@@ -232,6 +233,49 @@ test "a last approval that's on its way as the first one's giver is locked out g
     after =
       (approved.status(), column(olga.get("/grants"), "state"), approvals(di.get("/requests/1")))
     expect after == (201, "active", "bo eve") or after == (202, "", "(bo) eve")
+  })
+}
+
+// The two run in any order, or else the approval is held up, before its turn or once it's counted.
+fn race<A: Owned, B: Owned>(approval: fn() -> A, other: fn() -> B) -> (A, B) {
+  held_up_by = each<Sql?>(none, "select from clock for update", "select from request for update")
+  locks = held_up_by else return simulate(only: [], () => tasks.all(approval, other))
+  while_locked(locks, 2s, () => tasks.all(approval, () => after(500ms, other)))
+}
+
+test "an approval that's on its way as its token is replaced never counts" {
+  with_server(() => {
+    Office { olga, bo, ann, .. } = staffed_office()
+    _ = (set_policy(olga, needed: 2), ask(ann))
+    (approved, token) = race(() => approve(bo, 1), () => new_token("bo"))
+
+    request = ann.get("/requests/1")
+    expect (approved.status(), approvals(request)) is (202, "(bo)") | (401, "")
+    expect left(request) == "2"
+    expect approvals(approve(with_token("bo", token), 1)).ends_with("bo")
+  })
+}
+
+test "once a token's replacement is answered, no grant is made on an approval that it gave" {
+  with_server(() => {
+    Office { olga, bo, eve, ann, .. } = staffed_office()
+    _ = (set_policy(olga, needed: 2), approve(bo, ask(ann)))
+    (approved, grants_then) = race(
+      () => approve(eve, 1),
+      () => {
+        _ = new_token("bo")
+        column(olga.get("/grants"), "state")
+      },
+    )
+
+    request = ann.get("/requests/1")
+    expect column(olga.get("/grants"), "state") == grants_then
+    expect (approved.status(), grants_then, approvals(request), left(request)) is (
+      201,
+      "active",
+      "bo eve",
+      "null",
+    ) | (202, "", "(bo) eve", "1")
   })
 }
 

@@ -1,7 +1,8 @@
 #!/usr/bin/env python3
-"""Races approvals, revocations, shortenings, lock-outs, policies and audits across two real copies
-of the server."""
+"""Races approvals, revocations, shortenings, lock-outs, new tokens, policies and audits across two
+real copies of the server."""
 import threading
+import time
 from concurrent.futures import ThreadPoolExecutor
 from datetime import datetime, timedelta
 
@@ -150,6 +151,30 @@ def race_two_person_rule(officer, ann, cy, approvers, attempt):
     assert after in [("201", [("active", None)] * 2), ("202", [("active", None)])], after
 
 
+def race_replacement(officer, ann, eve, attempt):
+    """An approver's token is replaced as they approve, and again as the last approval arrives."""
+    role, name = f"vault{attempt}", f"robbed{attempt}"
+    must(officer, "POST", "/roles", {"name": role, "max_minutes": 60, "policy": policy(2)})
+    token, request = hire(name, "approver"), f"/requests/{ask(ann, role)}"
+
+    def beside_replacement(approver):
+        """Returns the approval's status, the new token, and the grants once that was answered."""
+        with ThreadPoolExecutor(1) as pool:
+            approval = pool.submit(call, approver, "POST", f"{request}/approve", copy=1)
+            time.sleep(attempt % 14 / 2000)
+            replaced = must(OPERATOR, "POST", f"/people/{name}/token")["token"]
+            grants = must(officer, "GET", f"/grants?role={role}")["items"]
+            return approval.result()[0], replaced, len(grants)
+
+    status, token, _ = beside_replacement(token)
+    assert status in [202, 401] and must(ann, "GET", request)["approvals_left"] == 2, status
+    assert call(token, "POST", f"{request}/approve")[0] == 202
+
+    status, _, grants = beside_replacement(eve)
+    after = status, grants, must(ann, "GET", request)["approvals_left"]
+    assert after in [(202, 0, 1), (201, 1, None)], after
+
+
 def holders(officer, query="", copy=0):
     status, reply = call(officer, "GET", "/roles/dba/holders" + query, copy=copy)
     assert status == 200 and "next" not in reply, reply
@@ -186,6 +211,7 @@ with serving(copies=2):
         race_lock_out(olga, ann, f"leaver{attempt}")
         race_leaver(olga, approvers[0], attempt)
         race_two_person_rule(olga, ann, cy, approvers, attempt)
+        race_replacement(olga, ann, approvers[0], attempt)
         shortened = race_shortening(olga, ann, approvers[0], attempt)
 
 with serving(copies=1):
