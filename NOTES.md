@@ -30,10 +30,12 @@
     its way. Becoming eligible again brings nothing back.
 14. Only officers set policies, and none is ever changed or deleted.
 15. A waiting approval lapses for good when the next shift starts, the role gets any new policy, its
-    giver is locked out, or the request ends without a grant.
+    giver is locked out or has their token replaced, or the request ends without a grant.
 16. Shortening never makes a grant last longer, even when calls arrive together.
 17. A shortened grant isn't held at or after its new `expires_at`.
 18. Only someone who may revoke a grant can shorten it. As with revoking, its descendants go with it.
+19. Once a token's replacement is answered, no grant is made on an approval that it gave, even when
+    calls arrive together.
 
 ## Other rules that a user would notice
 The owner has settled these four:
@@ -71,6 +73,8 @@ The rest:
 - An approver who's no longer among the role's may still revoke or shorten a grant that they counted
   toward. One whose approval had lapsed may not. An approval can't be taken back, except by refusing
   the request.
+- A token that was replaced under a build from before rule 19 lapsed nothing. If such a build still
+  serves, it counts an approval that a later replacement lapsed, but the database refuses its grant.
 - An audit shows each grant as it is now, so it may say `revoked` of one that was held at the moment
   in question. A moment in the future gets 400. A question about now, or about a moment since the last
   change, waits for any change that's being saved.

@@ -44,7 +44,7 @@ person's token, and an audit can't tell what they do with it from what that pers
 | Route | Who | What it does |
 |-|-|-|
 | `POST /people` `{name, kind}` | operator | Adds a person |
-| `POST /people/:name/token` | operator | Gives them a token, in place of any that they had. It ends nothing else |
+| `POST /people/:name/token` | operator | Gives them a token, in place of any that they had, and lapses their waiting approvals |
 | `DELETE /people/:name/token` | operator | Locks them out (see below) |
 | `POST /roles` `{name, max_minutes, policy?}` | officer | Defines a role, with its first policy if it should never be open |
 | `POST /roles/:role/policies` `{eligible, approvers, approvals_needed}` | officer | Sets its policy (see below) |
@@ -97,8 +97,8 @@ holder isn't eligible. Other grants stay, however they were approved.
 
 **Approving.** An approver who isn't among the role's gets 403 `not_role_approver`. An approval that
 isn't the last one needed waits, and counts toward circles for that whole shift. It lapses for good when
-the next shift starts, the role gets any new policy, its giver is locked out, or the request ends
-without a grant. Its giver may then approve again.
+the next shift starts, the role gets any new policy, its giver is locked out or has their token
+replaced, or the request ends without a grant. Its giver may then approve again.
 - A request has `approvals`, oldest first, each `{by, at, counts}`. One counts if it's waiting or went
   into the grant. `approvals_left` is how many more it needs, or null unless it's pending.
 - A grant has `approvers`, who are those that counted, oldest first. `approved_by` is the last, and its
@@ -124,7 +124,8 @@ A lock-out removes the person's token, and at the same moment:
   `(operator)`, which is nobody's name, and `revoked_with` is the first of their grants in that chain.
   Grants that they only approved stay.
 - Withdraws each pending request that they made or would gain by, with `closed_by` `(operator)`.
-- Lapses each approval of theirs that's waiting. Replacing their token doesn't.
+- Lapses each approval of theirs that's waiting. Replacing their token does this too, but leaves
+  grants and requests as they are.
 
 Asking to pass a role to them then gets 409 `locked_out`. A new token brings nothing back. A lock-out
 that's retried late removes any token that they've been given since.
@@ -179,7 +180,7 @@ Counting approvals (src/tally.stet):
 - A grant needs as many different approvers as the role's policy asks for, each allowed by that policy.
   With that many, this step allows it.
 - An earlier approval counts exactly when it was given in this shift, after the policy was set, and
-  after its giver's last lock-out.
+  after its giver was last locked out or had their token replaced. Dating those is only tested.
 - This step refuses exactly when the recipient isn't eligible, or the caller's approval is already
   waiting.
 

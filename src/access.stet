@@ -70,6 +70,16 @@ pub fn hold_token(edit tx: Tx, person: Person) {
   }
 }
 
+// Those who have approved the request can't have their tokens replaced until this transaction ends.
+// A replacement takes no turn, so call this before counting their approvals.
+pub fn hold_tokens_of_givers(edit tx: Tx, _: Approver, request_id: Int) {
+  _ = tx.all<Text>("""
+    select name from {People.rows()} where name in (
+      select given.approver from {Approvals.rows()} given where given.request_id = {request_id})
+    for share
+    """)
+}
+
 // ## Callers
 // A handler's first parameter is one of these.
 

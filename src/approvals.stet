@@ -97,6 +97,9 @@ fn give_approval(edit tx: Tx, turn: Turn, approver: Approver, id: Int) -> Outcom
       }
   }
 
+  // Those others are looked up only once their givers' tokens are held.
+  claim before tally.given_to(_, _, _) { access.hold_tokens_of_givers(request_id: id) returned _ }
+
   // The grant's time wouldn't start to run out until the clock had caught up.
   if turn.is_set_back { fail clock.set_back() }
 
@@ -131,6 +134,7 @@ fn give_approval(edit tx: Tx, turn: Turn, approver: Approver, id: Int) -> Outcom
     refuse(refusal)
   }
 
+  access.hold_tokens_of_givers(edit tx, approver, id)
   given = tally.given_to(edit tx, me, [id])
   counted = tally.count(link, given, shift.id.value, policy) catch objection { object(objection) }
 

@@ -515,5 +515,42 @@ pub Migrations is db.Schema {
         """,
     ),
     db_rules.drop("child_is_within_parent"),
+
+    // A replacement takes no turn, so it's dated by the last that was saved. It has waited for any
+    // change that holds the old token, so only the new token's approvals are later than that.
+    db.step(
+      "date_token_replacements",
+      """
+        alter table person add column token_replaced_at timestamptz;
+        create function date_replacement() returns trigger language plpgsql as $$ begin
+          new.token_replaced_at := case when new.token_hash <> old.token_hash
+            then (select at from clock) else old.token_replaced_at end;
+          return new;
+        end $$;
+        create trigger replacement_is_dated before update on person for each row
+          execute function date_replacement()
+        """,
+    ),
+
+    // A rule from db_rules would have each replacement wait while a large lock-out is committed.
+    db.step(
+      "check_replaced_tokens",
+      """
+        create function check_earlier_tokens() returns trigger language plpgsql as $$ begin
+          perform from person where name = any(new.earlier_approvers) for share;
+          if exists (
+            select 1 from person giver
+            where giver.name = any(new.earlier_approvers) and giver.token_replaced_at >= (
+              select max(given.at) from approval given
+              where given.request_id = new.request_id and given.approver = giver.name))
+          then
+            raise integrity_constraint_violation using constraint = tg_name;
+          end if;
+          return null;
+        end $$;
+        create trigger grant_rests_on_no_replaced_token after insert on role_grant for each row
+          execute function check_earlier_tokens()
+        """,
+    ),
   ]
 }

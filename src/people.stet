@@ -57,7 +57,8 @@ pub fn require_token(edit tx: Tx, asker: Person, name: Str) {
   }
 }
 
-// The person's last token stops working.
+// The person's last token stops working, and its approvals that are waiting lapse. An approval that
+// would count them either holds that token, and is saved first, or finds that they've lapsed.
 fn replace_token(operator: Operator, edit tx: Tx, name: Name) -> http.Response {
   token = auth.new_token()
   tx.must_change(

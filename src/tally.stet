@@ -11,6 +11,7 @@ pub data Given is Row {
   at: Moment,
   shift_id: Int,
   giver_locked_out_at: Moment?,  // the last time that they were
+  token_replaced_at: Moment?,    // the last time that the giver's was
   went_into_grant: Bool,
 }
 
@@ -23,6 +24,8 @@ pub fn given_to(edit tx: Tx, person: Person, request_ids: [Int]) -> List<Given> 
       coalesce(at, (select starts_at from {grants} made where made.request_id = given.request_id)) as at,
       (select locked_out_at from {access.people(person)} where name = given.approver)
         as giver_locked_out_at,
+      (select token_replaced_at from {access.people(person)} where name = given.approver)
+        as token_replaced_at,
       row_number() over (partition by request_id, approver order by given.at desc) = 1 and exists (
         select 1 from {grants} made
         where made.request_id = given.request_id
@@ -37,6 +40,7 @@ pub fn given_to(edit tx: Tx, person: Person, request_ids: [Int]) -> List<Given> 
 pub fn Given.is_waiting(self, shift_id: Int, policy: Policy?) -> Bool {
   if policy is some(newest) and newest.set_at >= @at { return false }
   if @giver_locked_out_at is some(moment) and moment >= @at { return false }
+  if @token_replaced_at is some(moment) and moment >= @at { return false }
   @shift_id == shift_id and policies.is_approver(policy, @by)
 }
 
@@ -61,6 +65,7 @@ spec fn agrees(name: Text, given: [Given], shift_id: Int, policy: Policy?) -> Bo
       and each.shift_id == shift_id
       and (if policy is some(newest) { newest.set_at < each.at and allows(newest.approvers, name) })
       and (if each.giver_locked_out_at is some(moment) { moment < each.at })
+      and (if each.token_replaced_at is some(moment) { moment < each.at })
   }
 }
 

@@ -94,7 +94,7 @@ test "an approval counts toward circles for its whole shift, even if no grant co
   })
 }
 
-test "a new shift, a lock-out and a new policy each lapse an approval, and a new token doesn't" {
+test "a new shift, a lock-out and a new policy lapse an approval, and another's token doesn't" {
   with_server(() => {
     Office { olga, bo, eve, fay, ann, .. } = staffed_office()
     _ = olga.post("/shifts", `{"name":"late","starts_at":"2027-03-01T10:00:00Z"}`)
@@ -112,7 +112,7 @@ test "a new shift, a lock-out and a new policy each lapse an approval, and a new
     expect approve(fay, 1).status() == 202
     _ = set_policy(olga, needed: 2)
     expect approve(bo, 1).status() == 202
-    _ = (new_token("bo"), set_policy(olga, role: "logs"))
+    _ = (new_token("di"), set_policy(olga, role: "logs"))
     expect approve(eve_again, 1).json_at("approvers") == `["bo","eve"]`
     expect approvals(ann.get("/requests/1")) == "(bo) (eve) (fay) bo eve"
     expect revoke(fay, 1).status() == 403
@@ -270,12 +270,8 @@ test "once a token's replacement is answered, no grant is made on an approval th
 
     request = ann.get("/requests/1")
     expect column(olga.get("/grants"), "state") == grants_then
-    expect (approved.status(), grants_then, approvals(request), left(request)) is (
-      201,
-      "active",
-      "bo eve",
-      "null",
-    ) | (202, "", "(bo) eve", "1")
+    seen = (approved.status(), grants_then, approvals(request), left(request))
+    expect seen == (201, "active", "bo eve", "null") or seen == (202, "", "(bo) eve", "1")
   })
 }
 
@@ -336,5 +332,31 @@ test "a database from before policies shows each grant's one approval, and takes
     expect approve(fay, 2).json_at("approvers") == `["bo","eve","fay"]`
     expect bo.get("/grants/1").body == grant.body and grant.text_at("state") == "active"
     expect bo.get("/requests/1").body == approved.body
+  })
+}
+
+// Bo's token gave request 1 one of its two approvals, and was then replaced.
+const replaced_by_older_build: Sql = """
+  do $$ begin
+    insert into person values ('ann', 'engineer', 'a'), ('bo', 'approver', 'b'),
+      ('eve', 'approver', 'e'), ('olga', 'officer', 'o');
+    insert into role values ('dba', 480);
+    update clock set at = now();
+    insert into shift (name, starts_at, added_by) values ('day', now(), 'olga');
+    insert into policy values (1, 'dba', null, null, 2, 'olga', now());
+    insert into request (role, requester, recipient, minutes, reason, requested_at)
+    values ('dba', 'ann', 'ann', 480, 'an outage', now());
+    update clock set at = now() + interval '1 second';
+    insert into approval values (1, 1, 'bo', 'ann', 'ann');
+    update person set token_hash = 'another' where name = 'bo';
+  end $$
+  """
+
+test "a replacement from before they were dated lapses nothing, and a later one does" {
+  is_replaced_again = each(false, true)
+  with_old_rows(61, [replaced_by_older_build], () => {
+    if is_replaced_again { _ = new_token("bo") }
+    eve = with_token("eve", new_token("eve"))
+    expect approve(eve, 1).status() == if is_replaced_again { 202 } else { 201 }
   })
 }
