@@ -162,9 +162,17 @@ The broker has no other clock to compare with, so these limits remain:
 because that would rewrite history. `select at from clock` shows it. The operator can:
 - Wait for the clock to catch up. Have an officer revoke what `GET /grants?state=suspended` lists, or
   those grants become active then.
-- Move to a new database, or to a backup from before the error, and keep the old one for audits. A
-  backup lacks the revocations, lock-outs and new tokens that came after it, so repeat those first.
+- Move to a new database, or to a backup from before the error, as below.
 - Put the clock forward again, as a stopgap. The broker then works at once, but with wrong dates.
+
+## Moving to a backup
+Keep the old database for audits, and restore the backup into an empty one:
+
+```bash
+pg_restore --exit-on-error --no-owner -d "$NEW_URL" "$BACKUP"
+```
+
+A backup lacks the revocations, lock-outs and new tokens that came after it, so repeat those first.
 
 ## How sure it is
 **Proved.** These hold of the functions that make each decision, whatever facts they're given.

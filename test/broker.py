@@ -34,11 +34,11 @@ def must(token, method, path, body=None):
 
 
 @contextlib.contextmanager
-def serving(copies):
+def serving(copies, operator=OPERATOR):
     servers = []
     try:
         for copy in range(copies):
-            settings = dict(os.environ, PORT=str(PORT + copy), OPERATOR_TOKEN=OPERATOR)
+            settings = dict(os.environ, PORT=str(PORT + copy), OPERATOR_TOKEN=operator)
             with open(f"server{copy}.log", "w") as log:
                 servers.append(subprocess.Popen([os.environ["PROGRAM"]], env=settings, stderr=log))
         for copy in range(copies):
@@ -69,9 +69,13 @@ def psql(statements):
     subprocess.run(["psql", "-qX", os.environ["DATABASE_URL"], "-c", statements], check=True)
 
 
-def hire(name, kind):
-    must(OPERATOR, "POST", "/people", {"name": name, "kind": kind})
-    return must(OPERATOR, "POST", f"/people/{name}/token")["token"]
+def hire(name, kind, operator=OPERATOR):
+    must(operator, "POST", "/people", {"name": name, "kind": kind})
+    return new_token(name, operator)
+
+
+def new_token(name, operator=OPERATOR):
+    return must(operator, "POST", f"/people/{name}/token")["token"]
 
 
 def open_office():
