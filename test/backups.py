@@ -2,6 +2,7 @@
 """Moves to a backup by the steps in README.md, just as they're shown there."""
 import os
 import pathlib
+import random
 import re
 import subprocess
 
@@ -70,4 +71,100 @@ def move_after_a_policy_and_a_shortening():
         assert call(bo, "POST", "/requests/4/approve")[0] == 404
 
 
+def listed(officer, path):
+    page = must(officer, "GET", path)
+    assert "next" not in page, "that needs more than a page"
+    return page["items"]
+
+
+def do_something(rng, olga, tokens, kinds):
+    """Sends a write of any kind, which may be refused. `tokens` has all that each person has had."""
+
+    def anyone(*wanted):
+        return rng.choice([name for name in kinds if kinds[name] in wanted])
+
+    def some(*wanted):
+        return rng.choice([None, [name for name in kinds if kinds[name] in wanted and rng.random() < 0.8]])
+
+    def post(name, path, body=None):
+        call(tokens[name][-1], "POST", path, body)
+
+    rules = policy(rng.choice([1, 1, 2]), some("engineer", "approver"), some("approver"))
+    role = rng.choice(listed(olga, "/roles"))["name"]
+    wanted = {"minutes": 240, "reason": "an outage"}
+    pending, held = listed(olga, "/requests?state=pending"), listed(olga, "/grants?state=active")
+    step = rng.randrange(16)
+    if step == 0:
+        name = f"p{len(kinds)}"
+        kinds[name] = rng.choice(["engineer", "approver", "officer"])
+        tokens[name] = [hire(name, kinds[name])]
+    elif step == 1:
+        new = {"name": f"r{rng.randrange(99)}", "max_minutes": 480 + rng.randrange(9)}
+        post("olga", "/roles", dict(new, policy=rng.choice([None, rules])))
+    elif step == 2:
+        post(anyone("officer"), f"/roles/{role}/policies", rules)
+    elif step == 3:
+        post("olga", "/shifts", {"name": "next", "starts_at": rng.choice([None, "2999-01-01T00:00:00Z"])})
+    elif step == 4:
+        must(OPERATOR, "DELETE", f"/people/{anyone('engineer', 'approver')}/token")
+    elif step in [5, 6]:
+        name = anyone("engineer", "approver")
+        tokens[name].append(new_token(name))
+    elif step == 7 and held:
+        ending, body = rng.choice([("revoke", None), ("shorten", {"minutes": 1})])
+        post("olga", f"/grants/{rng.choice(held)['id']}/{ending}", body)
+    elif step in [8, 9] and held:
+        grant = rng.choice(held)
+        post(grant["holder"], f"/grants/{grant['id']}/pass-on", dict(wanted, to=anyone("engineer")))
+    elif step in [10, 11, 12] and pending:
+        post(anyone("approver"), f"/requests/{rng.choice(pending)['id']}/approve")
+    else:
+        post(anyone("engineer", "approver"), "/requests", dict(wanted, role=role))
+
+
+def roles_and_policies(officer):
+    return {
+        (role["name"], role["max_minutes"]): role["policy"] and [role["policy"][field] for field in policy(1)]
+        for role in listed(officer, "/roles")
+    }
+
+
+def move_after_anything(seed, steps_before_backup):
+    psql("set client_min_messages = error; drop schema old, public cascade; create schema public")
+    rng = random.Random(seed)
+    with serving(copies=1):
+        olga = open_office()
+        kinds = {"bo": "approver", "eve": "approver", "ann": "engineer", "cy": "engineer"}
+        tokens = {name: [hire(name, kind)] for name, kind in kinds.items()}
+        kinds["olga"], tokens["olga"] = "officer", [olga]
+        for step in range(160):
+            if step == steps_before_backup:
+                back_up()
+            do_something(rng, olga, tokens, kinds)
+
+        old_roles = roles_and_policies(olga)
+        old_ids = {
+            rows: max(row["id"] for row in listed(olga, f"/{rows}"))
+            for rows in ["requests", "grants", "shifts"]
+        }
+
+    operator = move()
+    with serving(copies=1, operator=operator):
+        auditor = hire("auditor", "officer", operator)
+        assert all(grant["state"] in ["revoked", "expired"] for grant in listed(auditor, "/grants"))
+        assert listed(auditor, "/requests?state=pending") == []
+        for token in sum(tokens.values(), [OPERATOR]):
+            assert call(token, "GET", "/roles")[0] == 401
+        assert [each["name"] for each in listed(auditor, "/people") if not each["locked_out"]] == ["auditor"]
+        assert roles_and_policies(auditor) == old_roles
+        assert must(auditor, "GET", "/shifts/current")["id"] > old_ids["shifts"]
+
+        must(auditor, "POST", "/roles", {"name": "open", "max_minutes": 60})
+        request = ask(new_token("ann", operator), "open")
+        assert request > old_ids["requests"]
+        assert approve(new_token("bo", operator), request) > old_ids["grants"]
+
+
 move_after_a_policy_and_a_shortening()
+for seed, steps_before_backup in enumerate([0, 20, 50, 80, 110, 159]):
+    move_after_anything(seed, steps_before_backup)
