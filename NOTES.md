@@ -36,6 +36,8 @@
 18. Only someone who may revoke a grant can shorten it. As with revoking, its descendants go with it.
 19. Once a token's replacement is answered, no grant is made on an approval that it gave, even when
     calls arrive together.
+20. No access comes with a backup. After README.md's steps, nothing from it is held or pending, no
+    earlier token works, each role has its last policy, no id is used again, and the shift is new.
 
 ## Other rules that a user would notice
 The owner has settled these four:

@@ -166,13 +166,77 @@ because that would rewrite history. `select at from clock` shows it. The operato
 - Put the clock forward again, as a stopgap. The broker then works at once, but with wrong dates.
 
 ## Moving to a backup
-Keep the old database for audits, and restore the backup into an empty one:
+A backup can't know what came later, so **no access comes with it.** These steps end all of its grants,
+pending requests and tokens, and start a new shift, since its circles lack the later approvals. From the
+old database, which they have to be able to read, they take the people and roles that were added since,
+each role's last policy, and how far the ids had got.
+
+1. Stop every copy of the broker, so that the old database changes no more.
+2. Create an empty database that nothing else uses yet, and set these:
+   - `OLD_URL` and `NEW_URL`: the two databases.
+   - `BACKUP`: a file from `pg_dump -Fc`.
+   - `PROGRAM`: this build, such as `out/main`.
+   - `SPARE_PORT`: a free port that no proxy leads to.
+3. Run this in bash. If it doesn't print `Moved.`, start again with an empty database.
 
 ```bash
-pg_restore --exit-on-error --no-owner -d "$NEW_URL" "$BACKUP"
+export OPERATOR_TOKEN=$(openssl rand -hex 16)
+(
+  set -euo pipefail
+  old() { psql -XAtq -F ' ' -v ON_ERROR_STOP=1 -d "$OLD_URL" "$@"; }
+  new() { psql -XAtq -v ON_ERROR_STOP=1 -d "$NEW_URL" "$@"; }
+  send() { curl -fsS -X "$2" "127.0.0.1:$SPARE_PORT$3" -H "Authorization: Bearer $1" --json "${4-}"; }
+
+  # Restore it, with no tokens. To move to a new database with no history, leave out these two lines.
+  pg_restore --exit-on-error --no-owner -d "$NEW_URL" "$BACKUP"
+  new -c "update person set token_hash = null"
+
+  # Start a copy for these steps alone.
+  DATABASE_URL=$NEW_URL HOST=127.0.0.1 PORT=$SPARE_PORT "$PROGRAM" &
+  broker=$!
+  trap 'kill $broker; wait' EXIT
+  until curl -fs "127.0.0.1:$SPARE_PORT/healthz" > /dev/null; do kill -0 $broker; sleep 1; done
+
+  # Add the later people and roles, and skip every id that was used.
+  old <<'SQL' | new > /dev/null
+    select format('insert into person values (%L, %L) on conflict do nothing;', name, kind) from person;
+    select format('insert into role values (%L, %s) on conflict do nothing;', name, max_minutes) from role;
+    select format('select setval(%L, %s);', 'request_id_seq', last_value) from request_id_seq;
+    select format('select setval(%L, %s);', 'role_grant_id_seq', last_value) from role_grant_id_seq;
+    select format('select setval(%L, %s);', 'policy_id_seq', last_value) from policy_id_seq;
+    select format('select setval(%L, %s);', 'shift_id_seq', last_value) from shift_id_seq;
+SQL
+
+  # Lock everyone out, which ends every grant and pending request.
+  new -c "select name from person" | while read -r name; do
+    send "$OPERATOR_TOKEN" DELETE "/people/$name/token"
+  done
+
+  # An officer who's added just for this sets each role's last policy, and starts a shift.
+  mover=move-$(date +%s)
+  send "$OPERATOR_TOKEN" POST /people "{\"name\":\"$mover\",\"kind\":\"officer\"}" > /dev/null
+  token=$(send "$OPERATOR_TOKEN" POST "/people/$mover/token" | cut -d'"' -f4)
+  old -c "select distinct on (role) role, json_build_object(
+      'eligible', eligible, 'approvers', approvers, 'approvals_needed', approvals_needed)
+    from policy order by role, id desc" | while read -r role policy; do
+    send "$token" POST "/roles/$role/policies" "$policy" > /dev/null
+  done
+  send "$token" POST /shifts '{"name":"After the move"}' > /dev/null
+  send "$OPERATOR_TOKEN" DELETE "/people/$mover/token"
+  echo Moved.
+)
 ```
 
-A backup lacks the revocations, lock-outs and new tokens that came after it, so repeat those first.
+4. Start the broker with `NEW_URL` as its DATABASE_URL, and the new OPERATOR_TOKEN that's now in your
+   shell. Only then let others reach it.
+5. Hand out new tokens, but not to anyone who had been locked out. Those who hadn't are in the old
+   database's `select name from person where token_hash is not null`.
+6. Have an officer check `GET /shifts`. The shifts to come are the backup's, so they lack any that was
+   scheduled since, and have any that was canceled.
+
+**Audits of the time before the move belong to the old database,** so keep it. The new one lacks what
+came after the backup, and shows the backup's grants as held until they expired or the move ended them.
+A copy that serves the old one still takes its tokens and shows its grants, so let only officers reach it.
 
 ## How sure it is
 **Proved.** These hold of the functions that make each decision, whatever facts they're given.
@@ -251,6 +315,7 @@ saved.
   How long a reply takes isn't tested.
 - A token that's removed or replaced while its request is on the way gets 401, on every route.
 - No route ignores a query parameter or a body.
+- The commands for moving to a backup, which test/backups.py runs as they're shown above.
 - Crashes and retries. A revocation, a shortening, a lock-out or a policy is all or nothing.
 - Size: the scripts in test/ run a shift of 20,000 approvals, a shortening of as many children, the
   longest policies, and a lock-out and a policy that each end 100,000 requests.

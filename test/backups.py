@@ -20,9 +20,10 @@ def back_up():
     subprocess.run(["pg_dump", "-Fc", "-f", "broker.dump", URL], check=True)
 
 
-def move():
+def move(steps=STEPS):
     """Returns the operator's token. A script has one database, so the old one becomes a schema."""
     psql("alter schema public rename to old; create schema public")
+    psql("drop table old.st_step cascade")  # or the server would take that schema for its own
     settings = dict(
         os.environ,
         OLD_URL=URL + ("&" if "?" in URL else "?") + "options=-csearch_path%3Dold",
@@ -31,9 +32,11 @@ def move():
         SPARE_PORT=str(PORT + 1),
         OPERATOR_TOKEN=OPERATOR,
     )
-    script = STEPS + 'status=$?; echo "$OPERATOR_TOKEN"; exit $status'
+    script = steps + 'echo "$OPERATOR_TOKEN"'
     ran = subprocess.run(["bash", "-c", script], env=settings, check=True, stdout=subprocess.PIPE, text=True)
-    return ran.stdout.split()[-1]
+    *_, last_word, operator = ran.stdout.split()
+    assert last_word == "Moved."
+    return operator
 
 
 def move_after_a_policy_and_a_shortening():
@@ -130,6 +133,7 @@ def roles_and_policies(officer):
 
 
 def move_after_anything(seed, steps_before_backup):
+    """If that's None, there's no backup, and the move is to a new database."""
     psql("set client_min_messages = error; drop schema old, public cascade; create schema public")
     rng = random.Random(seed)
     with serving(copies=1):
@@ -148,7 +152,8 @@ def move_after_anything(seed, steps_before_backup):
             for rows in ["requests", "grants", "shifts"]
         }
 
-    operator = move()
+    without_restore = re.sub(r"leave out these two lines.\n.*\n.*\n", "\n", STEPS)
+    operator = move(without_restore if steps_before_backup is None else STEPS)
     with serving(copies=1, operator=operator):
         auditor = hire("auditor", "officer", operator)
         assert all(grant["state"] in ["revoked", "expired"] for grant in listed(auditor, "/grants"))
@@ -166,5 +171,5 @@ def move_after_anything(seed, steps_before_backup):
 
 
 move_after_a_policy_and_a_shortening()
-for seed, steps_before_backup in enumerate([0, 20, 50, 80, 110, 159]):
+for seed, steps_before_backup in enumerate([0, 20, 50, 80, 110, 159, None]):
     move_after_anything(seed, steps_before_backup)
