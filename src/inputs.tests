@@ -1,9 +1,12 @@
 // Input that a route would ignore is refused.
 import keys
-import server/scenarios { anonymous }
+import server/scenarios { Reply, anonymous, close, write }
 import server/test_db
 import ./examples { example, for_each_route, signed_in }
-import ./scene { approve, ask, hire, moment_at, open_office, set_policy, test_keys, with_server }
+import ./scene {
+  approve, ask, hire, moment_at, new_token, open_office, operator_token, set_policy, test_keys,
+  with_server,
+}
 
 with scenarios
 with Keys, keys.KeyChecks = test_keys()
@@ -124,5 +127,41 @@ test "each list still takes all of its parameters" {
       expect second.int_at("items.size") == 1 and second.json_at("items") != first.json_at("items")
       expect olga.call("HEAD", "{list}limit=1", "").status() == 200
     }
+  })
+}
+
+// ## Large bodies
+
+// Sends the body in chunks of `size` bytes, with no content-length.
+fn in_chunks(token: Str, method: Str, path: Str, body: Str, size: Int = 100_000) -> Reply {
+  var sent = "{method} {path} HTTP/1.1\r\nhost: localhost\r\nauthorization: Bearer {token}\r\n"
+    + "content-type: application/json\r\ntransfer-encoding: chunked\r\n\r\n"
+  for chunk in body.bytes.chunks(size) {
+    sent.add("{chunk.size.to_radix(16, 1)}\r\n{chunk.utf8_lossy()}\r\n")
+  }
+
+  replies = write("chunks", sent + "0\r\n\r\n", 1s)
+  close("chunks")
+  expect replies.size == 1
+  copy replies[0]
+}
+
+test "a chunked body that's too large gets 413, and one that just fits is read" {
+  with_server(() => {
+    (olga, bo) = (open_office(), hire("bo", "approver"))
+    _ = approve(bo, ask(hire("ann", "engineer")))
+    ann = new_token("ann")
+    for size in [65_537, 70_000] {
+      spaces = " ".repeat(size)
+      expect in_chunks(ann, "POST", "/requests", spaces).status() == 413
+      expect in_chunks(ann, "POST", "/grants/1/revoke", spaces).status() == 413
+      expect in_chunks(ann, "GET", "/grants", spaces).status() == 413
+      expect in_chunks(operator_token, "POST", "/people", spaces).status() == 413
+      expect in_chunks("the token of a stranger", "POST", "/requests", spaces).status() == 401
+    }
+
+    expect olga.get("/grants/1").text_at("state") == "active"
+    padded = `{"role":"dba","minutes":60,"reason":"an outage"}`.pad_end(65_536)
+    expect in_chunks(ann, "POST", "/requests", padded).status() == 201
   })
 }

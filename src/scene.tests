@@ -11,7 +11,7 @@ import server/test_db
 import ./database
 import ./main
 
-const operator_token: Str = "the operator's token for tests"
+pub const operator_token: Str = "the operator's token for tests"
 
 // The test database accepts any client, so its password is empty.
 pub fn test_keys() -> FakeKeys {
