@@ -5,7 +5,7 @@ import server/test_db
 import ./examples { example, for_each_route, signed_in }
 import ./scene {
   approve, ask, hire, moment_at, new_token, open_office, operator_token, set_policy, test_keys,
-  with_server,
+  with_server, with_token,
 }
 
 with scenarios
@@ -163,5 +163,27 @@ test "a chunked body that's too large gets 413, and one that just fits is read" 
     expect olga.get("/grants/1").text_at("state") == "active"
     padded = `{"role":"dba","minutes":60,"reason":"an outage"}`.pad_end(65_536)
     expect in_chunks(ann, "POST", "/requests", padded).status() == 201
+  })
+}
+
+test "every route answers a body alike, whether or not it comes in chunks" {
+  set_time_limit(120s)
+  chunk_size = each(4096, 65_536, 1_000_000)
+  for_each_route((method, pattern) => {
+    call = example(method, pattern)
+    token: Text = if call.caller == "operator" { operator_token } else { new_token(call.caller) }
+    before = everything_saved()
+    for body in [call.body.pad_end(65_537), call.body.pad_end(140_000), "[]".pad_end(65_536)] {
+      for sender in [token, "the token of a stranger"] {
+        whole = with_token(call.caller, sender).call(method, call.path, body)
+        chunked = in_chunks(sender, method, call.path, body, chunk_size)
+        expect chunked.status() == whole.status() and chunked.body == whole.body
+        expect chunked.status()
+          == if sender != token { 401 } else if body.size > 65_536 { 413 } else { 400 }
+      }
+    }
+
+    expect everything_saved() == before
+    expect in_chunks(token, method, call.path, call.body.pad_end(65_536), chunk_size).status() < 300
   })
 }
