@@ -23,7 +23,8 @@
    held now.
 10. Once a lock-out gets 204, whatever its headers, that person's token, grants and their descendants
     have ended, and they gain none until they have a new token, even if an approval was on its way.
-11. No route but `/healthz` ignores a query parameter or a body. It gets 400, and changes nothing.
+11. No route but `/healthz` ignores a query parameter or a body. It gets 400, or 413 if it's too large,
+    and changes nothing.
 12. No grant is made without as many different approvers as the role's policy then needs, each allowed
     by it, and none of whose approvals had lapsed, even when calls arrive together.
 13. While a policy is in force, nobody who isn't eligible holds the role, even if an approval was on

@@ -73,7 +73,7 @@ someone out ignore that header, and act every time.
 
 Every route but `/healthz` answers 400 to a query parameter that it doesn't take, and names it. An
 empty filter, such as `?state=`, gets 400 too. Where the table shows no body, any but an empty one or
-`{}` gets 400.
+`{}` gets 400. A body of over 65,536 bytes gets 413, whether or not it comes in chunks.
 
 A refusal is `{error}`, and may also have a `code`. An approval can get 409 with `own_request`,
 `circle`, `parent_ended`, `already_closed`, `already_approved`, `no_shift` or `locked_out`.

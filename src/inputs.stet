@@ -57,9 +57,12 @@ pub NothingIgnored is http.Order<Account> {
     arrived.require_caller()
     arrived.read_body(steps, max_body)
 
+    // That only refuses a body that states its size. One in chunks is dropped at the limit instead.
+    body = arrived.body() catch _ { fail error.new(413, "the request is too large") }
+
     method: Str = if route.method == "HEAD" { "GET" } else { route.method }
     (_, query) = arrived.request().target().cut('?')
-    refuse_unread(takes("{method} {arrived.pattern(route)}"), query else "", arrived.body())
+    refuse_unread(takes("{method} {arrived.pattern(route)}"), query else "", body)
     arrived.run(steps, route)
   }
 }

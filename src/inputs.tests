@@ -187,3 +187,12 @@ test "every route answers a body alike, whether or not it comes in chunks" {
     expect in_chunks(token, method, call.path, call.body.pad_end(65_536), chunk_size).status() < 300
   })
 }
+
+test "a chunked body that's broken or never ends isn't taken for one that's too large" {
+  (sent, status) = each<(Str, Int)>(("2\r\n\{}\r\nzz\r\n", 400), ("2\r\n\{}\r\n", 408))
+  with_server(() => {
+    head = "POST /people HTTP/1.1\r\nhost: localhost\r\nauthorization: Bearer {operator_token}\r\n"
+      + "transfer-encoding: chunked\r\n\r\n"
+    expect write("chunks", head + sent, 70s).map(reply => reply.status()) == [status]
+  })
+}
