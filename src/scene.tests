@@ -144,8 +144,11 @@ pub fn while_locked<R: Owned>(locks: Sql, time: Duration, scene: fn() -> R) -> R
   with db.Pool = db.new_pool(), db.Db = test_db.of_scene() {
     (_, result) = tasks.all(
       () => db.transaction_no_retry(tx => {
-        _ = tx.execute_and_count(db.unchecked(locks))
-        _ = tasks.sleep(time)
+        // The database ends a transaction that's idle for 3 s.
+        for _ in 0..time.seconds() {
+          _ = tx.execute_and_count(db.unchecked(locks))
+          _ = tasks.sleep(1s)
+        }
       }),
       () => after(100ms, scene),
     )

@@ -1,0 +1,60 @@
+#!/usr/bin/env python3
+"""Looks up a grant and replaces tokens while a slow change has the turn, and others wait for it."""
+import os
+import time
+from concurrent.futures import ThreadPoolExecutor
+
+from broker import OPERATOR, approve, ask, hire, must, new_token, open_office, psql, serving
+
+FLOOD = int(os.environ.get("FLOOD", 200_000))
+CROWD = int(os.environ.get("CROWD", 1000))
+
+
+def slowest_answer(officer, names):
+    """Which rows a replacement locks may depend on the name, so this tries many."""
+
+    def seconds(action, *arguments):
+        start = time.monotonic()
+        action(*arguments)
+        return time.monotonic() - start
+
+    with ThreadPoolExecutor(4) as pool:
+        replacements = pool.map(lambda name: seconds(new_token, name), names)
+        return max(seconds(must, officer, "GET", "/grants/1"), *replacements)
+
+
+def check_beside(slow_change, waiting, officer, engineer, names):
+    with ThreadPoolExecutor(1 + waiting) as pool:
+        slow = pool.submit(slow_change)
+        time.sleep(1)
+        requests = [pool.submit(ask, engineer) for _ in range(waiting)]
+        time.sleep(1)
+        assert not any(request.done() for request in requests), "the change wasn't slow enough"
+
+        slowest = slowest_answer(officer, names)
+        while not slow.done():
+            time.sleep(0.1)
+            slowest = max(slowest, slowest_answer(officer, names))
+        slow.result()
+        assert len({request.result() for request in requests}) == waiting
+
+    print(f"the slowest answer while {waiting} changes waited: {slowest:.3f} s")
+    assert slowest < 1
+
+
+with serving(copies=1):
+    olga, bo = open_office(), hire("bo", "approver")
+    ann, cy, di = (hire(name, "engineer") for name in ["ann", "cy", "di"])
+    approve(bo, ask(ann))
+    names = ["bo"] + [f"p{i}" for i in range(30)]
+    for name in names[1:]:
+        hire(name, "approver")
+
+    psql(f"""
+        insert into request (role, requester, recipient, minutes, reason, requested_at)
+        select 'dba', 'di', 'di', 10, 'flood', now() from generate_series(1, {FLOOD})""")
+    check_beside(lambda: must(OPERATOR, "DELETE", "/people/di/token"), 60, olga, cy, names)
+
+    # This is more than the server runs at once.
+    hold_turn = "do $$ begin perform from clock for update; perform pg_sleep(6); end $$"
+    check_beside(lambda: psql(hold_turn), CROWD, olga, cy, names)
