@@ -39,6 +39,8 @@
     calls arrive together.
 20. No access comes with a backup. After README.md's steps, nothing from it is held or pending, no
     earlier token works, each role has its last policy, no id is used again, and the shift is new.
+21. Reading a grant and replacing a token don't stall because other changes are queued, though a read
+    that takes a turn waits for one.
 
 ## Other rules that a user would notice
 The owner has settled these four:
@@ -89,8 +91,11 @@ The rest:
   A repeated approval gets its 202 even if it has lapsed, so approve again under a new key.
 - An unknown query parameter or an unwanted body gets its 400 ahead of a 403, or a 404 for a missing
   row. `{}` may have white space in or around it. An empty `after` asks for the first page.
+- While changes are waiting, a write waits with them even if it's a repeat, or will get 400 for its
+  fields or 403.
 - `/healthz` says that the server is up, whether or not its database is.
-- If one copy of the server freezes, changes on the others wait 3 s for each change that it had begun.
+- If one copy of the server freezes, changes on the others wait 3 s for each turn that it was
+  taking, which is at most four.
 - People and roles are never renamed, changed or deleted, though a role can get a new policy. A name
   has 1 to 64 of `a-z 0-9 . _ -`, and begins with a letter. A reason has up to 1,000 characters, and a
   role lasts at most 366 days.

@@ -133,9 +133,24 @@ that's retried late removes any token that they've been given since.
 An older build's lock-out only removed the token. Repeat it to end what it left. Until then, approving
 a role for that person gets 409 `locked_out`.
 
-A lock-out waits its turn as other changes do, and those wait for it. It isn't held to the 30 s that
-other requests get. In trials, ending 100,000 requests took 5 to 10 s, and 20,000 grants took 5 to 12 s.
-Replacing a token takes no turn, so do that first to stop an account that's flooding the broker.
+A lock-out waits its turn as other changes do, and those wait for it. In trials, ending 100,000 requests
+took 5 to 10 s, and 20,000 grants took 5 to 12 s. Replacing a token takes no turn, so do that first to
+stop an account that's flooding the broker.
+
+## Waiting
+Changes are made one at a time, so a slow one keeps the rest waiting. Each has 30 s in all, and gets 503
+if its turn hasn't come by then. A lock-out or a policy has as long as it needs.
+
+**Reads and replacing a token don't wait behind them,** with these exceptions:
+- An audit of now, or of a moment since the last change, takes a turn, so it waits for a slow change.
+  So does a read of grants, requests or the current shift, if a grant has expired or a shift has started
+  since the last change.
+- Replacing a token waits for the change that's being made, if that's by or about its owner, or counts
+  their approval.
+
+**How many can wait** at one copy depends on its machine: 28% of `ulimit -Hn`, such as 1,152 for 4,096,
+and at most 3 for each MiB of memory. Any more may get 503, and then aren't made. Calls that take a turn
+use at most 4 of a copy's 16 database connections, so if you set SQL_POOL, keep it at 8 or more.
 
 ## If the database's clock is wrong
 The broker takes its time from the database, and saves it as it goes. That saved time never goes back,
@@ -316,6 +331,8 @@ saved.
 - A token that's removed or replaced while its request is on the way gets 401, on every route.
 - No route ignores a query parameter or a body.
 - The commands for moving to a backup, which test/backups.py runs as they're shown above.
+- Calls that wait for a turn, on any route, hold up neither reading a grant nor replacing a token.
 - Crashes and retries. A revocation, a shortening, a lock-out or a policy is all or nothing.
 - Size: the scripts in test/ run a shift of 20,000 approvals, a shortening of as many children, the
-  longest policies, and a lock-out and a policy that each end 100,000 requests.
+  longest policies, a policy that ends 100,000 requests, a lock-out that ends 200,000, and 1,000 changes
+  that wait together.

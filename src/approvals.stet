@@ -4,7 +4,6 @@ import sql
 import server/db { Tx }
 import server/http { Accepted, Attempt, Created, Reply }
 import server/row
-import server/verbs { Verbs }
 import ./access { Account, Approvals, Approver }
 import ./circles { Link }
 import ./clock { Turn }
@@ -15,9 +14,10 @@ import ./policies
 import ./requests { RequestView }
 import ./shifts { Shift }
 import ./tally { Objection }
+import ./waiting
 
 pub fn add_routes(edit router: http.Router<Account>) {
-  router.change("POST /requests/:id/approve", approve_request)
+  waiting.add_change(edit router, "POST /requests/:id/approve", approve_request)
 }
 
 type Outcome = waiting(RequestView) | granted(Grant)

@@ -17,6 +17,7 @@ import server/marks
 import server/row
 import server/tables
 import ./access { Operator, Person }
+import ./waiting
 
 // A time that a caller gives. Replies are in RFC 3339, which has no other years.
 pub type GivenTime = Moment
@@ -115,7 +116,10 @@ pub fn read_settled<R: Owned>(moment: Moment?, look: Look<R>) -> R {
   }
 
   // A turn with no change in it is harmless, however often a read sets it off.
-  _ = db.beside_the_request(() => db.transaction(tx => take_turn(edit tx)))
+  _ = waiting.in_line(
+    :reads,
+    () => db.beside_the_request(() => db.transaction(tx => take_turn(edit tx))),
+  )
   db.snapshot(tx => {
     last = saved(edit tx)
     look(edit tx, last.times.present())

@@ -11,12 +11,13 @@ import ./access { Account, Descent, Grants, Officer, Operator, Person }
 import ./clock { Present, Turn }
 import ./names { Name }
 import ./roles { Minutes }
+import ./waiting
 
 pub fn add_routes(edit router: http.Router<Account>) {
   router.read("GET /grants", list_grants)
   router.read("GET /grants/:id", show_grant)
-  router.change("POST /grants/:id/revoke", revoke_grant)
-  router.change("POST /grants/:id/shorten", shorten_grant)
+  waiting.add_change(edit router, "POST /grants/:id/revoke", revoke_grant)
+  waiting.add_change(edit router, "POST /grants/:id/shorten", shorten_grant)
 }
 
 // A grant that hasn't ended is suspended while the database's clock is set back.

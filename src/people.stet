@@ -13,6 +13,7 @@ import ./clock
 import ./grants
 import ./names { Name }
 import ./requests
+import ./waiting
 
 pub fn add_routes(edit router: http.Router<Account>) {
   router.change("POST /people", add_person)
@@ -22,10 +23,14 @@ pub fn add_routes(edit router: http.Router<Account>) {
   router.change("POST /people/:name/token", replace_token, key: :ignored)
 
   // Requests have no quota, so a stolen account could make enough to outlast any time limit.
-  router.with(http.Options { time_limit: forever }, group => {
-    // A late retry may remove a newer token, which is safer than answering 204 and doing nothing.
-    group.change("DELETE /people/:name/token", lock_out, key: :ignored)
-  })
+  // A late retry may remove a newer token, which is safer than answering 204 and doing nothing.
+  waiting.add_change(
+    edit router,
+    "DELETE /people/:name/token",
+    lock_out,
+    time_limit: forever,
+    key: :ignored,
+  )
 }
 
 data NewPerson is Json { name: Name, kind: Kind }

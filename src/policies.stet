@@ -15,14 +15,13 @@ import ./grants
 import ./names { Name }
 import ./requests
 import ./roles { Role }
+import ./waiting
 
 pub fn add_routes(edit router: http.Router<Account>) {
   router.query("GET /roles/:role/policies", list_policies)
 
   // Requests have no quota, so whoever a policy shuts out could make enough to outlast any limit.
-  router.with(http.Options { time_limit: forever }, group => {
-    group.change("POST /roles/:role/policies", add_policy)
-  })
+  waiting.add_change(edit router, "POST /roles/:role/policies", add_policy, time_limit: forever)
 }
 
 pub type ApprovalsNeeded = Int where 1 <= it <= 3

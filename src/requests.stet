@@ -19,14 +19,15 @@ import ./policies { Policy }
 import ./roles { Minutes, Role }
 import ./shifts { Shift }
 import ./tally
+import ./waiting
 
 pub fn add_routes(edit router: http.Router<Account>) {
-  router.change("POST /requests", request_role)
-  router.change("POST /grants/:id/pass-on", pass_on)
+  waiting.add_change(edit router, "POST /requests", request_role)
+  waiting.add_change(edit router, "POST /grants/:id/pass-on", pass_on)
   router.read("GET /requests", list_requests)
   router.read("GET /requests/:id", show_request)
-  router.change("POST /requests/:id/refuse", refuse)
-  router.change("POST /requests/:id/withdraw", withdraw)
+  waiting.add_change(edit router, "POST /requests/:id/refuse", refuse)
+  waiting.add_change(edit router, "POST /requests/:id/withdraw", withdraw)
 }
 
 // A request to pass a grant on lapses if that ends first.

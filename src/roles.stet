@@ -11,9 +11,10 @@ import ./access { Account, Officer, Person, Roles }
 import ./clock
 import ./names { Name }
 import ./policies { NewPolicy, Policy }
+import ./waiting
 
 pub fn add_routes(edit router: http.Router<Account>) {
-  router.change("POST /roles", add_role)
+  waiting.add_change(edit router, "POST /roles", add_role)
   router.query("GET /roles", list_roles)
 }
 

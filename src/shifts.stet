@@ -11,12 +11,13 @@ import server/row_ids { Id }
 import server/verbs { Verbs }
 import ./access { Account, Officer, Person, Shifts }
 import ./clock { GivenTime }
+import ./waiting
 
 pub fn add_routes(edit router: http.Router<Account>) {
-  router.change("POST /shifts", add_shift)
+  waiting.add_change(edit router, "POST /shifts", add_shift)
   router.read("GET /shifts", list_shifts)
   router.read("GET /shifts/current", show_current_shift)
-  router.change("DELETE /shifts/:id", cancel_shift)
+  waiting.add_change(edit router, "DELETE /shifts/:id", cancel_shift)
 }
 
 type Title = Text where 1 <= it.char_count() <= 100

@@ -1,6 +1,7 @@
 #!/usr/bin/env python3
 """Looks up a grant and replaces tokens while a slow change has the turn, and others wait for it."""
 import os
+import resource
 import time
 from concurrent.futures import ThreadPoolExecutor
 
@@ -8,6 +9,9 @@ from broker import OPERATOR, approve, ask, hire, must, new_token, open_office, p
 
 FLOOD = int(os.environ.get("FLOOD", 200_000))
 CROWD = int(os.environ.get("CROWD", 1000))
+
+_, most_files = resource.getrlimit(resource.RLIMIT_NOFILE)
+resource.setrlimit(resource.RLIMIT_NOFILE, (most_files, most_files))
 
 
 def slowest_answer(officer, names):
@@ -55,6 +59,6 @@ with serving(copies=1):
         select 'dba', 'di', 'di', 10, 'flood', now() from generate_series(1, {FLOOD})""")
     check_beside(lambda: must(OPERATOR, "DELETE", "/people/di/token"), 60, olga, cy, names)
 
-    # This is more than the server runs at once.
-    hold_turn = "do $$ begin perform from clock for update; perform pg_sleep(6); end $$"
+    # This is more than the 512 requests that the server library runs at once.
+    hold_turn = "do $$ begin perform from clock for update; perform pg_sleep(10); end $$"
     check_beside(lambda: psql(hold_turn), CROWD, olga, cy, names)
