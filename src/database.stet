@@ -552,5 +552,22 @@ pub Migrations is db.Schema {
           execute function check_earlier_tokens()
         """,
     ),
+
+    // So would the rule that this replaces, for some names, since rules share their locks by a
+    // hash.
+    db.step(
+      "check_holder_token",
+      """
+        create function check_holder_token() returns trigger language plpgsql as $$ begin
+          if (select token_hash from person where name = new.holder for share) is null then
+            raise integrity_constraint_violation using constraint = tg_name;
+          end if;
+          return null;
+        end $$;
+        create constraint trigger grant_goes_to_nobody_locked_out after insert on role_grant
+          deferrable initially deferred for each row execute function check_holder_token()
+        """,
+    ),
+    db_rules.drop("grant_goes_to_nobody_locked_out"),
   ]
 }

@@ -107,3 +107,13 @@ test "a lock-out is made even if its caller hangs up while it waits" {
     expect becomes_true(1s, () => di.get("/roles").status() == 401)
   })
 }
+
+test "replacing a token doesn't wait while a large change has the database's rules checked" {
+  with_server(() => {
+    Office { olga, bo, ann, .. } = staffed_office()
+    _ = approve(bo, ask(ann))
+
+    // Rules keep their locks in that table, and a large change may hold any of them.
+    while_locked("select from st_rule_turns for update", 2s, () => look_up_and_replace(olga, "ann"))
+  })
+}
