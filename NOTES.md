@@ -1,9 +1,7 @@
 # Notes
 
 ## Open questions
-- What should shortening do if the new end has already passed, as with 60 minutes when 90 have gone?
-  Taking it at its word would rewrite who held the role (rule 5). For now it gets 200, and the grant
-  expires at that moment, since the caller wants to give the rest back. It could be refused instead.
+None.
 
 ## Rules that must always hold
 1. Nobody gets a role unless a peer approved it, and they get just the role that was asked for, for
@@ -43,13 +41,14 @@
     that takes a turn waits for one.
 
 ## Other rules that a user would notice
-The owner has settled these four:
+The owner has settled these five:
 - A delegation's approval counts toward circles for both the holder who passes the role on and the
   colleague who gets it. A grant's approver may later be passed it, if a third person approves that.
 - Circles count within one shift, so two people may approve each other across a handover. An officer
   may start a shift at any moment, even one that clears the way for a circle that was refused.
 - The operator adds people, and has to be trusted.
 - Requests have no expiry or quota.
+- Shortening to a length that has gone by gets 200, and ends the grant at once.
 
 The rest:
 - Everyone shares one schedule of shifts. Nothing can be approved before the first starts, and the

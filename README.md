@@ -329,7 +329,10 @@ saved.
   no party to a request or a grant gets the same replies whatever is in it, and so does the operator.
   How long a reply takes isn't tested.
 - A token that's removed or replaced while its request is on the way gets 401, on every route.
-- No route ignores a query parameter or a body.
+- Once a token's replacement is answered, no grant is made on an approval that it gave, even if they
+  arrive together. The database checks this too.
+- A lock-out acts whatever its headers.
+- No route ignores a query parameter or a body, and each answers a chunked body as it would a whole one.
 - The commands for moving to a backup, which test/backups.py runs as they're shown above.
 - Calls that wait for a turn, on any route, hold up neither reading a grant nor replacing a token.
 - Crashes and retries. A revocation, a shortening, a lock-out or a policy is all or nothing.
