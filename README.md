@@ -133,6 +133,9 @@ that's retried late removes any token that they've been given since.
 An older build's lock-out only removed the token. Repeat it to end what it left. Until then, approving
 a role for that person gets 409 `locked_out`.
 
+A token that an older build replaced lapsed nothing. If such a build still serves, it counts an approval
+that a later replacement lapsed, but the database refuses its grant.
+
 A lock-out waits its turn as other changes do, and those wait for it. In trials, ending 100,000 requests
 took 5 to 10 s, and 20,000 grants took 5 to 12 s. Replacing a token takes no turn, so do that first to
 stop an account that's flooding the broker.
