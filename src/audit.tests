@@ -1,29 +1,19 @@
 import keys
 import tasks
-import time
-import server/scenarios { Reply, TestClient, move_clock }
+import server/scenarios { Reply, move_clock }
 import ./scene {
-  approve, ask, delegate, hire, lock_out, moment_at, open_office, outcome, revoke, shorten,
-  test_keys, with_server,
+  approve, ask, audit, delegate, hire, lock_out, map_chains, moment_at, open_office, outcome,
+  revoke, shorten, test_keys, with_server,
 }
 
 with scenarios
 with Keys, keys.KeyChecks = test_keys()
 
 // Each holder's chain, as in "ann by bo > cy by ed".
-fn chains(reply: Reply) -> List<Text> {
-  List.filled_by(reply.int_at("items.size"), i => {
-    List
-      .filled_by(reply.int_at("items.{i}.chain.size"), depth => {
-        link = "items.{i}.chain.{depth}"
-        "{reply.text_at("{link}.holder")} by {reply.text_at("{link}.approved_by")}"
-      })
-      .join(" > ")
-  })
-}
-
-fn chains_at(officer: TestClient, at: Moment) -> List<Text> {
-  chains(officer.get("/roles/dba/holders?at={time.format(at)}"))
+fn chains(answer: Reply) -> List<Text> {
+  map_chains(answer, grant => {
+    "{answer.text_at("{grant}.holder")} by {answer.text_at("{grant}.approved_by")}"
+  }).map(chain => chain.join(" > "))
 }
 
 test "an officer learns who held a role, through whom and on whose approval, even once it's revoked" {
@@ -43,10 +33,12 @@ test "an officer learns who held a role, through whom and on whose approval, eve
     revoked_at = moment_at(revoke(olga, child), "grant.ends_at")
     move_clock(24h)
     (start, end) = (moment_at(root, "starts_at"), moment_at(root, "expires_at"))
-    expect chains_at(olga, start - 1us).is_empty() and chains_at(olga, start) == ["ann by bo"]
-    expect chains_at(olga, revoked_at - 1us) == everyone
-    expect chains_at(olga, revoked_at) == ["ann by bo"]
-    expect chains_at(olga, end - 1us) == ["ann by bo"] and chains_at(olga, end).is_empty()
+    expect chains(audit(olga, start - 1us)).is_empty()
+    expect chains(audit(olga, start)) == ["ann by bo"]
+    expect chains(audit(olga, revoked_at - 1us)) == everyone
+    expect chains(audit(olga, revoked_at)) == ["ann by bo"]
+    expect chains(audit(olga, end - 1us)) == ["ann by bo"]
+    expect chains(audit(olga, end)).is_empty()
   })
 }
 
@@ -95,7 +87,7 @@ test "an answer about now is final, even during an approval, revocation, shorten
 
     expect changed.status() == status
     for answer in answers {
-      expect chains_at(olga, moment_at(answer, "at")) == chains(answer)
+      expect chains(audit(olga, moment_at(answer, "at"))) == chains(answer)
     }
   })
 }
@@ -111,7 +103,7 @@ test "an answer stays true when the clock is set back to before its moment" {
 
     move_clock(-30s)
     expect revoke(olga, grant_id).status() == 200 and approve(bo, request_id).status() == 201
-    expect chains_at(olga, moment_at(answer, "at")) == ["ann by bo"]
+    expect chains(audit(olga, moment_at(answer, "at"))) == ["ann by bo"]
     expect chains(olga.get("/roles/dba/holders")) == ["cy by bo"]
   })
 }

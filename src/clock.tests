@@ -5,7 +5,7 @@ import time
 import server/scenarios { TestClient, checkpoint, kill, move_clock, served_routes, start }
 import server/test_db
 import ./scene {
-  approve, ask, hire, moment_at, offer, open_office, outcome, revoke, set_clock, test_keys,
+  approve, ask, audit, hire, moment_at, offer, open_office, outcome, revoke, set_clock, test_keys,
   with_server,
 }
 
@@ -35,7 +35,7 @@ fn expect_still_expired(olga: TestClient, ann: TestClient, bo: TestClient) {
   expect ann.get("/grants?state=active").int_at("items.size") == 0
   expect ann.get("/requests/2").text_at("state") == "lapsed"
   expect outcome(olga.get("/roles/dba/holders")) == "503 clock_set_back"
-  expect olga.get("/roles/dba/holders?at={time.format(saved_time())}").int_at("items.size") == 0
+  expect audit(olga, saved_time()).int_at("items.size") == 0
   expect outcome(offer(ann, 1, "cy")) == "409 parent_ended"
   expect approve(bo, 2).status() == 503
 }
@@ -136,9 +136,8 @@ test "a grant that was made by a clock a year ahead is suspended once that's put
     expect outcome(offer(ann, 1, "cy")) == "503 clock_set_back"
     expect outcome(olga.get("/roles/dba/holders")) == "503 clock_set_back"
 
-    audit = olga.get("/roles/dba/holders?at={made.text_at("starts_at")}")
-    expect audit.text_at("items.0.holder") == "ann"
-      and audit.json_at("items.0.chain.0") == suspended
+    then = audit(olga, moment_at(made, "starts_at"))
+    expect then.text_at("items.0.holder") == "ann" and then.json_at("items.0.chain.0") == suspended
     expect revoke(olga, 1).status() == 200 and ann.get("/grants/1").text_at("state") == "revoked"
   })
 }

@@ -6,8 +6,8 @@ import tasks
 import server/scenarios { move_clock }
 import server/test_db
 import ./scene {
-  approve, ask, Office, delegate, hire, new_token, staffed_office, offer, open_office, revoke,
-  set_policy, test_keys, with_server, with_token,
+  Office, approve, ask, delegate, hire, new_token, offer, open_office, revoke, set_policy,
+  signed_in, staffed_office, test_keys, with_server,
 }
 
 with scenarios
@@ -107,7 +107,7 @@ test "a parent can't be shortened without its child, unless that was revoked" {
   with_history(() => {
     expect_refused("child_ends_within_parent", [turn, shortening(1, 10m)])
     save([turn, shortening(1, 10m), shortening(2, 10m)])
-    expect revoke(with_token("cy", new_token("cy")), 2).status() == 200
+    expect revoke(signed_in("cy"), 2).status() == 200
     save([turn, shortening(1, 5m)])
   })
 }
@@ -440,7 +440,7 @@ test "no grant is saved on an approval whose token has been replaced" {
       approve_by_hand(1, "eve", policy_id: 1, after: ["bo"])
     })
 
-    expect approve(with_token("bo", new_token("bo")), 1).status() == 202
+    expect approve(signed_in("bo"), 1).status() == 202
     approve_by_hand(1, "eve", policy_id: 1, after: ["bo"])
   })
 }

@@ -1,11 +1,9 @@
 // Someone who isn't eligible for a role loses it and their requests for it, and can't ask again.
 import keys
-import tasks
-import time
-import server/scenarios { Reply, TestClient, move_clock }
+import server/scenarios { move_clock }
 import ./scene {
-  Office, approve, ask, column, delegate, lock_out, moment_at, offer, outcome, revoke, set_policy,
-  staffed_office, test_keys, with_server,
+  Office, approve, ask, audit, chain_ids, column, delegate, lock_out, moment_at, offer, outcome,
+  revoke, set_policy, staffed_office, test_keys, with_server,
 }
 
 with scenarios
@@ -31,14 +29,6 @@ test "only someone who's eligible may ask for a role or be offered it, and other
   })
 }
 
-// The id of each grant by which dba was held.
-fn held_at(olga: TestClient, at: Moment) -> List<Int> {
-  audit = olga.get("/roles/dba/holders?at={time.format(at)}")
-  List.filled_by(audit.int_at("items.size"), i => {
-    audit.int_at("items.{i}.chain.{audit.int_at("items.{i}.chain.size") - 1}.id")
-  })
-}
-
 test "a policy ends the role's grants and requests for those who aren't eligible, for good" {
   with_server(() => {
     Office { olga, bo, ann, cy, di, .. } = staffed_office()
@@ -52,7 +42,8 @@ test "a policy ends the role's grants and requests for those who aren't eligible
     expect column(grants, "revoked_by") == "null null olga olga null"
     expect column(grants, "revoked_with") == "null null 2 2 null"
     for i in [2, 3] { expect moment_at(grants, "items.{i}.ends_at") == set_at }
-    expect held_at(olga, set_at - 1us) == [1, 2, 3, 4] and held_at(olga, set_at) == [1, 4]
+    expect chain_ids(audit(olga, set_at - 1us)) == [[1], [1, 2], [1, 2, 3], [4]]
+    expect chain_ids(audit(olga, set_at)) == [[1], [4]]
 
     requests = olga.get("/requests?limit=4")
     expect column(requests, "state") == "pending pending withdrawn withdrawn"

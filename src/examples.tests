@@ -1,12 +1,8 @@
 // A working call of every route, for the tests that cover them all.
 import server/scenarios { TestClient, served_routes }
-import ./scene { approve, ask, hire, new_token, open_office, operator, with_server, with_token }
+import ./scene { approve, ask, hire, open_office, signed_in, with_server }
 
 pub data Call { caller: Text, method: Text, path: Text, body: Text }
-
-pub fn signed_in(name: Str) -> TestClient {
-  if name == "operator" { operator() } else { with_token(name, new_token(name)) }
-}
 
 // A lock-out ends what Bo had, so each call of his is given a grant or a request of its own.
 fn grant_of_bo() -> Int { approve(signed_in("cy"), ask(signed_in("bo"))).int_at("id") }

@@ -2,10 +2,10 @@
 import keys
 import server/scenarios { Reply, anonymous, close, write }
 import server/test_db
-import ./examples { example, for_each_route, signed_in }
+import ./examples { example, for_each_route }
 import ./scene {
-  approve, ask, hire, moment_at, new_token, open_office, operator_token, set_policy, test_keys,
-  with_server, with_token,
+  approve, ask, hire, moment_at, new_token, open_office, operator_token, set_policy, signed_in,
+  test_keys, with_server, with_token,
 }
 
 with scenarios

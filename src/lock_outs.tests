@@ -2,35 +2,19 @@
 import keys
 import sql
 import tasks
-import time
-import server/scenarios { Reply, TestClient, move_clock }
+import server/scenarios { Reply, move_clock }
 import ./scene {
-  approve, ask, column, delegate, hire, lock_out, moment_at, new_token, offer, open_office,
-  operator, outcome, register, revoke, test_keys, with_old_rows, with_server, with_token,
+  Office, approve, ask, audit, column, delegate, hire, lock_out, moment_at, new_token, offer,
+  open_office, operator, outcome, register, revoke, signed_in, staffed_office, test_keys,
+  with_old_rows, with_server,
 }
 
 with scenarios
 with Keys, keys.KeyChecks = test_keys()
 
-data Office { olga: TestClient, bo: TestClient, ann: TestClient, cy: TestClient, di: TestClient }
-
-fn hire_everyone() -> Office {
-  Office {
-    olga: open_office(),
-    bo: hire("bo", "approver"),
-    ann: hire("ann", "engineer"),
-    cy: hire("cy", "engineer"),
-    di: hire("di", "engineer"),
-  }
-}
-
-fn holders_at(olga: TestClient, at: Moment) -> Text {
-  column(olga.get("/roles/dba/holders?at={time.format(at)}"), "holder")
-}
-
 test "a lock-out revokes the person's grants and their descendants at one moment, and no others" {
   with_server(() => {
-    Office { olga, bo, ann, cy, .. } = hire_everyone()
+    Office { olga, bo, ann, cy, .. } = staffed_office()
     first = approve(bo, ask(ann)).int_at("id")
     _ = delegate(cy, delegate(ann, first, "cy", bo), "ann", bo)
     _ = approve(bo, ask(cy))
@@ -43,13 +27,14 @@ test "a lock-out revokes the person's grants and their descendants at one moment
     expect column(grants, "revoked_with") == "null 1 1 1"
     end = moment_at(grants, "items.1.ends_at")
     for i in [2, 3] { expect moment_at(grants, "items.{i}.ends_at") == end }
-    expect holders_at(olga, end - 1us) == "ann cy ann cy" and holders_at(olga, end) == "cy"
+    expect column(audit(olga, end - 1us), "holder") == "ann cy ann cy"
+    expect column(audit(olga, end), "holder") == "cy"
   })
 }
 
 test "each chain is revoked from the first grant that the person holds in it" {
   with_server(() => {
-    Office { olga, bo, ann, cy, di } = hire_everyone()
+    Office { olga, bo, ann, cy, di, .. } = staffed_office()
     passed = delegate(di, approve(bo, ask(di)).int_at("id"), "ann", bo)
     again = delegate(cy, delegate(ann, passed, "cy", bo), "ann", bo)
     _ = delegate(ann, again, "di", bo)
@@ -61,7 +46,7 @@ test "each chain is revoked from the first grant that the person holds in it" {
 
 test "a lock-out withdraws the requests that the person made or would gain by, for good" {
   with_server(() => {
-    Office { olga, bo, ann, cy, di } = hire_everyone()
+    Office { olga, bo, ann, cy, di, .. } = staffed_office()
     held = approve(bo, ask(cy)).int_at("id")
     ended = [ask(ann), offer(cy, held, "ann").int_at("id")]
     _ = ask(di)
@@ -74,8 +59,8 @@ test "a lock-out withdraws the requests that the person made or would gain by, f
     expect column(olga.get("/grants"), "state") == "active"
 
     people = olga.get("/people")
-    expect column(people, "name") == "ann bo cy di olga"
-    expect column(people, "locked_out") == "true false false false false"
+    expect column(people, "name") == "ann bo cy di eve fay olga"
+    expect column(people, "locked_out") == "true false false false false false false"
     expect outcome(offer(cy, held, "ann")) == "409 locked_out"
 
     _ = new_token("ann")
@@ -86,8 +71,8 @@ test "a lock-out withdraws the requests that the person made or would gain by, f
 
 test "a lock-out leaves the grants that the person only approved, and a new token ends nothing" {
   with_server(() => {
-    Office { olga, bo, ann, di, .. } = hire_everyone()
-    _ = (approve(hire("eve", "approver"), ask(di)), approve(bo, ask(ann)), ask(ann))
+    Office { olga, bo, eve, ann, di, .. } = staffed_office()
+    _ = (approve(eve, ask(di)), approve(bo, ask(ann)), ask(ann))
     expect lock_out("eve").status() == 204
     _ = new_token("ann")
     expect column(olga.get("/grants"), "state") == "active active"
@@ -97,7 +82,7 @@ test "a lock-out leaves the grants that the person only approved, and a new toke
 
 test "a lock-out keeps what had already ended as it was, and ends what's suspended" {
   with_server(() => {
-    Office { olga, bo, ann, .. } = hire_everyone()
+    Office { olga, bo, ann, .. } = staffed_office()
     _ = offer(ann, approve(bo, ask(ann, minutes: 1)).int_at("id"), "cy")
     _ = revoke(olga, approve(bo, ask(ann)).int_at("id"))
     move_clock(10m)
@@ -118,7 +103,7 @@ test "a lock-out keeps what had already ended as it was, and ends what's suspend
 
 test "someone who has just been added is locked out until they have a token" {
   with_server(() => {
-    Office { olga, bo, ann, .. } = hire_everyone()
+    Office { olga, bo, ann, .. } = staffed_office()
     _ = register("al", "engineer")
     expect olga.get("/people").json_at("items.0")
       == `{"name":"al","kind":"engineer","locked_out":true}`
@@ -147,7 +132,7 @@ const left_by_old_lock_out: Sql = """
 
 test "an older build's lock-out lets them gain nothing, and ends what it left once it's repeated" {
   with_old_rows(32, [left_by_old_lock_out], () => {
-    bo = with_token("bo", new_token("bo"))
+    bo = signed_in("bo")
     expect outcome(approve(bo, 2)) == "409 locked_out"
     expect column(bo.get("/grants"), "state") == "active"
     expect column(bo.get("/requests"), "state") == "pending approved"
@@ -166,7 +151,7 @@ fn lock_out_di() -> Reply {
 
 // Di has been locked out under that key before.
 fn expect_key_is_ignored() {
-  (olga, bo, di) = (open_office(), hire("bo", "approver"), with_token("di", new_token("di")))
+  (olga, bo, di) = (open_office(), hire("bo", "approver"), signed_in("di"))
   _ = hire("cy", "engineer")
   _ = (delegate(di, approve(bo, ask(di)).int_at("id"), "cy", bo), ask(di))
   expect lock_out_di().status() == 204 and di.get("/roles").status() == 401
@@ -213,12 +198,12 @@ test "a lock-out ends the person's token and grants every time, whatever its hea
     ("x-http-method-override", "GET"),
   )
   with_server(() => {
-    Office { olga, bo, .. } = hire_everyone()
+    Office { olga, bo, .. } = staffed_office()
     keyed = operator().with_header("idempotency-key", "for-another-route")
     expect keyed.post("/people", `{"name":"al","kind":"engineer"}`).status() == 201
 
     for name in ["ann", "ann", "cy", "ann"] {
-      leaver = with_token(name, new_token(name))
+      leaver = signed_in(name)
       expect approve(bo, ask(leaver)).status() == 201
       expect operator().with_header(header, value).delete("/people/{name}/token").status() == 204
       expect leaver.get("/roles").status() == 401
@@ -232,7 +217,7 @@ test "a lock-out ends the person's token and grants every time, whatever its hea
 test "an approval that's on its way as either side is locked out leaves no grant behind" {
   leaver = each("ann", "cy")
   with_server(() => {
-    Office { olga, bo, ann, .. } = hire_everyone()
+    Office { olga, bo, ann, .. } = staffed_office()
     offered = offer(ann, approve(bo, ask(ann)).int_at("id"), "cy").int_at("id")
     (approved, locked) =
       simulate(only: [], () => tasks.all(() => approve(bo, offered), () => lock_out(leaver)))
@@ -251,7 +236,7 @@ test "an approval that's on its way as either side is locked out leaves no grant
 test "whatever fails, a lock-out is all or nothing" {
   set_time_limit(120s)
   with_server(() => {
-    Office { olga, bo, ann, .. } = hire_everyone()
+    Office { olga, bo, ann, .. } = staffed_office()
     _ = (delegate(ann, approve(bo, ask(ann)).int_at("id"), "cy", bo), ask(ann))
     locked = simulate(() => lock_out("ann"))
 

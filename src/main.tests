@@ -3,14 +3,13 @@ import json
 import keys
 import random
 import tasks
-import time
 import server/access_test { Customer }
 import server/request_search
 import server/scenarios { TestClient, checkpoint, move_clock, set_peer }
 import server/test_db
 import ./scene {
-  approve, ask, delegate, hire, lock_out, new_token, offer, open_office, operator, outcome, revoke,
-  set_clock, set_policy, shorten, test_keys, with_server, with_token,
+  approve, ask, audit, chain_ids, delegate, hire, lock_out, offer, open_office, operator, outcome,
+  revoke, set_clock, set_policy, shorten, signed_in, test_keys, with_server,
 }
 
 with scenarios
@@ -109,7 +108,7 @@ fn take_step(
 ) {
   (person, minutes) = (rng.below(staff_size), 1 + rng.below(40))
   if model.locked_out.has(person) {
-    staff[person] = with_token("p{person}", new_token("p{person}"))
+    staff[person] = signed_in("p{person}")
     _ = model.locked_out.swap_remove(person)
   }
 
@@ -289,7 +288,7 @@ fn try_locking_out(edit model: Model, person: Int, olga: TestClient) {
 fn replace_a_token(edit model: Model, edit rng: random.Rng, edit staff: [TestClient]) {
   givers = model.pending.flat_map(asked => asked.waiting())
   person = rng.choice(givers + [rng.below(staff_size)]) else panic("there's at least one")
-  staff[person] = with_token("p{person}", new_token("p{person}"))
+  staff[person] = signed_in("p{person}")
   _ = model.locked_out.swap_remove(person)
   model.lapse_approvals((_, giver) => giver == person)
   if givers.has(person) { model.seen.add("a new token lapsed an approval") }
@@ -348,16 +347,6 @@ fn Model.chain(self, index: Int) -> List<Int> {
   (grant.parent.map(parent => @chain(parent)) else []) + [grant.id]
 }
 
-fn audited_chains(olga: TestClient, role: Str, at: Moment) -> List<List<Int>> {
-  reply = olga.get("/roles/{role}/holders?at={time.format(at)}")
-  List.filled_by(reply.int_at("items.size"), i => {
-    List.filled_by(
-      reply.int_at("items.{i}.chain.size"),
-      j => reply.int_at("items.{i}.chain.{j}.id"),
-    )
-  })
-}
-
 fn listed_ids(olga: TestClient, path: Str) -> List<Int> {
   reply = olga.get(path)
   List.filled_by(reply.int_at("items.size"), i => reply.int_at("items.{i}.id")).sorted()
@@ -396,7 +385,7 @@ fn compare_with_model(
     for minute in 0..140 {
       for role in role_names {
         held = model.held_at(minute).filter(index => model.grants[index].role == role)
-        expect audited_chains(olga, role, start + 1m * minute + 30s)
+        expect chain_ids(audit(olga, start + 1m * minute + 30s, role))
           == held.map(index => model.chain(index))
       }
     }

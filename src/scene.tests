@@ -31,6 +31,11 @@ pub fn with_token(name: Str, token: Str) -> TestClient {
 
 pub fn operator() -> TestClient { with_token("operator", operator_token) }
 
+// Gives a person a new token, which ends their last one.
+pub fn signed_in(name: Str) -> TestClient {
+  if name == "operator" { operator() } else { with_token(name, new_token(name)) }
+}
+
 pub fn register(name: Str, kind: Str) -> Reply {
   operator().post("/people", json.object().put("name", name).put("kind", kind).finish())
 }
@@ -38,7 +43,7 @@ pub fn register(name: Str, kind: Str) -> Reply {
 // Adds a person, and returns a client that's signed in as them.
 pub fn hire(name: Str, kind: Str) -> TestClient {
   expect register(name, kind).status() == 201
-  with_token(name, new_token(name))
+  signed_in(name)
 }
 
 pub fn lock_out(name: Str) -> Reply { operator().delete("/people/{name}/token") }
@@ -122,6 +127,22 @@ pub fn shorten(client: TestClient, grant_id: Int, minutes: Int) -> Reply {
   client.post("/grants/{grant_id}/shorten", json.object().put("minutes", minutes).finish())
 }
 
+// Asks who held the role at that moment.
+pub fn audit(officer: TestClient, at: Moment, role: Str = "dba") -> Reply {
+  officer.get("/roles/{role}/holders?at={time.format(at)}")
+}
+
+// Maps each grant of each chain in an audit's answer. `describe` is given the path to the grant.
+pub fn map_chains<T: Owned>(answer: Reply, describe: fn(Str) -> T) -> List<List<T>> {
+  List.filled_by(answer.int_at("items.size"), i => {
+    List.filled_by(answer.int_at("items.{i}.chain.size"), j => describe("items.{i}.chain.{j}"))
+  })
+}
+
+pub fn chain_ids(answer: Reply) -> List<List<Int>> {
+  map_chains(answer, grant => answer.int_at("{grant}.id"))
+}
+
 // A reply's status, and its code if it's a refusal that has one, as in "409 name_taken".
 pub fn outcome(reply: Reply) -> Text {
   if not reply.body.contains(`"code":`) { return "{reply.status()}" }
@@ -139,7 +160,8 @@ pub fn moment_at(reply: Reply, path: Str) -> Moment {
   time.parse(reply.text_at(path)) else panic("that field isn't a time")
 }
 
-// Runs `scene` while another transaction has taken `locks`, which it keeps for `time`.
+// Runs `scene` while another transaction has taken `locks`, which it keeps for `time`. The scene
+// begins 100 ms after that transaction.
 pub fn while_locked<R: Owned>(locks: Sql, time: Duration, scene: fn() -> R) -> R {
   with db.Pool = db.new_pool(), db.Db = test_db.of_scene() {
     (_, result) = tasks.all(
@@ -154,6 +176,11 @@ pub fn while_locked<R: Owned>(locks: Sql, time: Duration, scene: fn() -> R) -> R
     )
     result
   }
+}
+
+// Runs `scene` while a slow change has the turn.
+pub fn during_slow_change<R: Owned>(scene: fn() -> R, time: Duration = 10s) -> R {
+  while_locked("select from clock for update", time, scene)
 }
 
 pub fn after<R: Owned>(delay: Duration, step: fn() -> R) -> R {

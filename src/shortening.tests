@@ -2,11 +2,10 @@
 import keys
 import sql
 import tasks
-import time
 import server/scenarios { Reply, TestClient, kill, move_clock, start }
 import ./scene {
-  Office, approve, ask, moment_at, new_token, offer, operator, outcome, revoke, set_clock,
-  set_policy, shorten, staffed_office, test_keys, with_old_rows, with_server, with_token,
+  Office, approve, ask, audit, moment_at, offer, operator, outcome, revoke, set_clock, set_policy,
+  shorten, signed_in, staffed_office, test_keys, with_old_rows, with_server,
 }
 
 with scenarios
@@ -29,10 +28,6 @@ fn is_just_after(at: Moment, from: Moment) -> Bool { from <= at < from + 5s }
 
 fn is_unshortened(grant: Reply) -> Bool {
   grant.json_at("shortened_by") == "null" and grant.json_at("shortened_at") == "null"
-}
-
-fn audit(officer: TestClient, at: Moment) -> Reply {
-  officer.get("/roles/dba/holders?at={time.format(at)}")
 }
 
 fn shorten_to_an_hour(ann: TestClient, olga: TestClient, noon: Moment) {
@@ -149,7 +144,7 @@ const before_shortening: Sql = """
 
 test "a grant from before shortening shows that nobody has, and can be shortened" {
   with_old_rows(56, [before_shortening], () => {
-    (ann, olga) = (with_token("ann", new_token("ann")), with_token("olga", new_token("olga")))
+    (ann, olga) = (signed_in("ann"), signed_in("olga"))
     noon = moment_at(ann.get("/grants/1"), "starts_at")
     set_clock(noon + 10m + 1ms)
     shorten_to_an_hour(ann, olga, noon)

@@ -3,8 +3,8 @@ import tasks
 import server/scenarios { Reply, kill, move_clock, start }
 import ./scene {
   Office, after, approve, ask, column, lock_out, moment_at, new_token, offer, outcome, revoke,
-  set_policy, staffed_office, two_person, test_keys, while_locked, with_old_rows, with_server,
-  with_token,
+  set_policy, signed_in, staffed_office, test_keys, two_person, while_locked, with_old_rows,
+  with_server, with_token,
 }
 
 with scenarios
@@ -108,7 +108,7 @@ test "a new shift, a lock-out and a new policy lapse an approval, and another's 
 
     expect approve(eve, 1).status() == 202
     _ = lock_out("eve")
-    eve_again = with_token("eve", new_token("eve"))
+    eve_again = signed_in("eve")
     expect approve(fay, 1).status() == 202
     _ = set_policy(olga, needed: 2)
     expect approve(bo, 1).status() == 202
@@ -151,7 +151,7 @@ test "replacing a token lapses its waiting approval, and leaves one that went in
     Office { olga, bo, eve, ann, .. } = staffed_office()
     _ = (set_policy(olga, needed: 2), ask(ann))
     expect approve(bo, 1).status() == 202
-    bo_again = with_token("bo", new_token("bo"))
+    bo_again = signed_in("bo")
     expect approvals(ann.get("/requests/1")) == "(bo)" and left(ann.get("/requests/1")) == "2"
 
     expect approve(eve, 1).status() == 202
@@ -170,7 +170,7 @@ test "an approval still counts toward circles once its token is replaced" {
     Office { olga, bo, eve, .. } = staffed_office()
     _ = set_policy(olga, needed: 2)
     expect approve(bo, ask(eve)).status() == 202
-    of_bo = ask(with_token("bo", new_token("bo")), role: "logs")
+    of_bo = ask(signed_in("bo"), role: "logs")
     expect outcome(approve(eve, of_bo)) == "409 circle"
     expect eve.get("/requests/1").text_at("state") == "pending"
   })
@@ -311,16 +311,14 @@ const before_policies: Sql = """
 
 test "a database from before policies shows each grant's one approval, and takes new policies" {
   with_old_rows(35, [before_policies], () => {
-    bo = with_token("bo", new_token("bo"))
+    bo = signed_in("bo")
     (grant, approved) = (bo.get("/grants/1"), bo.get("/requests/1"))
     expect grant.json_at("approvers") == `["bo"]` and grant.json_at("policy_id") == "null"
     expect approvals(approved) == "bo"
     expect approved.text_at("approvals.0.at") == grant.text_at("starts_at")
     expect approvals(bo.get("/requests/2")) == "" and left(bo.get("/requests/2")) == "1"
 
-    [olga, eve, fay, di] = ["olga", "eve", "fay", "di"].map(
-      name => with_token(name, new_token(name))
-    ) else panic("there are four")
+    (olga, eve, fay, di) = (signed_in("olga"), signed_in("eve"), signed_in("fay"), signed_in("di"))
     (two, three) = (set_policy(olga, needed: 2), set_policy(olga, needed: 3))
     expect approve(bo, 2).status() == 202
     kill()
@@ -356,7 +354,7 @@ test "a replacement from before they were dated lapses nothing, and a later one 
   is_replaced_again = each(false, true)
   with_old_rows(61, [replaced_by_older_build], () => {
     if is_replaced_again { _ = new_token("bo") }
-    eve = with_token("eve", new_token("eve"))
+    eve = signed_in("eve")
     expect approve(eve, 1).status() == if is_replaced_again { 202 } else { 201 }
   })
 }

@@ -2,11 +2,10 @@
 // far its request had got.
 import keys
 import tasks
-import server/db
 import server/scenarios { Reply, write }
 import server/test_db
-import ./examples { Call, example, for_each_route, signed_in }
-import ./scene { lock_out, new_token, test_keys }
+import ./examples { Call, example, for_each_route }
+import ./scene { after, during_slow_change, lock_out, new_token, signed_in, test_keys }
 
 with scenarios
 with Keys, keys.KeyChecks = test_keys()
@@ -64,38 +63,29 @@ test "a token that ends before a request's body arrives can't read or change any
   })
 }
 
-// Another change has the turn for 2 s. The call is sent after 500 ms, and `meanwhile` runs at
+// Another change has the turn for 2 s. The call is sent after 400 ms, and `meanwhile` runs at
 // `start`.
-fn behind_another_change(call: Call, start: Duration, meanwhile: fn()) -> Reply {
+fn while_queued(call: Call, start: Duration, meanwhile: fn()) -> Reply {
   client = signed_in(call.caller)
-  with db.Pool = db.new_pool(), db.Db = test_db.of_scene() {
-    (_, reply, _) = tasks.all(
-      () => db.transaction_no_retry(tx => {
-        _ = tx.execute_and_count(db.unchecked("select from clock for update"))
-        _ = tasks.sleep(2s)
-      }),
-      () => {
-        _ = tasks.sleep(500ms)
-        client.call(call.method, call.path, call.body)
-      },
-      () => {
-        _ = tasks.sleep(start)
-        meanwhile()
-      },
+  (reply, _) = during_slow_change(time: 2s, () => {
+    tasks.all(
+      () => after(400ms, () => client.call(call.method, call.path, call.body)),
+      () => after(start, meanwhile),
     )
-    reply
-  }
+  })
+
+  reply
 }
 
 test "a token that ends while a change waits for its turn can't make that change" {
   // A lock-out waits for a turn too. It joins the queue first, and is saved after the call signs
   // in.
-  (way, start) = each<(Way, Duration)>((:removed, 250ms), (:replaced, 1s))
+  (way, start) = each<(Way, Duration)>((:removed, 150ms), (:replaced, 900ms))
   for_each_route_of_people((method, pattern) => if method != "GET" {
     call = example(method, pattern)
     before = saved_by_people()
-    expect behind_another_change(call, start, () => end_token(call.caller, way)).status() == 401
+    expect while_queued(call, start, () => end_token(call.caller, way)).status() == 401
     expect saved_by_people() == before
-    expect behind_another_change(example(method, pattern), start, () => ()).status() < 300
+    expect while_queued(example(method, pattern), start, () => ()).status() < 300
   })
 }

@@ -2,19 +2,14 @@
 import keys
 import tasks
 import server/scenarios { TestClient, becomes_true, checkpoint, move_clock }
-import ./examples { example, for_each_route, signed_in }
+import ./examples { example, for_each_route }
 import ./scene {
-  Office, after, approve, ask, hire, operator, register, set_policy, staffed_office, test_keys,
-  while_locked, with_server,
+  Office, after, approve, ask, during_slow_change, hire, operator, register, set_policy, signed_in,
+  staffed_office, test_keys, while_locked, with_server,
 }
 
 with scenarios
 with Keys, keys.KeyChecks = test_keys()
-
-// Runs `scene` while a slow change has the turn.
-fn during_slow_change<R: Owned>(scene: fn() -> R, time: Duration = 10s) -> R {
-  while_locked("select from clock for update", time, scene)
-}
 
 // Each has to be answered within a second.
 fn look_up_and_replace(officer: TestClient, name: Str) {
