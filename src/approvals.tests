@@ -3,7 +3,7 @@ import keys
 import tasks
 import server/scenarios { move_clock }
 import ./scene {
-  Office, approve, ask, hire, moment_at, offer, open_office, outcome, revoke, set_policy,
+  Office, approve, ask, column, hire, moment_at, offer, open_office, outcome, revoke, set_policy,
   staffed_office, test_keys, with_server,
 }
 
@@ -117,6 +117,38 @@ test "neither side of a delegation approves it, and its approval counts for both
     for side in [ann, cy] { expect outcome(approve(side, id)) == "409 own_request" }
     expect approve(ed, id).status() == 201
     for side in [ann, cy] { expect outcome(approve(side, ask(ed))) == "409 circle" }
+  })
+}
+
+test "a grant's approver can be passed it, on a third person's approval" {
+  with_server(() => {
+    Office { bo, eve, ann, .. } = staffed_office()
+    parent = approve(bo, ask(ann))
+    offered = offer(ann, 1, "bo").int_at("id")
+    expect outcome(approve(bo, offered)) == "409 own_request"
+
+    child = approve(eve, offered)
+    expect child.status() == 201 and child.text_at("holder") == "bo"
+    expect child.int_at("parent_id") == 1
+    expect child.text_at("expires_at") == parent.text_at("expires_at")
+  })
+}
+
+test "a refused circle isn't remembered under its key, and a grant is, even once it's revoked" {
+  with_server(() => {
+    Office { olga, bo, eve, .. } = staffed_office()
+    _ = approve(bo, ask(eve))
+    (of_bo, keyed) = (ask(bo), eve.with_header("idempotency-key", "k"))
+    expect outcome(approve(keyed, of_bo)) == "409 circle"
+
+    _ = olga.post("/shifts", `{"name":"next"}`)
+    made = approve(keyed, of_bo)
+    expect made.status() == 201 and made.int_at("id") == 2
+    expect revoke(olga, 2).status() == 200
+
+    again = approve(keyed, of_bo)
+    expect again.status() == 201 and again.body == made.body and again.text_at("state") == "active"
+    expect column(olga.get("/grants"), "state") == "revoked active"
   })
 }
 

@@ -4,8 +4,8 @@ import server/scenarios { Reply, anonymous, close, write }
 import server/test_db
 import ./examples { example, for_each_route }
 import ./scene {
-  approve, ask, hire, moment_at, new_token, open_office, operator_token, set_policy, signed_in,
-  test_keys, with_server, with_token,
+  Office, approve, ask, hire, moment_at, new_token, open_office, operator_token, set_policy,
+  signed_in, staffed_office, test_keys, with_server, with_token,
 }
 
 with scenarios
@@ -38,6 +38,21 @@ test "an approver who tries to shorten a grant is refused, and doesn't give all 
     grant = bo.post("{path}/approve", `{}`)
     expect grant.status() == 201
     expect moment_at(grant, "ends_at") - moment_at(grant, "starts_at") == 60m
+  })
+}
+
+test "an unknown parameter is refused ahead of a 403 or a 404, and an empty cursor isn't" {
+  with_server(() => {
+    Office { olga, bo, ann, .. } = staffed_office()
+    _ = ask(ann)
+    for client in [ann, bo] {
+      expect client.post("/requests/999/approve?x=1", "").status() == 400
+    }
+
+    expect approve(ann, 999).status() == 403 and approve(bo, 999).status() == 404
+
+    page = olga.get("/requests?after=")
+    expect page.int_at("items.size") == 1 and page.body == olga.get("/requests").body
   })
 }
 

@@ -5,8 +5,8 @@ import tasks
 import server/scenarios { Reply, move_clock }
 import ./scene {
   Office, approve, ask, audit, column, delegate, hire, lock_out, moment_at, new_token, offer,
-  open_office, operator, outcome, register, revoke, signed_in, staffed_office, test_keys,
-  with_old_rows, with_server,
+  open_office, operator, outcome, register, revoke, set_policy, signed_in, staffed_office,
+  test_keys, with_old_rows, with_server,
 }
 
 with scenarios
@@ -98,6 +98,41 @@ test "a lock-out keeps what had already ended as it was, and ends what's suspend
 
     expect lock_out("ann").status() == 204 and lock_out("nobody").status() == 404
     expect olga.get("/grants").body == grants.body and olga.get("/requests").body == requests.body
+  })
+}
+
+test "a lock-out leaves what a policy had ended as it was, and ends the rest of the family" {
+  with_server(() => {
+    Office { olga, bo, ann, cy, .. } = staffed_office()
+    first = approve(bo, ask(ann)).int_at("id")
+    _ = (delegate(cy, delegate(ann, first, "cy", bo), "di", bo), delegate(ann, first, "di", bo))
+    _ = set_policy(olga, eligible: `["ann","di"]`)
+    third = olga.get("/grants/3")
+    expect lock_out("ann").status() == 204
+
+    grants = olga.get("/grants")
+    expect column(grants, "id") == "4 3 2 1"
+    expect column(grants, "revoked_by") == "(operator) olga olga (operator)"
+    expect column(grants, "revoked_with") == "1 2 2 1"
+    expect olga.get("/grants/3").body == third.body
+  })
+}
+
+test "an officer's policy and scheduled shift outlast their lock-out" {
+  with_server(() => {
+    Office { olga, bo, ann, .. } = staffed_office()
+    mal = hire("mal", "officer")
+    policy = set_policy(mal, eligible: `["ann","cy"]`)
+    _ = approve(bo, ask(ann))
+    _ = mal.post("/shifts", `{"name":"late","starts_at":"2027-03-01T09:30:00Z"}`)
+    expect lock_out("mal").status() == 204
+    expect olga.get("/shifts/current").text_at("name") == "day"
+
+    move_clock(31m)
+    expect olga.get("/shifts/current").text_at("name") == "late"
+    expect olga.get("/roles").json_at("items.0.policy") == policy.body
+    expect ann.get("/grants/1").text_at("state") == "active"
+    expect outcome(offer(ann, 1, "mal")) == "400 not_a_colleague"
   })
 }
 

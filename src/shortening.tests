@@ -98,6 +98,24 @@ test "only those who may revoke a grant shorten it, and the refusals are in revo
   })
 }
 
+test "a new policy doesn't change who may shorten or revoke a grant" {
+  with_server(() => {
+    Office { olga, bo, eve, ann, .. } = staffed_office()
+    _ = approve(bo, ask(ann))
+    expect set_policy(olga, approvers: `["eve"]`).status() == 201
+
+    (not_shortened, short) = (shorten(eve, 1, 30), shorten(bo, 1, 30))
+    expect not_shortened.status() == 403 and short.status() == 200
+    expect not_shortened.text_at("error") == "only an officer or a party to a grant may shorten it"
+    (not_revoked, revoked) = (revoke(eve, 1), revoke(bo, 1))
+    expect not_revoked.status() == 403 and revoked.status() == 200
+    expect not_revoked.text_at("error") == "only an officer or a party to a grant may revoke it"
+
+    grant = ann.get("/grants/1")
+    expect grant.text_at("shortened_by") == "bo" and grant.text_at("revoked_by") == "bo"
+  })
+}
+
 test "the new length is a whole number of minutes, and nothing else is taken" {
   with_grant((office, noon) => {
     lengths = ["0", "-5", "1.5", `"60"`, "null", "527041"].map(given => "\{\"minutes\":{given}}")

@@ -77,6 +77,34 @@ test "a role that's added with a policy is never open" {
   })
 }
 
+test "a request stays pending if too few of its role's approvers can approve it" {
+  with_server(() => {
+    Office { olga, bo, eve, fay, .. } = staffed_office()
+    _ = (set_policy(olga, approvers: `["bo","eve"]`, needed: 2), ask(bo))
+    expect approve(eve, 1).status() == 202
+    expect outcome(approve(bo, 1)) == "409 own_request"
+    expect outcome(approve(fay, 1)) == "403 not_role_approver"
+    request = bo.get("/requests/1")
+    expect request.text_at("state") == "pending" and left(request) == "1"
+  })
+}
+
+test "a lapsed approval's repeat gets its first reply, and only a new key approves again" {
+  with_server(() => {
+    Office { olga, bo, ann, .. } = staffed_office()
+    _ = (set_policy(olga, needed: 2), ask(ann))
+    keyed = bo.with_header("idempotency-key", "k")
+    first = approve(keyed, 1)
+    _ = olga.post("/shifts", `{"name":"next"}`)
+    again = approve(keyed, 1)
+    expect first.status() == 202 and again.status() == 202 and again.body == first.body
+    expect left(ann.get("/requests/1")) == "2"
+
+    anew = approve(bo.with_header("idempotency-key", "k2"), 1)
+    expect anew.status() == 202 and left(anew) == "1" and approvals(anew) == "(bo) bo"
+  })
+}
+
 test "an approval counts toward circles for its whole shift, even if no grant comes of it" {
   with_server(() => {
     Office { olga, bo, eve, fay, .. } = staffed_office()
