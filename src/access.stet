@@ -13,6 +13,7 @@ import server/tables
 import server/verbs { NoDatabase }
 import ./clock { Turn }
 import ./decision { Permit }
+import ./losses { Loss }
 import ./tally { Quorum }
 
 // ## Signing in
@@ -230,24 +231,13 @@ pub fn requests_to_decide(_: Approver, _turn: Turn) -> sql.Writable<Requests, sq
   Requests.rows()
 }
 
-// The requests that `name` made, or would gain by.
-pub fn requests_of_leaver(
-  _: Operator,
-  _turn: Turn,
-  name: Str,
-) -> sql.Writable<Requests, sql.Everyone> {
-  Requests.rows().where_any(["requester = {name}", "recipient = {name}"])
-}
-
-// The requests for `role` that someone who isn't `eligible` made, or would gain by.
-pub fn requests_of_ineligible(
-  _: Officer,
-  _turn: Turn,
-  role: Str,
-  eligible: [Text],
-) -> sql.Writable<Requests, sql.Everyone> {
-  Requests.rows()
-    .where("role = {role} and (requester <> all({eligible}) or recipient <> all({eligible}))")
+// The requests that a loser made, or would gain by.
+pub fn lost_requests(loss: Loss, _turn: Turn) -> sql.Writable<Requests, sql.Everyone> {
+  match loss.losers {
+    :locked_out(name) => Requests.rows().where_any(["requester = {name}", "recipient = {name}"])
+    :ineligible(role, eligible) => Requests.rows()
+      .where("role = {role} and (requester <> all({eligible}) or recipient <> all({eligible}))")
+  }
 }
 
 pub type Approvals {}
@@ -315,24 +305,23 @@ pub fn grants_to_revoke(person: Person, turn: Turn, id: Int) -> sql.Writable<Gra
     """)
 }
 
-pub fn grants_of_leaver(_: Operator, turn: Turn, name: Str) -> sql.Writable<Grants, sql.Everyone> {
-  live_families(turn, "holder = {name}")
+fn held_by_loser(loss: Loss) -> sql.Fragment<Grants> {
+  match loss.losers {
+    :locked_out(name) => "holder = {name}"
+    :ineligible(role, eligible) => "role = {role} and holder <> all({eligible})"
+  }
 }
 
-pub fn grants_of_ineligible(
-  _: Officer,
-  turn: Turn,
-  role: Str,
-  eligible: [Text],
-) -> sql.Writable<Grants, sql.Everyone> {
-  live_families(turn, "role = {role} and holder <> all({eligible})")
+// The grants that a loser holds, with their descendants.
+pub fn lost_grants(loss: Loss, turn: Turn) -> sql.Writable<Grants, sql.Everyone> {
+  live_families(turn, "{held_by_loser(loss)}")
 }
 
-pub data Descent is Row { id: Int, parent_id: Int?, holder: Text }
+pub data Descent is Row { id: Int, parent_id: Int?, is_held_by_loser: Bool }
 
-// Who got each grant from whom, so that a lock-out can follow a chain.
-pub fn descents(_: Operator) -> sql.Rows<Descent> {
-  "select id, parent_id, holder from {Grants.rows()}"
+// Just enough of every grant to find where in its chain the loss begins.
+pub fn descents(loss: Loss) -> sql.Rows<Descent> {
+  "select id, parent_id, ({held_by_loser(loss)}) as is_held_by_loser from {Grants.rows()}"
 }
 
 pub data DueTime is Row { at: Moment }

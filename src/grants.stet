@@ -7,7 +7,7 @@ import server/http { Attempt }
 import server/owned
 import server/row_ids { Id }
 import server/verbs { Verbs }
-import ./access { Account, Descent, Grants, Officer, Operator, Person }
+import ./access { Account, Grants, Person }
 import ./clock { Present, Turn }
 import ./names { Name }
 import ./roles { Minutes }
@@ -155,45 +155,4 @@ fn revoke_grant(person: Person, edit tx: Tx, id: Int) -> Attempt<Revocation> {
 
     Revocation { grant: find(edit same, person, id, turn.present()), descendants_ended: ended - 1 }
   })
-}
-
-// Revokes what `name` holds, with its descendants.
-pub fn revoke_for_lock_out(edit tx: Tx, operator: Operator, turn: Turn, name: Str) {
-  ending = access.grants_of_leaver(operator, turn, name)
-  revoke_chains(
-    edit tx,
-    turn,
-    ending,
-    access.descents(operator),
-    "holder = {name}",
-    access.operator_name,
-  )
-}
-
-// Revokes the grants of `role` whose holders aren't `eligible`, with their descendants.
-pub fn revoke_for_policy(edit tx: Tx, officer: Officer, turn: Turn, role: Str, eligible: [Text]) {
-  ending = access.grants_of_ineligible(officer, turn, role, eligible)
-  descents: sql.Rows<Descent> =
-    "select id, parent_id, holder from {access.visible_grants(officer.person)}"
-  revoke_chains(edit tx, turn, ending, descents, "holder <> all({eligible})", officer.person.name)
-}
-
-// Each grant goes with the first in its chain that `is_cause` picks out, which has the lowest id.
-fn revoke_chains(
-  edit tx: Tx,
-  turn: Turn,
-  ending: sql.Writable<Grants, sql.Everyone>,
-  descents: sql.Rows<Descent>,
-  is_cause: sql.Fragment<Descent>,
-  by: Str,
-) {
-  tx.execute("""
-    update {ending}
-    set revoked_at = {turn.now}, revoked_by = {by}, revoked_with = (
-      with recursive chain as (
-        select * from {descents} own where own.id = role_grant.id
-        union all
-        select parent.* from {descents} parent join chain on parent.id = chain.parent_id)
-      select min(chain.id) from chain where {is_cause})
-    """)
 }

@@ -14,6 +14,7 @@ import ./audit
 import ./database
 import ./grants
 import ./inputs
+import ./losses
 import ./people
 import ./policies
 import ./requests
@@ -27,8 +28,7 @@ claim never uses access.approvals except [approvals.give_approval]
 // The rows for revoking could be added to as well, with no permit, so only revoking and shortening
 // take those.
 claim never uses access.grants_to_revoke except [grants.revoke_grant, grants.shorten_grant]
-claim never uses access.grants_of_leaver except [grants.revoke_for_lock_out]
-claim never uses access.grants_of_ineligible except [grants.revoke_for_policy]
+claim never uses access.lost_grants except [losses.revoke_grants]
 
 fn add_routes(edit router: http.Router<Account>) {
   people.add_routes(edit router)

@@ -10,9 +10,8 @@ import server/row_ids { Id }
 import server/verbs { Verbs }
 import ./access { Account, Kind, Operator, People, Person }
 import ./clock
-import ./grants
+import ./losses
 import ./names { Name }
-import ./requests
 import ./waiting
 
 pub fn add_routes(edit router: http.Router<Account>) {
@@ -79,9 +78,5 @@ fn lock_out(operator: Operator, edit tx: Tx, name: Name) {
   tx.must_change(
     "update {access.people_to_manage(operator)} set token_hash = null where name = {name}"
   )
-
-  // Requests go first, or their offers would lapse with their grants and not be withdrawn.
-  theirs = access.requests_of_leaver(operator, turn, name)
-  requests.withdraw_all(edit tx, turn, theirs, access.operator_name)
-  grants.revoke_for_lock_out(edit tx, operator, turn, name)
+  losses.end_access(edit tx, turn, losses.by_lock_out(operator, name))
 }

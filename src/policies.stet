@@ -11,9 +11,8 @@ import server/row_ids { Id }
 import server/verbs { Verbs }
 import ./access { Account, Kind, Officer, Person, Policies, Roles }
 import ./clock { Turn }
-import ./grants
+import ./losses
 import ./names { Name }
-import ./requests
 import ./roles { Role }
 import ./waiting
 
@@ -95,10 +94,7 @@ pub fn set(edit tx: Tx, turn: Turn, officer: Officer, role: Str, new: NewPolicy)
   }
 
   if eligible is some(names) {
-    // Requests go first, or their offers would lapse with their grants and not be withdrawn.
-    theirs = access.requests_of_ineligible(officer, turn, role, names)
-    requests.withdraw_all(edit tx, turn, theirs, officer.person.name)
-    grants.revoke_for_policy(edit tx, officer, turn, role, names)
+    losses.end_access(edit tx, turn, losses.by_policy(officer, role, names))
   }
 
   row.required(tx.execute_one<Policy>("""

@@ -251,22 +251,6 @@ fn withdraw(engineer: Engineer, edit tx: Tx, id: Int) -> Attempt<RequestView> {
   })
 }
 
-// Withdraws those of `requests` that are pending. One that has lapsed stays so.
-pub fn withdraw_all(
-  edit tx: Tx,
-  turn: Turn,
-  requests: sql.Writable<Requests, sql.Everyone>,
-  by: Str,
-) {
-  tx.execute("""
-    update {requests}
-    set state = 'withdrawn', closed_by = {by}, closed_at = {turn.now}
-    where state = 'pending' and not exists (
-      select 1 from {access.grant_ends()} parent
-      where parent.id = request.parent_id and parent.ends_at <= {turn.now})
-    """)
-}
-
 pub fn require_pending(request: Request) {
   if request.state == :lapsed { fail parent_ended() }
   if request.state != :pending {
