@@ -13,6 +13,7 @@ import server/tables
 import server/verbs { NoDatabase }
 import ./clock { Turn }
 import ./decision { Permit }
+import ./grants { Grant }
 import ./losses { Loss }
 import ./tally { Quorum }
 
@@ -296,13 +297,23 @@ fn live_families(turn: Turn, named: sql.Where<Grants>) -> sql.Writable<Grants, s
     """)
 }
 
-// There are none unless the person is an officer, or holds, passed on or approved the grant `id`.
-pub fn grants_to_revoke(person: Person, turn: Turn, id: Int) -> sql.Writable<Grants, sql.Everyone> {
-  live_families(turn, """
-    id = {id}
-      and ({person.kind == :officer} or {person.name} in (holder, requested_by, approved_by)
-        or {person.name} = any(earlier_approvers))
-    """)
+// An officer may revoke or shorten a grant, and so may whoever holds it, passed it on or approved
+// it.
+fn may_end_early(person: Person, grant: Grant) -> Bool {
+  person.kind == :officer
+    or person.name == grant.holder
+    or person.name == grant.requested_by
+    or grant.approvers.has(person.name)
+}
+
+// The grant and its descendants, to revoke or to shorten. It's none if the person may not do that.
+pub fn grants_to_end_early(
+  person: Person,
+  turn: Turn,
+  grant: Grant,
+) -> sql.Writable<Grants, sql.Everyone>? {
+  if not may_end_early(person, grant) { return none }
+  live_families(turn, "id = {grant.id}")
 }
 
 fn held_by_loser(loss: Loss) -> sql.Fragment<Grants> {

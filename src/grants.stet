@@ -101,11 +101,8 @@ data NewLength is Json { minutes: Minutes }
 fn shorten_grant(person: Person, edit tx: Tx, id: Int, new: NewLength) -> Attempt<Grant> {
   clock.change(edit tx, person, (same, turn) => {
     grant = find_unended(edit same, person, id, turn)
-    family = access.grants_to_revoke(person, turn, id)
-    if same.one<Int>("select id from {family} where id = {id}") is none {
-      fail error.forbidden("only an officer or a party to a grant may shorten it")
-    }
-
+    family = access.grants_to_end_early(person, turn, grant)
+      else fail error.forbidden("only an officer or a party to a grant may shorten it")
     end = shortened_end(grant, new.minutes, turn.now)
       else fail error.conflict("that wouldn't make the grant any shorter", code: "not_shorter")
     same.execute("""
@@ -144,15 +141,12 @@ data Revocation is Json { grant: Grant, descendants_ended: Int }
 // it afterward, and finds that its parent has ended.
 fn revoke_grant(person: Person, edit tx: Tx, id: Int) -> Attempt<Revocation> {
   clock.change(edit tx, person, (same, turn) => {
-    _ = find_unended(edit same, person, id, turn)
+    grant = find_unended(edit same, person, id, turn)
+    family = access.grants_to_end_early(person, turn, grant)
+      else fail error.forbidden("only an officer or a party to a grant may revoke it")
     ended = same.execute_and_count("""
-      update {access.grants_to_revoke(person, turn, id)}
-      set revoked_at = {turn.now}, revoked_by = {person.name}, revoked_with = {id}
+      update {family} set revoked_at = {turn.now}, revoked_by = {person.name}, revoked_with = {id}
       """)
-    if ended == 0 {
-      fail error.forbidden("only an officer or a party to a grant may revoke it")
-    }
-
     Revocation { grant: find(edit same, person, id, turn.present()), descendants_ended: ended - 1 }
   })
 }

@@ -27,7 +27,7 @@ claim never uses access.approvals except [approvals.give_approval]
 
 // The rows for revoking could be added to as well, with no permit, so only revoking and shortening
 // take those.
-claim never uses access.grants_to_revoke except [grants.revoke_grant, grants.shorten_grant]
+claim never uses access.grants_to_end_early except [grants.revoke_grant, grants.shorten_grant]
 claim never uses access.lost_grants except [losses.revoke_grants]
 
 fn add_routes(edit router: http.Router<Account>) {
