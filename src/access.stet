@@ -1,149 +1,18 @@
-// Who is calling, and which rows they may reach. A statement takes each table from one of these
-// functions, so a handler can only touch what its kind of caller may.
+// Who may touch which rows. A statement takes each table from one of these functions, and each asks
+// for a kind of caller (see callers.stet), so a handler can only touch what its caller may.
 
-import error
-import json { Json }
-import keys
 import sql { Row }
-import server/auth
-import server/db { Tx }
-import server/http { SignedIn }
-import server/row_ids { Id }
+import server/row_ids
 import server/tables
-import server/verbs { NoDatabase }
+import ./callers { Approver, Engineer, Kind, Officer, Operator, Person }
 import ./clock { Turn }
 import ./decision { Permit }
+import ./families
 import ./grants { Grant }
 import ./losses { Loss }
 import ./tally { Quorum }
 
-// ## Signing in
-
-// An approver is an engineer who may also decide on requests. An officer does neither.
-pub type Kind = engineer | approver | officer
-pub Kind is Json
-pub Kind is Row
-
-// The library knows a caller's kind by a number. These aren't ranks, so each is tested exactly.
-fn Kind.number(self) -> Int { Int(self) }
-
-// The operator isn't a person, and no person's name has a colon.
-const operator_id: Str = "setting:operator"
-const operator_number = Kind.all.size
-
-// Who signed in, and with which of the stored tokens. The operator's isn't one of those.
-pub type Account { name: Text, token_hash: [u8; 32]? }
-
-data TokenOwner is Row { name: Text, kind: Kind }
-
-// The operator's token is a setting. Every other is stored, as its hash.
-pub fn sign_in(request: http.SignInRequest, operator_token: keys.Key) -> auth.SignIn<Account> {
-  // Wait for the body, or a caller could hold that back until their token had been removed.
-  if request.with_body() is none { return :down }
-
-  proof = auth.verify_key("OPERATOR_TOKEN", request.bearer(), operator_token) catch e {
-    return auth.key_unavailable(e)
-  }
-
-  if proof is not none {
-    return auth.by_proof_lookup_with_id(
-      proof,
-      _ => :found(Account { name: operator_id, token_hash: none }, operator_number),
-      account => copy account.name,
-    )
-  }
-
-  auth.by_hash_with_id(request.bearer(), find_account, account => copy account.name)
-}
-
-fn find_account(take hash: [u8; 32]) -> auth.LookupResult<Account> {
-  owner = People.whole().find_by_token<TokenOwner>("token_hash", hash) else return :unknown
-  :found(Account { name: owner.name, token_hash: hash }, owner.kind.number())
-}
-
-// Fails unless the token that the person signed in with is still theirs. It then can't be removed
-// or replaced until this transaction ends.
-pub fn hold_token(edit tx: Tx, person: Person) {
-  held = tx.one<Text>(
-    "select name from {People.rows()} where token_hash = {person.token_hash} for share"
-  )
-  if held is none {
-    fail error.new(401, "that token has been removed or replaced")
-  }
-}
-
-// Those who have approved the request can't have their tokens replaced until this transaction ends.
-// A replacement takes no turn, so call this before counting their approvals.
-pub fn hold_tokens_of_givers(edit tx: Tx, _: Approver, request_id: Int) {
-  _ = tx.all<Text>("""
-    select name from {People.rows()} where name in (
-      select given.approver from {Approvals.rows()} given where given.request_id = {request_id})
-    for share
-    """)
-}
-
-// ## Callers
-// A handler's first parameter is one of these.
-
-// Whoever runs the service. They add people, hand out tokens and lock people out, and nothing else.
-pub check Operator {}
-
-// What history calls them. No person's name has a parenthesis.
-pub const operator_name: Str = "(operator)"
-
-pub Operator is verbs.Caller<Account> {
-  checks = ["operator"]
-  fn admit(take by: SignedIn<Account>, _given: (), edit _tx: NoDatabase) -> Operator {
-    if by.role != operator_number { fail error.forbidden("only the operator may do that") }
-    Operator {}
-  }
-}
-
-// Anyone who's signed in, apart from the operator.
-pub check Person { pub name: Text, pub kind: Kind, token_hash: [u8; 32]? }
-
-pub Person is verbs.Caller<Account> {
-  checks = ["person"]
-  fn admit(take by: SignedIn<Account>, _given: (), edit _tx: NoDatabase) -> Person {
-    person_among(by, Kind.all, "the operator only manages people")
-  }
-}
-
-// Someone who may hold a role, which includes approvers.
-pub check Engineer { pub person: Person }
-
-pub Engineer is verbs.Caller<Account> {
-  checks = ["person", "not an officer"]
-  fn admit(take by: SignedIn<Account>, _given: (), edit _tx: NoDatabase) -> Engineer {
-    Engineer { person: person_among(by, [:engineer, :approver], "only an engineer may do that") }
-  }
-}
-
-pub check Approver { pub person: Person }
-
-pub Approver is verbs.Caller<Account> {
-  checks = ["person", "not an engineer", "not an officer"]
-  fn admit(take by: SignedIn<Account>, _given: (), edit _tx: NoDatabase) -> Approver {
-    Approver { person: person_among(by, [:approver], "only an approver may do that") }
-  }
-}
-
-pub check Officer { pub person: Person }
-
-pub Officer is verbs.Caller<Account> {
-  checks = ["person", "not an engineer", "not an approver"]
-  fn admit(take by: SignedIn<Account>, _given: (), edit _tx: NoDatabase) -> Officer {
-    Officer { person: person_among(by, [:officer], "only an officer may do that") }
-  }
-}
-
-fn person_among(by: SignedIn<Account>, allowed: [Kind], take refusal: error.Sentence) -> Person {
-  kind = allowed.first_where(each_kind => each_kind.number() == by.role)
-    else fail error.forbidden(refusal)
-  Person { name: by.id.name, kind, token_hash: by.id.token_hash }
-}
-
-// ## Tables
+// ## People
 
 pub type People {}
 
@@ -159,6 +28,28 @@ pub People is row_ids.Table {
 pub fn people_to_manage(_: Operator) -> sql.Writable<People, sql.Everyone> { People.rows() }
 
 pub fn people(_: Person) -> sql.Rows<People> { People.rows().read_only() }
+
+pub data TokenOwner is Row { name: Text, kind: Kind }
+
+// Signing in has no caller yet, so it finds a person only by their token.
+pub fn token_owner(hash: [u8; 32]) -> TokenOwner? {
+  People.whole().find_by_token<TokenOwner>("token_hash", hash)
+}
+
+// These two are for holding tokens. A lock needs writable rows, so main.stet claims that nothing
+// else takes them.
+pub fn owner_to_hold(token_hash: [u8; 32]?) -> sql.Writable<People, sql.Everyone> {
+  People.rows().where("token_hash = {token_hash}")
+}
+
+pub fn givers_to_hold(_: Approver, request_id: Int) -> sql.Writable<People, sql.Everyone> {
+  People.rows().where("""
+    name in (
+      select given.approver from {Approvals.rows()} given where given.request_id = {request_id})
+    """)
+}
+
+// ## Roles, policies and shifts
 
 pub type Roles {}
 Roles is tables.Shared { name = "role" }
@@ -200,6 +91,8 @@ pub fn shifts(_: Person) -> sql.Rows<Shifts> { Shifts.rows().read_only() }
 pub fn shifts_to_manage(_: Officer, _turn: Turn) -> sql.Writable<Shifts, sql.Everyone> {
   Shifts.rows()
 }
+
+// ## Requests and approvals
 
 pub type Requests {}
 
@@ -257,6 +150,8 @@ pub fn approvals(_: Approver, _turn: Turn) -> sql.Writable<Approvals, sql.Everyo
   Approvals.rows()
 }
 
+// ## Grants
+
 pub type Grants {}
 Grants is tables.Shared { name = "role_grant" }
 
@@ -284,19 +179,6 @@ pub fn grants_to_issue(_: Permit, _quorum: Quorum) -> sql.Writable<Grants, sql.E
   Grants.rows()
 }
 
-// The grants that `named` picks out and their descendants, leaving out those that have ended.
-fn live_families(turn: Turn, named: sql.Where<Grants>) -> sql.Writable<Grants, sql.Everyone> {
-  live = Grants.rows().where("ends_at > {turn.now}")
-  live.where("""
-    id in (
-      with recursive family as (
-        select id from {live.where(named)}
-        union
-        select child.id from {live} child join family on child.parent_id = family.id)
-      select id from family)
-    """)
-}
-
 // An officer may revoke or shorten a grant, and so may whoever holds it, passed it on or approved
 // it.
 fn may_end_early(person: Person, grant: Grant) -> Bool {
@@ -313,7 +195,7 @@ pub fn grants_to_end_early(
   grant: Grant,
 ) -> sql.Writable<Grants, sql.Everyone>? {
   if not may_end_early(person, grant) { return none }
-  live_families(turn, "id = {grant.id}")
+  families.live(Grants.rows(), turn, "id = {grant.id}")
 }
 
 fn held_by_loser(loss: Loss) -> sql.Fragment<Grants> {
@@ -325,7 +207,7 @@ fn held_by_loser(loss: Loss) -> sql.Fragment<Grants> {
 
 // The grants that a loser holds, with their descendants.
 pub fn lost_grants(loss: Loss, turn: Turn) -> sql.Writable<Grants, sql.Everyone> {
-  live_families(turn, "{held_by_loser(loss)}")
+  families.live(Grants.rows(), turn, "{held_by_loser(loss)}")
 }
 
 pub data Descent is Row { id: Int, parent_id: Int?, is_held_by_loser: Bool }
@@ -335,9 +217,8 @@ pub fn descents(loss: Loss) -> sql.Rows<Descent> {
   "select id, parent_id, ({held_by_loser(loss)}) as is_held_by_loser from {Grants.rows()}"
 }
 
-pub data DueTime is Row { at: Moment }
+// ## For the clock
+// It has no caller, and tells nobody what it reads. main.stet claims that nothing else takes these.
 
-// The moments at which the passing of time alone changes an answer. They're only for the clock,
-// which tells nobody of them.
-pub fn expiries() -> sql.Rows<DueTime> { "select expires_at as at from {Grants.rows()}" }
-pub fn handovers() -> sql.Rows<DueTime> { "select starts_at as at from {Shifts.rows()}" }
+pub fn grants_for_clock() -> sql.Rows<Grants> { Grants.rows().read_only() }
+pub fn shifts_for_clock() -> sql.Rows<Shifts> { Shifts.rows().read_only() }

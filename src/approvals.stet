@@ -4,7 +4,8 @@ import sql
 import server/db { Tx }
 import server/http { Accepted, Attempt, Created, Reply }
 import server/row
-import ./access { Account, Approvals, Approver }
+import ./access { Approvals }
+import ./callers { Account, Approver }
 import ./circles { Link }
 import ./clock { Turn }
 import ./decision { Refusal }
@@ -98,7 +99,7 @@ fn give_approval(edit tx: Tx, turn: Turn, approver: Approver, id: Int) -> Outcom
   }
 
   // Those others are looked up only once their givers' tokens are held.
-  claim before tally.given_to(_, _, _) { access.hold_tokens_of_givers(request_id: id) returned _ }
+  claim before tally.given_to(_, _, _) { callers.hold_tokens_of_givers(request_id: id) returned _ }
 
   // The grant's time wouldn't start to run out until the clock had caught up.
   if turn.is_set_back { fail clock.set_back() }
@@ -134,7 +135,7 @@ fn give_approval(edit tx: Tx, turn: Turn, approver: Approver, id: Int) -> Outcom
     refuse(refusal)
   }
 
-  access.hold_tokens_of_givers(edit tx, approver, id)
+  callers.hold_tokens_of_givers(edit tx, approver, id)
   given = tally.given_to(edit tx, me, [id])
   counted = tally.count(link, given, shift.id.value, policy) catch objection { object(objection) }
 

@@ -6,7 +6,8 @@ import server/http
 import server/owned
 import server/row_ids { Id }
 import server/verbs { Verbs }
-import ./access { Account, Officer, Roles }
+import ./access { Roles }
+import ./callers { Account, Officer }
 import ./clock { GivenTime, Present }
 import ./grants { Grant }
 import ./names { Name }

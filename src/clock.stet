@@ -16,7 +16,8 @@ import server/http { Attempt }
 import server/marks
 import server/row
 import server/tables
-import ./access { Operator, Person }
+import ./access
+import ./callers { Operator, Person }
 import ./waiting
 
 // A time that a caller gives. Replies are in RFC 3339, which has no other years.
@@ -69,7 +70,7 @@ pub fn change<R: Owned>(
   make: pure fn(edit Tx, Turn) -> R fails error.Error | TooLate allowing marks.InTx,
 ) -> Attempt<R> {
   turn = take_turn(edit tx)
-  access.hold_token(edit tx, by)  // They may have been locked out during the wait.
+  callers.hold_token(edit tx, by)  // They may have been locked out during the wait.
   made = tx.savepoint(same => make(edit same, turn)) catch TooLate(late) {
     return :refused(late.refusal)
   }
@@ -82,13 +83,14 @@ pub fn operator_turn(edit tx: Tx, _: Operator) -> Turn { take_turn(edit tx) }
 
 data Saved is sql.Row { times: Times, has_fallen_due: Bool }
 
-// The time of the last turn that was saved, and whether anything has fallen due since.
+// The time of the last turn that was saved, and whether anything has fallen due since. Time alone
+// changes an answer only when a grant expires or a shift starts.
 fn saved(edit tx: Tx) -> Saved {
   row.required(tx.one<Saved>("""
     select at, clock_timestamp() as database_time, coalesce(
       clock_timestamp() >= least(
-        (select min(due.at) from {access.expiries()} due where due.at > clock.at),
-        (select min(due.at) from {access.handovers()} due where due.at > clock.at)),
+        (select min(expires_at) from {access.grants_for_clock()} where expires_at > clock.at),
+        (select min(starts_at) from {access.shifts_for_clock()} where starts_at > clock.at)),
       false) as has_fallen_due
     from {LastTurn.rows()}
     """))

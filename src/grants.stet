@@ -7,7 +7,8 @@ import server/http { Attempt }
 import server/owned
 import server/row_ids { Id }
 import server/verbs { Verbs }
-import ./access { Account, Grants, Person }
+import ./access { Grants }
+import ./callers { Account, Person }
 import ./clock { Present, Turn }
 import ./names { Name }
 import ./roles { Minutes }

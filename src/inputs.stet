@@ -4,7 +4,7 @@ import error
 import json { Json }
 import url
 import server/http
-import ./access { Account }
+import ./callers { Account }
 
 pub const max_body = 65_536
 

@@ -1,7 +1,8 @@
 // Ending someone's access, which a lock-out and a policy both do. Their pending requests are
 // withdrawn, and their grants are revoked with their descendants. access.stet picks out those rows.
 import server/db { Tx }
-import ./access { Officer, Operator }
+import ./access
+import ./callers { Officer, Operator }
 import ./clock { Turn }
 
 // Who is losing access: one person to every role, or to one role all who aren't eligible for it.
@@ -11,7 +12,7 @@ pub type Losers = locked_out(name: Text) | ineligible(role: Text, eligible: List
 pub check Loss { pub losers: Losers, pub by: Text }
 
 pub fn by_lock_out(_: Operator, name: Str) -> Loss {
-  Loss { losers: :locked_out(name), by: access.operator_name }
+  Loss { losers: :locked_out(name), by: callers.operator_name }
 }
 
 pub fn by_policy(officer: Officer, role: Str, eligible: [Text]) -> Loss {

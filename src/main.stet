@@ -8,9 +8,11 @@ import system
 import server/config
 import server/db { Db }
 import server/http
-import ./access { Account }
+import ./access
 import ./approvals
 import ./audit
+import ./callers { Account }
+import ./clock
 import ./database
 import ./grants
 import ./inputs
@@ -29,6 +31,14 @@ claim never uses access.approvals except [approvals.give_approval]
 // take those.
 claim never uses access.grants_to_end_early except [grants.revoke_grant, grants.shorten_grant]
 claim never uses access.lost_grants except [losses.revoke_grants]
+
+// The people's rows for holding a token could be changed as well, so nothing else takes those.
+claim never uses access.owner_to_hold except [callers.hold_token]
+claim never uses access.givers_to_hold except [callers.hold_tokens_of_givers]
+
+// The clock's rows need no caller, so only the clock takes them, to learn what has fallen due.
+claim never uses access.grants_for_clock except [clock.saved]
+claim never uses access.shifts_for_clock except [clock.saved]
 
 fn add_routes(edit router: http.Router<Account>) {
   people.add_routes(edit router)
@@ -68,7 +78,7 @@ pub fn main() {
         host,
         port,
         http_config,
-        request => access.sign_in(request, operator_token),
+        request => callers.sign_in(request, operator_token),
         http.json_errors,
         add_routes,
         order: inputs.NothingIgnored {},

@@ -8,7 +8,8 @@ import server/http { Created }
 import server/owned
 import server/row_ids { Id }
 import server/verbs { Verbs }
-import ./access { Account, Kind, Operator, People, Person }
+import ./access { People }
+import ./callers { Account, Kind, Operator, Person }
 import ./clock
 import ./losses
 import ./names { Name }

@@ -9,7 +9,8 @@ import server/owned
 import server/row
 import server/row_ids { Id }
 import server/verbs { Verbs }
-import ./access { Account, Kind, Officer, Person, Policies, Roles }
+import ./access { Policies, Roles }
+import ./callers { Account, Kind, Officer, Person }
 import ./clock { Turn }
 import ./losses
 import ./names { Name }

@@ -10,7 +10,8 @@ import server/owned
 import server/row
 import server/row_ids { Id }
 import server/verbs { Verbs }
-import ./access { Account, Approver, Engineer, Kind, Person, Requests, Roles }
+import ./access { Requests, Roles }
+import ./callers { Account, Approver, Engineer, Kind, Person }
 import ./clock { Turn }
 import ./grants
 import ./names { Name }

@@ -7,7 +7,8 @@ import server/http { Attempt, Created }
 import server/owned
 import server/row_ids { Id }
 import server/verbs { Verbs }
-import ./access { Account, Officer, Person, Roles }
+import ./access { Roles }
+import ./callers { Account, Officer, Person }
 import ./clock
 import ./names { Name }
 import ./policies { NewPolicy, Policy }

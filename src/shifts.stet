@@ -9,7 +9,8 @@ import server/http { Attempt, Created }
 import server/owned
 import server/row_ids { Id }
 import server/verbs { Verbs }
-import ./access { Account, Officer, Person, Shifts }
+import ./access { Shifts }
+import ./callers { Account, Officer, Person }
 import ./clock { GivenTime }
 import ./waiting
 

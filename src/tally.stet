@@ -1,7 +1,8 @@
 // The approvals that a request has been given, which of them count, and whether that's enough.
 import sql { Row }
 import server/db { Tx }
-import ./access { Person }
+import ./access
+import ./callers { Person }
 import ./circles { Link }
 import ./policies { Policy }
 

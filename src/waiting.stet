@@ -10,7 +10,7 @@ import server/repeats
 import server/row_ids { Searchable }
 import server/slots
 import server/verbs { Caller, Outcome }
-import ./access { Account }
+import ./callers { Account }
 
 // Reads have a line of their own, so that they needn't wait for every change that's in line.
 pub type Line = changes | reads
