@@ -12,13 +12,13 @@ import ./decision { Refusal }
 import ./grants { Grant }
 import ./people
 import ./policies
+import ./queues
 import ./requests { RequestView }
 import ./shifts { Shift }
 import ./tally { Objection }
-import ./waiting
 
 pub fn add_routes(edit router: http.Router<Account>) {
-  waiting.add_change(edit router, "POST /requests/:id/approve", approve_request)
+  queues.add_change(edit router, "POST /requests/:id/approve", approve_request)
 }
 
 type Outcome = waiting(RequestView) | granted(Grant)
@@ -115,7 +115,7 @@ fn give_approval(edit tx: Tx, turn: Turn, approver: Approver, id: Int) -> Outcom
     else fail error.conflict("the first shift hasn't started", code: "no_shift")
 
   // An older build's lock-out left its requests pending.
-  people.require_token(edit tx, me, request.recipient)
+  people.require_not_locked_out(edit tx, me, request.recipient)
 
   var parent: Grant? = none
   if request.parent_id is some(parent_id) {
@@ -132,12 +132,14 @@ fn give_approval(edit tx: Tx, turn: Turn, approver: Approver, id: Int) -> Outcom
     earlier,
     turn.now,
   ) catch refusal {
-    refuse(refusal)
+    fail_with_refusal(refusal)
   }
 
   callers.hold_tokens_of_givers(edit tx, approver, id)
   given = tally.given_to(edit tx, me, [id])
-  counted = tally.count(link, given, shift.id.value, policy) catch objection { object(objection) }
+  counted = tally.count(link, given, shift.id.value, policy) catch objection {
+    fail_with_objection(objection)
+  }
 
   tx.execute("""
     insert into {approvals} (request_id, shift_id, approver, requester, recipient, at)
@@ -165,7 +167,7 @@ fn links_in(edit tx: Tx, approvals: sql.Rows<Approvals>, shift: Shift) -> List<L
   )
 }
 
-fn refuse(refusal: Refusal) -> never {
+fn fail_with_refusal(refusal: Refusal) -> never {
   match refusal {
     :own_request => fail error.conflict("nobody may approve themselves", code: "own_request")
     :parent_ended => fail requests.parent_ended()
@@ -174,7 +176,7 @@ fn refuse(refusal: Refusal) -> never {
   }
 }
 
-fn object(objection: Objection) -> never {
+fn fail_with_objection(objection: Objection) -> never {
   match objection {
     :not_eligible => fail policies.not_eligible()  // An older build that's still serving took it.
     :already_approved =>

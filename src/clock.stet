@@ -18,7 +18,7 @@ import server/row
 import server/tables
 import ./access
 import ./callers { Operator, Person }
-import ./waiting
+import ./queues
 
 // A time that a caller gives. Replies are in RFC 3339, which has no other years.
 pub type GivenTime = Moment
@@ -118,7 +118,7 @@ pub fn read_settled<R: Owned>(moment: Moment?, look: Look<R>) -> R {
   }
 
   // A turn with no change in it is harmless, however often a read sets it off.
-  _ = waiting.in_line(
+  _ = queues.run_in(
     :reads,
     () => db.beside_the_request(() => db.transaction(tx => take_turn(edit tx))),
   )

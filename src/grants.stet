@@ -11,14 +11,14 @@ import ./access { Grants }
 import ./callers { Account, Person }
 import ./clock { Present, Turn }
 import ./names { Name }
+import ./queues
 import ./roles { Minutes }
-import ./waiting
 
 pub fn add_routes(edit router: http.Router<Account>) {
   router.read("GET /grants", list_grants)
   router.read("GET /grants/:id", show_grant)
-  waiting.add_change(edit router, "POST /grants/:id/revoke", revoke_grant)
-  waiting.add_change(edit router, "POST /grants/:id/shorten", shorten_grant)
+  queues.add_change(edit router, "POST /grants/:id/revoke", revoke_grant)
+  queues.add_change(edit router, "POST /grants/:id/shorten", shorten_grant)
 }
 
 // A grant that hasn't ended is suspended while the database's clock is set back.

@@ -13,7 +13,7 @@ import ./callers { Account, Kind, Operator, Person }
 import ./clock
 import ./losses
 import ./names { Name }
-import ./waiting
+import ./queues
 
 pub fn add_routes(edit router: http.Router<Account>) {
   router.change("POST /people", add_person)
@@ -24,7 +24,7 @@ pub fn add_routes(edit router: http.Router<Account>) {
 
   // Requests have no quota, so a stolen account could make enough to outlast any time limit.
   // A late retry may remove a newer token, which is safer than answering 204 and doing nothing.
-  waiting.add_change(
+  queues.add_change(
     edit router,
     "DELETE /people/:name/token",
     lock_out,
@@ -55,9 +55,10 @@ fn list_people(person: Person, paging: owned.Wanted<100>) -> Page<Standing> {
   db.page<Standing>(standings(person), "name", paging.page())
 }
 
-// Fails if `name` is locked out. Ask in a turn, so that they can't be until the change is saved.
-pub fn require_token(edit tx: Tx, asker: Person, name: Str) {
-  if tx.one<Bool>("select locked_out from {standings(asker)} p where name = {name}") == true {
+// Fails if whoever would get a role is locked out. Ask in a turn, so that they can't be until the
+// change is saved.
+pub fn require_not_locked_out(edit tx: Tx, asker: Person, recipient: Str) {
+  if tx.one<Bool>("select locked_out from {standings(asker)} p where name = {recipient}") == true {
     fail error.conflict("whoever would get the role is locked out", code: "locked_out")
   }
 }

@@ -14,14 +14,14 @@ import ./callers { Account, Kind, Officer, Person }
 import ./clock { Turn }
 import ./losses
 import ./names { Name }
+import ./queues
 import ./roles { Role }
-import ./waiting
 
 pub fn add_routes(edit router: http.Router<Account>) {
   router.query("GET /roles/:role/policies", list_policies)
 
   // Requests have no quota, so whoever a policy shuts out could make enough to outlast any limit.
-  waiting.add_change(edit router, "POST /roles/:role/policies", add_policy, time_limit: forever)
+  queues.add_change(edit router, "POST /roles/:role/policies", add_policy, time_limit: forever)
 }
 
 pub type ApprovalsNeeded = Int where 1 <= it <= 3

@@ -17,18 +17,18 @@ import ./grants
 import ./names { Name }
 import ./people
 import ./policies { Policy }
+import ./queues
 import ./roles { Minutes, Role }
 import ./shifts { Shift }
 import ./tally
-import ./waiting
 
 pub fn add_routes(edit router: http.Router<Account>) {
-  waiting.add_change(edit router, "POST /requests", request_role)
-  waiting.add_change(edit router, "POST /grants/:id/pass-on", pass_on)
+  queues.add_change(edit router, "POST /requests", request_role)
+  queues.add_change(edit router, "POST /grants/:id/pass-on", pass_on)
   router.read("GET /requests", list_requests)
   router.read("GET /requests/:id", show_request)
-  waiting.add_change(edit router, "POST /requests/:id/refuse", refuse)
-  waiting.add_change(edit router, "POST /requests/:id/withdraw", withdraw)
+  queues.add_change(edit router, "POST /requests/:id/refuse", refuse_request)
+  queues.add_change(edit router, "POST /requests/:id/withdraw", withdraw_request)
 }
 
 // A request to pass a grant on lapses if that ends first.
@@ -164,7 +164,7 @@ fn pass_on(
       )
     }
 
-    people.require_token(edit same, me, new.to)
+    people.require_not_locked_out(edit same, me, new.to)
     add(edit same, turn, engineer, Asked {
       role: parent.role,
       recipient: new.to,
@@ -234,7 +234,7 @@ pub fn find(edit tx: Tx, requests: sql.Rows<Requests>, id: Int, now: Moment) -> 
 
 // ## Closing
 
-fn refuse(approver: Approver, edit tx: Tx, id: Int) -> Attempt<RequestView> {
+fn refuse_request(approver: Approver, edit tx: Tx, id: Int) -> Attempt<RequestView> {
   clock.change(edit tx, approver.person, (same, turn) => {
     (me, requests) = (approver.person, access.requests_to_decide(approver, turn))
     request = find(edit same, requests.read_only(), id, turn.now)
@@ -244,7 +244,7 @@ fn refuse(approver: Approver, edit tx: Tx, id: Int) -> Attempt<RequestView> {
   })
 }
 
-fn withdraw(engineer: Engineer, edit tx: Tx, id: Int) -> Attempt<RequestView> {
+fn withdraw_request(engineer: Engineer, edit tx: Tx, id: Int) -> Attempt<RequestView> {
   clock.change(edit tx, engineer.person, (same, turn) => {
     (me, requests) = (engineer.person, access.own_requests(engineer, turn))
     request = find(edit same, requests.read_only(), id, turn.now)

@@ -12,10 +12,10 @@ import ./callers { Account, Officer, Person }
 import ./clock
 import ./names { Name }
 import ./policies { NewPolicy, Policy }
-import ./waiting
+import ./queues
 
 pub fn add_routes(edit router: http.Router<Account>) {
-  waiting.add_change(edit router, "POST /roles", add_role)
+  queues.add_change(edit router, "POST /roles", add_role)
   router.query("GET /roles", list_roles)
 }
 

@@ -12,13 +12,13 @@ import server/verbs { Verbs }
 import ./access { Shifts }
 import ./callers { Account, Officer, Person }
 import ./clock { GivenTime }
-import ./waiting
+import ./queues
 
 pub fn add_routes(edit router: http.Router<Account>) {
-  waiting.add_change(edit router, "POST /shifts", add_shift)
+  queues.add_change(edit router, "POST /shifts", add_shift)
   router.read("GET /shifts", list_shifts)
   router.read("GET /shifts/current", show_current_shift)
-  waiting.add_change(edit router, "DELETE /shifts/:id", cancel_shift)
+  queues.add_change(edit router, "DELETE /shifts/:id", cancel_shift)
 }
 
 type Title = Text where 1 <= it.char_count() <= 100

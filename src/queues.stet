@@ -1,5 +1,5 @@
-// Where calls wait for a turn (see clock.stet). Only a few wait in the database, where each holds a
-// connection. The rest wait here, so that they hold up no call that needs no turn.
+// Where calls queue for a turn (see clock.stet). Only a few are in the database at once, where each
+// holds a connection. The rest are queued here, so that they hold up no call that needs no turn.
 import error
 import json
 import type_parts
@@ -12,21 +12,22 @@ import server/slots
 import server/verbs { Caller, Outcome }
 import ./callers { Account }
 
-// Reads have a line of their own, so that they needn't wait for every change that's in line.
-pub type Line = changes | reads
+// Reads have a queue of their own, so that they aren't behind every change.
+pub type Queue = changes | reads
 
 // One can have the turn while the next is ready for it.
-const connections_per_line = 2
+const connections_per_queue = 2
 
-// Runs `transaction` once it's at the front of the line, unless its request runs out of time first.
-pub fn in_line<R, E>(line: Line, transaction: fn() -> R fails E) -> R fails E | error.Error {
+// Runs `transaction` once it's at the front of the queue, unless its request runs out of time.
+pub fn run_in<R, E>(queue: Queue, transaction: fn() -> R fails E) -> R fails E | error.Error {
   from transaction
 
-  slots.run_when_free(line.name, () => connections_per_line, forever, transaction)
+  slots.run_when_free(queue.name, () => connections_per_queue, forever, transaction)
     else fail error.unavailable("too many calls are waiting for their turn")
 }
 
-// Like `router.change`, for a handler that takes a turn. `time_limit` includes its wait.
+// Like `router.change`, for a handler that takes a turn. `time_limit` includes its time in the
+// queue.
 pub fn add_change<W: Caller<Account>, A: record of Input, O: Searchable + Outcome of db.Recorded>(
   edit router: http.Router<Account>,
   route: Route<W, A>,
@@ -40,7 +41,7 @@ pub fn add_change<W: Caller<Account>, A: record of Input, O: Searchable + Outcom
   use = router.use_of_keys<O>(key)
   router.with(http.Options { time_limit }, group => group.writes(route.planned, call => {
     sent_key = repeats.key_sent(call, use)
-    in_line(:changes, () => {
+    run_in(:changes, () => {
       verbs.change_once<http.Router<Account>, W, A, O>(call, sent_key, use, (caller, tx) => {
         handler(caller, edit tx, ..call.inputs<A>())
       })

@@ -1,4 +1,4 @@
-// Calls that wait for their turn hold up no call that needs none.
+// Calls that are queued for their turn hold up no call that needs none.
 import keys
 import tasks
 import server/scenarios { TestClient, becomes_true, checkpoint, move_clock }
@@ -17,7 +17,7 @@ fn look_up_and_replace(officer: TestClient, name: Str) {
   expect operator().with_timeout(1s).post("/people/{name}/token", "").end is :status(201)
 }
 
-test "60 changes that wait hold up neither a lookup nor a new token, and are then made" {
+test "60 queued changes hold up neither a lookup nor a new token, and are then made" {
   with_server(() => {
     Office { olga, bo, ann, cy, .. } = staffed_office()
     _ = approve(bo, ask(ann, minutes: 240))
@@ -52,7 +52,7 @@ test "nor does a crowd of calls on any route, and each of those is answered too"
   })
 }
 
-test "lookups that wait for an expiry to be saved don't hold up a new token" {
+test "lookups that are queued for an expiry to be saved don't hold up a new token" {
   with_server(() => {
     Office { olga, bo, ann, .. } = staffed_office()
     _ = approve(bo, ask(ann, minutes: 1))
