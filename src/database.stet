@@ -1,4 +1,70 @@
 // The tables, and the rules that the database itself keeps about their rows.
+//
+// ## The rules in force
+// These are all of today's rules, triggers and named constraints, and a test compares this list
+// with a real database. Search for a name to find its SQL. The unnamed keys and checks are in each
+// table's `create` step, where a comment names any that's gone.
+//
+// On `person`:
+// - person_is_kept: None is deleted.
+// - person_keeps_name_and_kind: Neither is changed.
+// - lock_out_is_dated: Removing a token sets locked_out_at, and nothing else does.
+// - replacement_is_dated: Replacing a token sets token_replaced_at, and nothing else does.
+//
+// On `role`:
+// - role_is_kept: None is deleted.
+// - role_is_final: None is changed.
+//
+// On `clock`:
+// - clock_is_kept: Its one row isn't deleted.
+// - clock_only_moves_forward: Each update makes its time later.
+//
+// On `shift`:
+// - shift_is_not_backdated: It starts no earlier than the turn that adds it.
+// - shift_is_final: None is changed.
+// - started_shift_is_kept: One is deleted only in a turn before its start.
+//
+// On `policy`:
+// - policy_is_kept: None is deleted.
+// - policy_is_final: None is changed.
+// - policy_is_set_in_its_turn: It's dated by the turn that saves it.
+// - policy_leaves_only_eligible_holders: Nobody who isn't eligible still holds the role.
+//
+// On `request`:
+// - request_is_kept: None is deleted.
+// - request_is_closed_once: The only change is to close one that's pending.
+// - request_is_within_role_limit: It asks for no more minutes than its role allows.
+// - request_names_its_closer: That's a person, or the operator if it was withdrawn.
+// - only_a_holder_passes_on: An offer comes from its grant's holder, and is for the same role.
+//
+// On `approval`:
+// - approval_is_kept: None is deleted.
+// - approval_is_final: None is changed.
+// - approval_is_given_in_its_turn: It's dated by the turn that saves it.
+// - approval_is_in_running_shift: It's saved under the shift that's running then.
+// - approval_closes_no_circle: A shift's approvals form no circle.
+// - approval_waits_or_makes_its_grant: It comes with its grant, or its request needs several.
+// - approver_is_a_peer: Its giver is neither the requester nor the recipient.
+// - approver_approves_an_engineer: Its giver is an approver, and its recipient isn't an officer.
+// - approver_is_among_the_roles: The role's newest policy allows its giver.
+//
+// On `role_grant`:
+// - grant_is_kept: None is deleted.
+// - grant_is_what_was_approved: It matches its request and its last approval, and lasts no longer.
+// - grant_starts_in_its_turn: It's dated by the turn that saves it.
+// - grant_is_under_newest_policy: It names its role's newest policy, if there is one.
+// - grant_has_enough_approvers: It has enough different approvers, and no approval had lapsed.
+// - grant_rests_on_no_replaced_token: No approver's token was replaced after they approved.
+// - grant_goes_to_someone_eligible: The role's newest policy allows its holder.
+// - grant_goes_to_nobody_locked_out: Its holder has a token.
+// - grant_only_ends_sooner: Its parties, role and start are fixed, and a revoked one isn't changed.
+// - grant_keeps_its_policy: That isn't changed.
+// - grant_keeps_its_approvers: Those aren't changed.
+// - grant_is_shortened_in_its_turn: A person brings its expiry forward, and not into the past.
+// - grant_is_revoked_in_its_turn: A revocation is dated by the turn that saves it.
+// - grant_names_its_revoker: That's a person or the operator.
+// - child_ends_within_parent: A child starts after its parent, and ends no later.
+
 import server/db
 import server/db_rules
 import server/idempotency_sql
@@ -6,7 +72,11 @@ import server/idempotency_sql
 pub type Migrations {}
 
 // At startup the server runs any of these that it hasn't run before. To change a table, add a step
-// at the end, and never edit one that has run.
+// at the end, and never edit one that has run. So a step that's marked "Dropped" still runs, but a
+// later one undoes it.
+//
+// Many of the later checks are plain triggers. Unless a comment says otherwise, that's because a
+// rule from db_rules would slow each update of a request or a grant, and so a large lock-out.
 pub Migrations is db.Schema {
   steps = [
     db.app_id("04edcb94fd74b57c"),
@@ -47,6 +117,8 @@ pub Migrations is db.Schema {
           added_by text not null references person)
         """,
     ),
+
+    // The foreign key on `closed_by` is gone. `request_names_its_closer` has its job.
     db.step(
       "create_request",
       """
@@ -81,6 +153,8 @@ pub Migrations is db.Schema {
           and new.reason = old.reason and new.parent_id is not distinct from old.parent_id
         """,
     ),
+
+    // The primary key is gone, since a request may have several approvals, and so is the index.
     db.step(
       "create_approval",
       """
@@ -96,6 +170,9 @@ pub Migrations is db.Schema {
     ),
     db_rules.on_delete("approval_is_kept", "approval", "false"),
     db_rules.on_update("approval_is_final", "approval", "false"),
+
+    // The foreign key on `revoked_by` is gone, and `grant_names_its_revoker` has its job. The one
+    // on `request_id` refers to `request` today.
     db.step(
       "create_grant",
       """
@@ -140,6 +217,8 @@ pub Migrations is db.Schema {
         """,
     ),
     db_rules.on_delete("grant_is_kept", "role_grant", "false"),
+
+    // Dropped. `grant_only_ends_sooner` replaces it.
     db_rules.on_update(
       "grant_is_only_revoked_once",
       "role_grant",
@@ -151,6 +230,8 @@ pub Migrations is db.Schema {
           and new.parent_id is not distinct from old.parent_id
         """,
     ),
+
+    // Dropped. `child_ends_within_parent` replaces it.
     db_rules.always(
       "child_is_within_parent",
       "role_grant",
@@ -162,6 +243,7 @@ pub Migrations is db.Schema {
             and role_grant.expires_at <= parent.expires_at and role_grant.ends_at <= parent.ends_at)
         """,
     ),
+
     db.step(
       "index_grant_by_time",
       "create index grant_by_time on role_grant using gist (tstzrange(starts_at, ends_at))",
@@ -219,7 +301,7 @@ pub Migrations is db.Schema {
     ),
     db_rules.on_update("shift_is_final", "shift", "false"),
 
-    // This stays true, since the schedule's past can't be changed.
+    // Dropped. `approval_is_in_running_shift` replaces it.
     db_rules.on_insert(
       "approval_is_in_its_shift",
       "approval",
@@ -231,6 +313,7 @@ pub Migrations is db.Schema {
           order by shift.starts_at desc limit 1)
         """,
     ),
+
     db_rules.on_update(
       "person_keeps_name_and_kind",
       "person",
@@ -283,6 +366,8 @@ pub Migrations is db.Schema {
         alter table role_grant drop constraint role_grant_revoked_by_fkey
         """,
     ),
+
+    // Dropped. The step `check_holder_token` replaces it with a trigger of the same name.
     db_rules.on_insert(
       "grant_goes_to_nobody_locked_out",
       "role_grant",
@@ -309,7 +394,7 @@ pub Migrations is db.Schema {
     db_rules.on_update("policy_is_final", "policy", "false"),
     db_rules.on_delete("policy_is_kept", "policy", "false"),
 
-    // Between them, these keep a role from anyone who isn't eligible for it.
+    // Between them, the next two keep a role from anyone who isn't eligible for it.
     db_rules.on_insert(
       "grant_goes_to_someone_eligible",
       "role_grant",
@@ -339,9 +424,6 @@ pub Migrations is db.Schema {
       "role_grant",
       "new.policy_id is not distinct from (select max(id) from policy where policy.role = new.role)",
     ),
-
-    // Where a check from here on is a plain trigger, it's because a rule from db_rules would slow
-    // each update of a request or a grant that it reads, and so a large lock-out.
     db.step(
       "keep_grant_policy",
       """
@@ -376,7 +458,8 @@ pub Migrations is db.Schema {
         """,
     ),
 
-    // Saved approvals can't be changed, so theirs stays null. The default suits an older build too.
+    // An approval from before this step has a null `at`, since none can be changed. The default
+    // dates one from an older build that's still serving.
     db.step(
       "add_approval_time",
       """
@@ -387,8 +470,8 @@ pub Migrations is db.Schema {
         """,
     ),
 
-    // A request may now have several approvals. `grant_is_what_was_approved` still ties its grant
-    // to the last of them.
+    // A request may have several approvals. `grant_is_what_was_approved` ties its grant to the
+    // last of them.
     db.step(
       "index_approval_by_request",
       "create unique index concurrently if not exists approval_by_request on approval (request_id, at)",
@@ -475,7 +558,7 @@ pub Migrations is db.Schema {
         """,
     ),
 
-    // A grant's expiry may now be brought forward, though never into the past.
+    // A grant's expiry may be brought forward, though never into the past.
     db.step(
       "add_grant_shortening",
       """
@@ -532,7 +615,7 @@ pub Migrations is db.Schema {
         """,
     ),
 
-    // A rule from db_rules would have each replacement wait while a large lock-out is committed.
+    // This is a plain trigger, or each replacement would wait while a large lock-out is committed.
     db.step(
       "check_replaced_tokens",
       """
@@ -553,8 +636,8 @@ pub Migrations is db.Schema {
         """,
     ),
 
-    // So would the rule that this replaces, for some names, since rules share their locks by a
-    // hash.
+    // This is a plain trigger because rules from db_rules share their locks by a hash. One that
+    // read a token would have some people's replacements wait while a large lock-out is committed.
     db.step(
       "check_holder_token",
       """
@@ -568,6 +651,8 @@ pub Migrations is db.Schema {
           deferrable initially deferred for each row execute function check_holder_token()
         """,
     ),
+
+    // This drops only the rule from db_rules. The trigger of the same name stays in force.
     db_rules.drop("grant_goes_to_nobody_locked_out"),
   ]
 }

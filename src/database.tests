@@ -41,6 +41,34 @@ fn expect_refused(by: Str, statements: [Sql]) {
   expect save(statements) fails error.Error(e) and e.operator_message().contains(by)
 }
 
+const source: Str = embed "database.stet"
+
+// The names in the list at the top of database.stet.
+fn listed_rules() -> List<Text> {
+  source.lines().filter_map(line => line.strip_prefix("// - ").map(item => copy item.cut(':').0))
+}
+
+// A rule from db_rules is a function with a prefix. Postgres names a constraint that we don't.
+fn rules_in_force() -> List<Text> {
+  test_db.rows("""
+    select substr(proname, 9) from pg_proc where starts_with(proname, 'st_rule_')
+    union all
+    select tgname::text from pg_trigger where not tgisinternal and not starts_with(tgname, 'st_')
+    union all
+    select conname::text from pg_constraint
+    where connamespace = current_schema()::regnamespace and contype in ('c', 'f', 'p', 'u', 'x')
+      and conname !~ '_(pkey|fkey|key|check[0-9]*)$'
+    """)
+    .map(row => row[0] else panic("each has a name"))
+}
+
+test "database.stet lists just the rules that are in force" {
+  with_server(() => {
+    expect listed_rules().sorted() == rules_in_force().sorted()
+    expect listed_rules().has("grant_goes_to_nobody_locked_out")
+  })
+}
+
 test "history can't be deleted or rewritten" {
   with_history(() => {
     expect_refused("grant_is_kept", ["delete from role_grant where id = 2"])
