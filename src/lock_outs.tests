@@ -3,10 +3,12 @@ import keys
 import sql
 import tasks
 import server/scenarios { Reply, move_clock }
+import ./database
+import ./old_builds { old_grant, old_office, old_request, with_old_database }
 import ./scene {
   Office, approve, ask, audit, column, delegate, hire, lock_out, moment_at, new_token, offer,
   open_office, operator, outcome, register, revoke, set_policy, signed_in, staffed_office,
-  test_keys, with_old_rows, with_server,
+  test_keys, with_server,
 }
 
 with scenarios
@@ -146,27 +148,10 @@ test "someone who has just been added is locked out until they have a token" {
   })
 }
 
-// Ann was locked out by a build that left her grant 1 and her request 2. It's one block,
-// since rows have to be saved in the transaction of their turn.
-const left_by_old_lock_out: Sql = """
-  do $$ begin
-    insert into person values ('ann', 'engineer'), ('bo', 'approver'), ('olga', 'officer');
-    insert into role values ('dba', 480);
-    update clock set at = now();
-    insert into shift (name, starts_at, added_by) values ('day', now(), 'olga');
-    insert into request
-      (role, requester, recipient, minutes, reason, requested_at, state, closed_by, closed_at)
-    values ('dba', 'ann', 'ann', 480, 'an outage', now(), 'approved', 'bo', now()),
-      ('dba', 'ann', 'ann', 480, 'another', now(), 'pending', null, null);
-    insert into approval values (1, 1, 'bo', 'ann', 'ann');
-    insert into role_grant
-      (request_id, role, holder, depth, requested_by, approved_by, starts_at, expires_at)
-    values (1, 'dba', 'ann', 0, 'ann', 'bo', now(), now() + interval '8 hours');
-  end $$
-  """
-
 test "an older build's lock-out lets them gain nothing, and ends what it left once it's repeated" {
-  with_old_rows(32, [left_by_old_lock_out], () => {
+  old_lock_out: Sql = "update person set token_hash = null where name = 'ann'"
+  rows = [old_office, old_grant, old_request("ann"), old_lock_out]
+  with_old_database(database.before_lock_outs, rows, () => {
     bo = signed_in("bo")
     expect outcome(approve(bo, 2)) == "409 locked_out"
     expect column(bo.get("/grants"), "state") == "active"
@@ -217,9 +202,8 @@ const kept_key: Sql = """
   """
 
 test "a lock-out acts even if an older build kept its idempotency key" {
-  with_old_rows(61, ["insert into person values ('di', 'engineer')", kept_key], () => {
-    expect_key_is_ignored()
-  })
+  di: Sql = "insert into person values ('di', 'engineer')"
+  with_old_database(database.before_token_lapses, [di, kept_key], expect_key_is_ignored)
 }
 
 test "a lock-out ends the person's token and grants every time, whatever its headers" {

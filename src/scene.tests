@@ -20,11 +20,6 @@ pub fn test_keys() -> FakeKeys {
 
 pub fn with_server(scene: fn()) { test_db.run(main.main, database.Migrations.steps, scene) }
 
-// The database has had just `steps` of the migrations when it's given `inserts`.
-pub fn with_old_rows(steps: Size, inserts: [Sql], scene: fn()) {
-  test_db.run(main.main, database.Migrations.steps[..steps], inserts: inserts, scene)
-}
-
 pub fn with_token(name: Str, token: Str) -> TestClient {
   as_user(name).with_header("authorization", "Bearer {token}")
 }

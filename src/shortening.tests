@@ -1,11 +1,12 @@
 // Shortening a grant.
 import keys
-import sql
 import tasks
 import server/scenarios { Reply, TestClient, kill, move_clock, start }
+import ./database
+import ./old_builds { old_grant, old_office, with_old_database }
 import ./scene {
   Office, approve, ask, audit, moment_at, offer, operator, outcome, revoke, set_clock, set_policy,
-  shorten, signed_in, staffed_office, test_keys, with_old_rows, with_server,
+  shorten, signed_in, staffed_office, test_keys, with_server,
 }
 
 with scenarios
@@ -142,26 +143,8 @@ test "a child that its parent cut short is measured by its expiry, and is shorte
   })
 }
 
-// It's one block, since rows have to be saved in the transaction of their turn.
-const before_shortening: Sql = """
-  do $$ begin
-    insert into person values ('ann', 'engineer', 'a'), ('bo', 'approver', 'b'),
-      ('olga', 'officer', 'o');
-    insert into role values ('dba', 480);
-    update clock set at = now() + interval '1 hour';
-    insert into shift (name, starts_at, added_by) select 'day', at, 'olga' from clock;
-    insert into request
-      (role, requester, recipient, minutes, reason, requested_at, state, closed_by, closed_at)
-    select 'dba', 'ann', 'ann', 240, 'an outage', at, 'approved', 'bo', at from clock;
-    insert into approval values (1, 1, 'bo', 'ann', 'ann');
-    insert into role_grant
-      (request_id, role, holder, depth, requested_by, approved_by, starts_at, expires_at)
-    select 1, 'dba', 'ann', 0, 'ann', 'bo', at, at + interval '4 hours' from clock;
-  end $$
-  """
-
 test "a grant from before shortening shows that nobody has, and can be shortened" {
-  with_old_rows(56, [before_shortening], () => {
+  with_old_database(database.before_shortening, [old_office, old_grant], () => {
     (ann, olga) = (signed_in("ann"), signed_in("olga"))
     noon = moment_at(ann.get("/grants/1"), "starts_at")
     set_clock(noon + 10m + 1ms)

@@ -1,10 +1,12 @@
 import keys
 import tasks
 import server/scenarios { Reply, kill, move_clock, start }
+import ./database
+import ./old_builds { old_grant, old_office, old_request, with_old_database }
 import ./scene {
   Office, after, approve, ask, column, lock_out, moment_at, new_token, offer, outcome, revoke,
-  set_policy, signed_in, staffed_office, test_keys, two_person, while_locked, with_old_rows,
-  with_server, with_token,
+  set_policy, signed_in, staffed_office, test_keys, two_person, while_locked, with_server,
+  with_token,
 }
 
 with scenarios
@@ -316,29 +318,8 @@ test "whatever fails, a retried approval is given once, and gets its 202 again" 
 
 // ## Old data
 
-// Ann holds grant 1, on Bo's approval, and Cy's request 2 is pending. It's one block, since rows
-// have to be saved in the transaction of their turn.
-const before_policies: Sql = """
-  do $$ begin
-    insert into person values ('ann', 'engineer', 'a'), ('cy', 'engineer', 'c'),
-      ('di', 'engineer', 'd'), ('bo', 'approver', 'b'), ('eve', 'approver', 'e'),
-      ('fay', 'approver', 'f'), ('olga', 'officer', 'o');
-    insert into role values ('dba', 480), ('logs', 480);
-    update clock set at = now();
-    insert into shift (name, starts_at, added_by) values ('day', now(), 'olga');
-    insert into request
-      (role, requester, recipient, minutes, reason, requested_at, state, closed_by, closed_at)
-    values ('dba', 'ann', 'ann', 480, 'an outage', now(), 'approved', 'bo', now()),
-      ('dba', 'cy', 'cy', 480, 'another', now(), 'pending', null, null);
-    insert into approval values (1, 1, 'bo', 'ann', 'ann');
-    insert into role_grant
-      (request_id, role, holder, depth, requested_by, approved_by, starts_at, expires_at)
-    values (1, 'dba', 'ann', 0, 'ann', 'bo', now(), now() + interval '8 hours');
-  end $$
-  """
-
 test "a database from before policies shows each grant's one approval, and takes new policies" {
-  with_old_rows(35, [before_policies], () => {
+  with_old_database(database.before_policies, [old_office, old_grant, old_request("cy")], () => {
     bo = signed_in("bo")
     (grant, approved) = (bo.get("/grants/1"), bo.get("/requests/1"))
     expect grant.json_at("approvers") == `["bo"]` and grant.json_at("policy_id") == "null"
@@ -364,15 +345,9 @@ test "a database from before policies shows each grant's one approval, and takes
 // Bo's token gave request 1 one of its two approvals, and was then replaced.
 const replaced_by_older_build: Sql = """
   do $$ begin
-    insert into person values ('ann', 'engineer', 'a'), ('bo', 'approver', 'b'),
-      ('eve', 'approver', 'e'), ('olga', 'officer', 'o');
-    insert into role values ('dba', 480);
-    update clock set at = now();
-    insert into shift (name, starts_at, added_by) values ('day', now(), 'olga');
-    insert into policy values (1, 'dba', null, null, 2, 'olga', now());
-    insert into request (role, requester, recipient, minutes, reason, requested_at)
-    values ('dba', 'ann', 'ann', 480, 'an outage', now());
-    update clock set at = now() + interval '1 second';
+    update clock set at = at + interval '1 second';
+    insert into policy select 1, 'dba', null, null, 2, 'olga', at from clock;
+    update clock set at = at + interval '1 second';
     insert into approval values (1, 1, 'bo', 'ann', 'ann');
     update person set token_hash = 'another' where name = 'bo';
   end $$
@@ -380,7 +355,8 @@ const replaced_by_older_build: Sql = """
 
 test "a replacement from before they were dated lapses nothing, and a later one does" {
   is_replaced_again = each(false, true)
-  with_old_rows(61, [replaced_by_older_build], () => {
+  rows = [old_office, old_request("ann"), replaced_by_older_build]
+  with_old_database(database.before_token_lapses, rows, () => {
     if is_replaced_again { _ = new_token("bo") }
     eve = signed_in("eve")
     expect approve(eve, 1).status() == if is_replaced_again { 202 } else { 201 }
