@@ -110,3 +110,22 @@ test "descendants that are being approved as their root is revoked end with it" 
     expect olga.get("/grants?state=active").int_at("items.size") == 0
   })
 }
+
+test "whatever fails, a revocation is all or nothing, and a retry doesn't grant twice" {
+  set_time_limit(120s)
+  with_server(() => {
+    (olga, bo) = (open_office(), hire("bo", "approver"))
+    (ann, cy) = (hire("ann", "engineer"), hire("cy", "engineer"))
+    root = approve(bo, ask(ann)).int_at("id")
+    _ = delegate(ann, root, "cy", bo)
+    (request_id, retrying_bo) = (ask(cy), bo.with_header("idempotency-key", "k"))
+
+    (revoked, _) =
+      simulate(() => tasks.all(() => revoke(olga, root), () => approve(retrying_bo, request_id)))
+
+    expect approve(retrying_bo, request_id).status() == 201
+    expect olga.get("/grants").int_at("items.size") == 3
+    ended = olga.get("/grants?state=revoked").int_at("items.size")
+    expect ended == 2 or (ended == 0 and revoked.end is not :status(200))
+  })
+}
