@@ -100,3 +100,20 @@ def offer(token, grant, to):
 
 def approve(token, request):
     return must(token, "POST", f"/requests/{request}/approve")["id"]
+
+
+def deep_chain(approver, names, depth):
+    """Hires two engineers, who pass a role back and forth `depth` times.
+    Returns their tokens, the first grant and the last."""
+    tokens = [hire(name, "engineer") for name in names]
+    root = tip = approve(approver, ask(tokens[0]))
+    for step in range(1, depth + 1):
+        tip = approve(approver, offer(tokens[1 - step % 2], tip, names[step % 2]))
+    return tokens, root, tip
+
+
+def flood(name, count):
+    """Saves that many pending requests from one person."""
+    psql(f"""
+        insert into request (role, requester, recipient, minutes, reason, requested_at)
+        select 'dba', '{name}', '{name}', 10, 'flood', now() from generate_series(1, {count})""")

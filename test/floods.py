@@ -2,21 +2,15 @@
 """Runs a lock-out and a policy that each end a flood of requests through the built program."""
 import os
 
-from broker import OPERATOR, approve, ask, hire, must, offer, open_office, policy, psql, serving, timed
+from broker import OPERATOR, deep_chain, flood, hire, must, open_office, policy, serving, timed
 
 FLOOD = int(os.environ.get("FLOOD", 100_000))
 
 
 def end_flood(officer, approver, leaver, *ending):
     """A leaver holds every other grant of the deepest chain, and has flooded the approvers."""
-    names = [leaver, f"friend-of-{leaver}"]
-    tokens = [hire(name, "engineer") for name in names]
-    root = tip = approve(approver, ask(tokens[0]))
-    for depth in range(1, 101):
-        tip = approve(approver, offer(tokens[1 - depth % 2], tip, names[depth % 2]))
-    psql(f"""
-        insert into request (role, requester, recipient, minutes, reason, requested_at)
-        select 'dba', '{leaver}', '{leaver}', 10, 'flood', now() from generate_series(1, {FLOOD})""")
+    _, root, tip = deep_chain(approver, [leaver, f"friend-of-{leaver}"], depth=100)
+    flood(leaver, FLOOD)
     with timed("a page of the flood"):
         assert len(must(officer, "GET", "/requests?state=pending")["items"]) == 100
 

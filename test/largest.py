@@ -2,7 +2,7 @@
 """Runs the largest inputs, the deepest chains and a very busy shift through the built program."""
 import os
 
-from broker import approve, ask, call, hire, must, offer, open_office, psql, serving, timed
+from broker import approve, ask, call, deep_chain, hire, must, offer, open_office, psql, serving, timed
 
 CROWD = int(os.environ.get("CROWD", 20_000))
 
@@ -31,11 +31,7 @@ def largest_fields(officer, approver):
 
 
 def deepest_chains(officer, approver):
-    names = ["ann", "cy"]
-    tokens = [hire(name, "engineer") for name in names]
-    root = tip = approve(approver, ask(tokens[0]))
-    for depth in range(1, 100):
-        tip = approve(approver, offer(tokens[1 - depth % 2], tip, names[depth % 2]))
+    tokens, root, tip = deep_chain(approver, ["ann", "cy"], depth=99)
     leaves = [approve(approver, offer(tokens[1], tip, "ann")) for _ in range(100)]
     further = {"to": "cy", "minutes": 1, "reason": "once more"}
     refusal = call(tokens[0], "POST", f"/grants/{leaves[0]}/pass-on", further)

@@ -1,11 +1,11 @@
 #!/usr/bin/env python3
-"""Looks up a grant and replaces tokens while a slow change has the turn, and others wait for it."""
+"""Looks up a grant and replaces tokens while a slow change has the turn, and others are queued."""
 import os
 import resource
 import time
 from concurrent.futures import ThreadPoolExecutor
 
-from broker import OPERATOR, approve, ask, hire, must, new_token, open_office, psql, serving
+from broker import OPERATOR, approve, ask, flood, hire, must, new_token, open_office, psql, serving
 
 FLOOD = int(os.environ.get("FLOOD", 200_000))
 CROWD = int(os.environ.get("CROWD", 1000))
@@ -27,11 +27,11 @@ def slowest_answer(officer, names):
         return max(seconds(must, officer, "GET", "/grants/1"), *replacements)
 
 
-def check_beside(slow_change, waiting, officer, engineer, names):
-    with ThreadPoolExecutor(1 + waiting) as pool:
+def check_beside(slow_change, queued, officer, engineer, names):
+    with ThreadPoolExecutor(1 + queued) as pool:
         slow = pool.submit(slow_change)
         time.sleep(1)
-        requests = [pool.submit(ask, engineer) for _ in range(waiting)]
+        requests = [pool.submit(ask, engineer) for _ in range(queued)]
         time.sleep(1)
         assert not any(request.done() for request in requests), "the change wasn't slow enough"
 
@@ -40,9 +40,9 @@ def check_beside(slow_change, waiting, officer, engineer, names):
             time.sleep(0.1)
             slowest = max(slowest, slowest_answer(officer, names))
         slow.result()
-        assert len({request.result() for request in requests}) == waiting
+        assert len({request.result() for request in requests}) == queued
 
-    print(f"the slowest answer while {waiting} changes waited: {slowest:.3f} s")
+    print(f"the slowest answer while {queued} changes were queued: {slowest:.3f} s")
     assert slowest < 1
 
 
@@ -54,9 +54,7 @@ with serving(copies=1):
     for name in names[1:]:
         hire(name, "approver")
 
-    psql(f"""
-        insert into request (role, requester, recipient, minutes, reason, requested_at)
-        select 'dba', 'di', 'di', 10, 'flood', now() from generate_series(1, {FLOOD})""")
+    flood("di", FLOOD)
     check_beside(lambda: must(OPERATOR, "DELETE", "/people/di/token"), 60, olga, cy, names)
 
     # This is more than the 512 requests that the server library runs at once.
