@@ -1,69 +1,103 @@
 # Timed Privilege Broker
 
-An HTTP service on Postgres that grants temporary administrator roles after peer approval. Each role
-can say who may hold it, who approves it, and how many must agree. The broker refuses approvals that
-would form a circle within a shift, lets a holder pass a role on, revokes or shortens a grant together
-with its descendants, and tells an officer who held a role at any past moment. It keeps the record of
-who holds what, and the systems that honor a role ask it.
+Engineers sometimes need an administrator role, such as `dba`, for a few hours. They ask this HTTP
+service for it, a peer approves or refuses, and the role ends by itself. The broker keeps the record of
+who holds what in Postgres, and the systems that honor a role ask it. A security officer can learn who
+held a role at any past moment, through whom, and on whose approval.
 
-## Running it
-It needs Postgres 14 or later. To try it on a development database, at http://127.0.0.1:8080:
+- An **engineer** may ask for roles and hold them. An **approver** is an engineer who may also approve
+  or refuse. An **officer** defines roles and shifts and reads the audit, but holds no role. The
+  **operator** runs the service, adds people and gives them their tokens.
+- A **grant** says that one person holds one role until a set time. It's made when their **request** has
+  been approved. Its holder may **offer** to pass the role on to a colleague, and if that's approved too,
+  the colleague gets a **child** grant. A child never outlives its parent, so revoking a grant ends all of
+  its descendants.
+- A **shift** is a period of work. Everyone shares one schedule, and each shift runs until the next starts.
+- A **circle** is a loop of approvals: you approve yourself, two people approve each other, or a longer
+  chain comes back to where it began. The broker refuses an approval that would close a circle within one
+  shift, so two people may approve each other only in different shifts.
+- A role's **policy** says who may hold it, who approves it, and how many of them must agree.
 
-    stet build
-    export OPERATOR_TOKEN=$(openssl rand -hex 16)
-    kit/bin/with-database tmp/main &
+## Trying it
+You need Stet, curl 7.82 or later, and Postgres 14 or later. Paste this into bash in the project's folder,
+with no DATABASE_URL or PORT set. It builds the broker, which takes a few minutes the first time, and
+starts it on a new database. Ann then gets `dba` and passes it to Cy, and Olga audits and revokes it.
 
-For production, build with `stet release`, and set OPERATOR_TOKEN, DATABASE_URL, and if you need
-them HOST, PORT and HOSTS (the names that it answers to). Several copies can share a database.
+```bash
+stet build
+export OPERATOR_TOKEN=$(openssl rand -hex 16)
+DATA=$(mktemp -d) kit/bin/with-database tmp/main > tmp/broker.log 2>&1 &
+broker=$!
+until curl -fs 127.0.0.1:8080/healthz > /dev/null; do kill -0 $broker || break; sleep 1; done
 
-```sh
-post() { curl -s "127.0.0.1:8080$2" -H "Authorization: Bearer $1" --json "${3-}"; echo; }
+get() { curl -sS "127.0.0.1:8080$2" -H "Authorization: Bearer $1"; }
+post() { curl -sS "127.0.0.1:8080$2" -H "Authorization: Bearer $1" --json "${3-}"; }
+show() { grep -oE "\"($1)\":[^],}]*" | paste -sd ' ' -; }
 hire() {
   post "$OPERATOR_TOKEN" /people "{\"name\":\"$1\",\"kind\":\"$2\"}" > /dev/null
   post "$OPERATOR_TOKEN" "/people/$1/token" | cut -d'"' -f4
 }
 olga=$(hire olga officer) bo=$(hire bo approver) ann=$(hire ann engineer) cy=$(hire cy engineer)
 
-post $olga /roles '{"name":"dba","max_minutes":480}'
-post $olga /shifts '{"name":"Monday day"}'
-post $ann /requests '{"role":"dba","minutes":120,"reason":"replica is lagging"}'
-post $bo /requests/1/approve
-post $ann /grants/1/pass-on '{"to":"cy","minutes":60,"reason":"covering for me"}'
-post $bo /requests/2/approve
-curl -s 127.0.0.1:8080/roles/dba/holders -H "Authorization: Bearer $olga"; echo
-post $olga /grants/1/revoke    # ends Cy's grant too
+post $olga /roles '{"name":"dba","max_minutes":480}' | show name
+post $olga /shifts '{"name":"Monday day"}' | show name
+post $ann /requests '{"role":"dba","minutes":120,"reason":"replica is lagging"}' | show 'id|state'
+post $bo /requests/1/approve | show 'id|holder|state'
+post $ann /grants/1/pass-on '{"to":"cy","minutes":60,"reason":"covering for me"}' | show 'id|state'
+post $bo /requests/2/approve | show 'id|holder|parent_id|state'
+get $olga /roles/dba/holders | show 'holder|approved_by'
+post $olga /grants/1/revoke | show 'state|descendants_ended'
+get $cy /grants/2 | show 'holder|state'
+kill $broker
+```
+
+Each reply is JSON, from which `show` picks a few fields. After the build's messages you should see these
+lines, and if you don't, tmp/broker.log says why. The seventh has each holder, followed by their chain.
+
+```text
+"name":"dba"
+"name":"Monday day"
+"id":1 "state":"pending"
+"id":1 "holder":"ann" "state":"active"
+"id":2 "state":"pending"
+"id":2 "holder":"cy" "parent_id":1 "state":"active"
+"holder":"ann" "holder":"ann" "approved_by":"bo" "holder":"cy" "holder":"ann" "approved_by":"bo" "holder":"cy" "approved_by":"bo"
+"state":"revoked" "descendants_ended":1
+"holder":"cy" "state":"revoked"
 ```
 
 ## Routes
-Callers send `Authorization: Bearer TOKEN`. A person is an `engineer`, an `approver` (an engineer
-who may also approve) or an `officer`. The operator is whoever has OPERATOR_TOKEN.
+Callers send `Authorization: Bearer TOKEN`. The operator is whoever has OPERATOR_TOKEN.
 
 **The operator has to be trusted, since they could act as anyone.** They can give themselves any
 person's token, and an audit can't tell what they do with it from what that person did.
 
 | Route | Who | What it does |
 |-|-|-|
-| `POST /people` `{name, kind}` | operator | Adds a person |
-| `POST /people/:name/token` | operator | Gives them a token, in place of any that they had, and lapses their waiting approvals |
+| `POST /people` `{name, kind}` | operator | Adds an `engineer`, an `approver` or an `officer` |
+| `POST /people/:name/token` | operator | Gives them a token, in place of any that they had |
 | `DELETE /people/:name/token` | operator | Locks them out (see below) |
+| `GET /people` | any person | Lists people. `locked_out` is true for anyone without a token, even someone just added |
 | `POST /roles` `{name, max_minutes, policy?}` | officer | Defines a role, with its first policy if it should never be open |
+| `GET /roles` | any person | Lists the roles, each with its current `policy` or null |
 | `POST /roles/:role/policies` `{eligible, approvers, approvals_needed}` | officer | Sets its policy (see below) |
-| `GET /roles/:role/policies` | any person | Newest first |
-| `POST /shifts` `{name, starts_at?}` | officer | Schedules a shift, or starts one now. Each runs until the next starts |
+| `GET /roles/:role/policies` | any person | Lists its policies, newest first |
+| `POST /shifts` `{name, starts_at?}` | officer | Schedules a shift, or starts one now |
 | `DELETE /shifts/:id` | officer | Cancels a shift that hasn't started |
-| `GET /people` | any person | `locked_out` is true for anyone without a token, even someone just added |
-| `GET /roles`, `/shifts`, `/shifts/current` | any person | A role shows its current `policy`, or null |
+| `GET /shifts`, `/shifts/current` | any person | Shows the schedule, or the running shift |
 | `POST /requests` `{role, minutes, reason}` | engineer | Asks for a role |
-| `POST /grants/:id/pass-on` `{to, minutes, reason}` | its holder | Asks to pass it to a colleague |
-| `POST /requests/:id/approve` | one of the role's approvers | The last one needed gets 201 and the grant. An earlier one gets 202 and the request |
-| `POST /requests/:id/refuse` | one of the role's approvers | One refusal closes it |
-| `POST /requests/:id/withdraw` | its requester | |
-| `GET /requests?state=`, `/requests/:id` | any person | `pending`, `approved`, `refused`, `withdrawn` or `lapsed` |
-| `GET /grants?holder=&role=&state=`, `/grants/:id` | any person | `active`, `suspended`, `expired` or `revoked`. Only an `active` grant is held |
+| `POST /grants/:id/pass-on` `{to, minutes, reason}` | its holder | Offers it to a colleague, which makes a request |
+| `POST /requests/:id/approve` | one of the role's approvers | Approves it. The last approval that's needed gets 201 and the grant, and an earlier one gets 202 and the request |
+| `POST /requests/:id/refuse` | one of the role's approvers | Refuses it, which closes it |
+| `POST /requests/:id/withdraw` | its requester | Withdraws it |
+| `GET /requests?state=`, `/requests/:id` | any person | Shows requests, which are `pending`, `approved`, `refused`, `withdrawn` or `lapsed` |
+| `GET /grants?holder=&role=&state=`, `/grants/:id` | any person | Shows grants, which are `active`, `suspended`, `expired` or `revoked` |
 | `POST /grants/:id/revoke` | an officer, or whoever holds it, passed it on or is among its `approvers` | Ends it and its descendants |
 | `POST /grants/:id/shorten` `{minutes}` | whoever may revoke it | Brings its expiry forward (see below) |
-| `GET /roles/:role/holders?at=` | officer | Who held it then, or now, each with the `chain` of grants from the first down to theirs |
-| `GET /healthz` | anyone | |
+| `GET /roles/:role/holders?at=` | officer | Audits who held it then, or now, each with the `chain` of grants from the first down to theirs |
+| `GET /healthz` | anyone | Says that the server is up |
+
+**Only an `active` grant is held.** A grant is `suspended` while the database's clock is far behind.
 
 Approvers and officers see every request and grant, and other engineers only those that they asked
 for or got. Times are RFC 3339, to the microsecond. A list has up to 100 `items`, and takes `limit`,
@@ -81,32 +115,29 @@ A refusal is `{error}`, and may also have a `code`. An approval can get 409 with
 ## Policies
 A role with no policy is open to any engineer, on any one approver's word. A policy has three fields,
 and none may be left out:
-- `eligible`: the engineers or approvers who may hold the role, or null for any. `[]` retires the role.
-- `approvers`: the approvers who may approve or refuse it, or null for any. A list needs at least
+- `eligible` lists who may hold the role, or is null for any engineer or approver. `[]` retires the role.
+- `approvers` lists who may approve or refuse it, or is null for any approver. A list needs at least
   `approvals_needed` names.
-- `approvals_needed`: 1 to 3, for asking and for passing on alike.
+- `approvals_needed` is 1 to 3, for asking and for passing on alike.
 
 A list has up to 200 names, without repeats, and may name someone who's locked out. A policy also
 shows its `id`, `set_by` and `set_at`. The newest applies at once, to pending requests too.
 
 **Holding.** Asking for a role, or to pass it on, gets 409 `not_eligible` if whoever would get it isn't
 eligible, unless it's refused for another reason. At its `set_at`, a policy ends that role's grants and
-pending requests for everyone who isn't eligible, as a lock-out would (see below), and at about the same
-cost. `revoked_by` and `closed_by` name the officer, and `revoked_with` is the chain's first grant whose
-holder isn't eligible. Other grants stay, however they were approved.
+pending requests for everyone who isn't eligible, as a lock-out would (see below). `revoked_by` and
+`closed_by` name the officer, and `revoked_with` is the chain's first grant whose holder isn't eligible.
+Other grants stay, however they were approved.
 
 **Approving.** An approver who isn't among the role's gets 403 `not_role_approver`. An approval that
-isn't the last one needed waits, and counts toward circles for that whole shift. It lapses for good when
-the next shift starts, the role gets any new policy, its giver is locked out or has their token
-replaced, or the request ends without a grant. Its giver may then approve again.
+isn't the last one needed waits, and counts toward circles for that whole shift. It lapses, which means
+that it will never count toward the grant, when the next shift starts, the role gets any new policy, its
+giver is locked out or has their token replaced, or the request ends without a grant. Its giver may then
+approve again.
 - A request has `approvals`, oldest first, each `{by, at, counts}`. One counts if it's waiting or went
   into the grant. `approvals_left` is how many more it needs, or null unless it's pending.
 - A grant has `approvers`, who are those that counted, oldest first. `approved_by` is the last, and its
   time runs from their approval. `policy_id` is the policy that it was made under, or null.
-
-**Stop every copy of a build from before policies before you set one.** Such a build won't start on
-this database, but one that's still running ignores policies. The database refuses its grants for a
-role that has one, but it would let anyone ask for that role, and any approver refuse.
 
 ## Shortening a grant
 `minutes`, from 1 to 527,040, is the grant's new length in all, counted from its `starts_at`. It needs
@@ -119,43 +150,122 @@ which then runs out as any does. Its request still shows the minutes that were a
 - Every grant shows who last shortened it and when, in `shortened_by` and `shortened_at`, or null.
 
 ## Locking someone out
-A lock-out removes the person's token, and at the same moment:
-- Revokes each grant that they hold and that hasn't ended, with its descendants. `revoked_by` is
+A lock-out removes the person's token, and does these at the same moment:
+- It revokes each grant that they hold and that hasn't ended, with its descendants. `revoked_by` is
   `(operator)`, which is nobody's name, and `revoked_with` is the first of their grants in that chain.
   Grants that they only approved stay.
-- Withdraws each pending request that they made or would gain by, with `closed_by` `(operator)`.
-- Lapses each approval of theirs that's waiting. Replacing their token does this too, but leaves
+- It withdraws each pending request that they made or would gain by, with `closed_by` `(operator)`.
+- It lapses each approval of theirs that's waiting. Replacing their token does this too, but leaves
   grants and requests as they are.
 
 Asking to pass a role to them then gets 409 `locked_out`. A new token brings nothing back. A lock-out
 that's retried late removes any token that they've been given since.
 
-An older build's lock-out only removed the token. Repeat it to end what it left. Until then, approving
-a role for that person gets 409 `locked_out`.
+## How sure it is
+### What's proved
+These hold of the functions that make each decision, whatever facts they're given.
+- **Circles** (src/decision.stet). Nobody approves themselves, and a shift that has no circle never gets
+  one, of any length. This step refuses an approval only if the shift would then have a circle, or the
+  grant to be passed on has ended.
+- **A new grant's length** (src/decision.stet). It starts when it's approved. It's set to expire when its
+  minutes are up, or when its parent ends if that's sooner.
+- **Counting approvals** (src/tally.stet). A grant needs as many different approvers as the role's policy
+  asks for, each allowed by that policy, and with that many this step allows it. An earlier approval
+  counts exactly when it was given in this shift, after the policy was set, and after its giver was last
+  locked out or had their token replaced. Dating those is only tested. This step refuses exactly when the
+  recipient isn't eligible, or the caller's approval is already waiting.
+- **Approving** (src/approvals.stet). Every approval has to pass the step for circles, and every grant the
+  count too. They're given the caller, the time, and the request, parent, shift, policy and earlier
+  approvals that were looked up for that call.
+- **Shortening** (src/grants.stet). The new end is earlier than the grant's expiry, and not in the past. It
+  gives the length that was asked for, or is now if the grant has already lasted longer. For a grant that
+  hasn't ended, a length is refused only if it's no shorter. That the route gives this arithmetic the
+  right grant, minutes and time is only tested.
+- **Audits** (src/audit.stet). A chain runs from a grant with no parent down to the holder's, and each
+  grant in it is the one that was looked up as the next one's parent. Finding who held the role is only
+  tested.
 
-A token that an older build replaced lapsed nothing. If such a build still serves, it counts an approval
-that a later replacement lapsed, but the database refuses its grant.
+It isn't proved that the SQL finds the right rows and saves what was decided, or that the rules hold when
+calls arrive together. Nor is it proved who may call a route, revoke or shorten, which code a refusal
+gets, or what a revocation, a shortening, a lock-out or a policy ends. Those are left to what follows.
 
-A lock-out waits its turn as other changes do, and those wait for it. In trials, ending 100,000 requests
-took 5 to 10 s, and 20,000 grants took 5 to 12 s. Replacing a token takes no turn, so do that first to
-stop an account that's flooding the broker.
+### What the database checks
+It checks these on every write. The top of src/database.stet lists each rule by name.
+- A shift's approvals never form a circle, whatever their roles, even if they're saved together.
+- A grant matches its request, is within its role's limit, and has as many different approvers as the
+  role's newest policy needs. Each is a peer whom that policy allows, and whose approval hadn't lapsed.
+- No grant is made for an officer, or for someone who's locked out or isn't eligible, and no policy leaves
+  one with someone who isn't eligible.
+- Only a grant's holder passes it on, and a child lies within its parent's life, even after a revocation
+  or a shortening. A grant's expiry is only ever brought forward, and never into the past.
+- The broker's saved time only moves forward, and no grant, revocation, shortening, approval, policy or
+  shift is backdated. No shift is changed, or deleted once it has started.
+- No person, role, policy, request, approval or grant is deleted or changed, except to replace or remove
+  a token, to close a request or revoke a grant once, or to shorten a grant that hasn't ended.
 
-## Waiting
-Changes are made one at a time, so a slow one keeps the rest waiting. Each has 30 s in all, and gets 503
-if its turn hasn't come by then. A lock-out or a policy has as long as it needs.
+These don't stop the database's owner from truncating a table or turning a check off. The checks on
+circles, shifts, dates, limits, tokens and kinds of people came later, and didn't look at rows already
+saved.
 
-**Reads and replacing a token don't wait behind them,** with these exceptions:
+### What's only tested
+- The service agrees with a plain model about who may ask, which approvals are accepted and shown as
+  waiting, who holds a role now, who may shorten a grant, what each kind of change ends, and which grants
+  an audit finds.
+- Changes that arrive together are made one at a time, in simulation and across two real copies of the
+  server. An audit's answer is final, even if it's given during a change.
+- A revocation, a shortening, a lock-out or a policy is all or nothing, despite crashes and retries.
+- Each route lets in only the callers that it's for, who see and change only what they may. An engineer
+  who's no party to a request or a grant gets the same replies whatever is in it, and so does the
+  operator. How long a reply takes isn't tested.
+- A token that's removed or replaced while its request is on the way gets 401 on every route, and no grant
+  is made on a replaced token's approval, which the database checks too. A lock-out acts whatever its
+  headers.
+- A mistaken policy is refused, and only a role's approvers may refuse its requests.
+- No route ignores a query parameter or a body, and each answers a chunked body as it would a whole one.
+- What has been shown to be over stays over when the database's clock is set back. While that's over a
+  minute behind, no route says that a role is held now.
+- Queued calls, on any route, hold up neither reading a grant nor replacing a token.
+- Databases from older builds open. The example above and the commands for moving to a backup run as
+  they're shown, though on the tests' own build and database.
+- The scripts in test/ run a shift of 20,000 approvals, a shortening of as many children, the longest
+  policies, a policy that ends 100,000 requests, a lock-out that ends 200,000, and 1,000 queued changes.
+
+## For the operator
+### Running it in production
+Build it with `stet release`. Set DATABASE_URL and an OPERATOR_TOKEN of at least 16 bytes, and if you need
+them HOST, PORT and HOSTS (the names that it answers to). Several copies can share a database.
+
+### Upgrading from an older build
+A new build brings the database up to date as it starts.
+- **Stop every copy of a build from before policies before you set one.** Such a build won't start on
+  this database, but one that's still running ignores policies. The database refuses its grants for a
+  role that has one, but it would let anyone ask for that role, and any approver refuse.
+- **An older build's lock-out only removed the token, so repeat it** to end what it left. Until then,
+  approving a role for that person gets 409 `locked_out`, but they keep their grants, and their offers to
+  others can still be approved.
+- **A token that an older build replaced lapsed no approvals.** If such a build still serves, it counts an
+  approval that a later replacement lapsed, but the database refuses its grant.
+
+### Queues
+Changes take turns, so while a slow one is being made the rest are queued. Each has 30 s in all, and gets
+503 if its turn hasn't come by then. A lock-out or a policy has as long as it needs.
+
+In trials, a lock-out took 5 to 10 s to end 100,000 requests, and 5 to 12 s for 20,000 grants. A policy
+costs about the same, and revoking or shortening 20,000 descendants took 3 s. Replacing a token takes no
+turn, so do that first to stop an account that's flooding the broker.
+
+**Reads and replacing a token aren't queued,** with these exceptions:
 - An audit of now, or of a moment since the last change, takes a turn, so it waits for a slow change.
   So does a read of grants, requests or the current shift, if a grant has expired or a shift has started
   since the last change.
 - Replacing a token waits for the change that's being made, if that's by or about its owner, or counts
   their approval.
 
-**How many can wait** at one copy depends on its machine: 28% of `ulimit -Hn`, such as 1,152 for 4,096,
+**How many can be queued** at one copy depends on its machine: 28% of `ulimit -Hn`, such as 1,152 for 4,096,
 and at most 3 for each MiB of memory. Any more may get 503, and then aren't made. Calls that take a turn
 use at most 4 of a copy's 16 database connections, so if you set SQL_POOL, keep it at 8 or more.
 
-## If the database's clock is wrong
+### If the database's clock is wrong
 The broker takes its time from the database, and saves it as it goes. That saved time never goes back,
 so if the clock is set back, it stands still until the clock catches up. While the clock is over a
 minute behind it:
@@ -177,13 +287,13 @@ The broker has no other clock to compare with, so these limits remain:
   happens meanwhile keeps its wrong date.
 
 **After a large error,** such as a clock that was a year ahead, no route moves the saved time back,
-because that would rewrite history. `select at from clock` shows it. The operator can:
+because that would rewrite history. `select at from clock` shows it. You have three choices:
 - Wait for the clock to catch up. Have an officer revoke what `GET /grants?state=suspended` lists, or
   those grants become active then.
 - Move to a new database, or to a backup from before the error, as below.
 - Put the clock forward again, as a stopgap. The broker then works at once, but with wrong dates.
 
-## Moving to a backup
+### Moving to a backup
 A backup can't know what came later, so **no access comes with it.** These steps end all of its grants,
 pending requests and tokens, and start a new shift, since its circles lack the later approvals. From the
 old database, which they have to be able to read, they take the people and roles that were added since,
@@ -255,90 +365,3 @@ SQL
 **Audits of the time before the move belong to the old database,** so keep it. The new one lacks what
 came after the backup, and shows the backup's grants as held until they expired or the move ended them.
 A copy that serves the old one still takes its tokens and shows its grants, so let only officers reach it.
-
-## How sure it is
-**Proved.** These hold of the functions that make each decision, whatever facts they're given.
-
-Circles, and a new grant's length (src/decision.stet):
-- Nobody approves themselves, and a shift that has no circle never gets one, of any length.
-- This step refuses an approval only if the shift would then have a circle, or the grant to be passed
-  on has ended.
-- A new grant starts when it's approved. It's set to expire when its minutes are up, or when its parent
-  ends if that's sooner.
-
-Counting approvals (src/tally.stet):
-- A grant needs as many different approvers as the role's policy asks for, each allowed by that policy.
-  With that many, this step allows it.
-- An earlier approval counts exactly when it was given in this shift, after the policy was set, and
-  after its giver was last locked out or had their token replaced. Dating those is only tested.
-- This step refuses exactly when the recipient isn't eligible, or the caller's approval is already
-  waiting.
-
-Approving (src/approvals.stet):
-- Every approval has to pass the first step, and every grant both. They're given the caller, the time,
-  and the request, parent, shift, policy and earlier approvals that were looked up for that call.
-
-Shortening (src/grants.stet):
-- The new end is earlier than the grant's expiry, and not in the past. It gives the length that was
-  asked for, or is now if the grant has already lasted longer.
-- For a grant that hasn't ended, a length is refused only if it's no shorter.
-- Only that arithmetic is proved. That the route gives it the right grant, minutes and time is tested.
-
-Audits (src/audit.stet):
-- A chain runs from a grant with no parent down to the holder's, and each grant in it is the one that
-  was looked up as the next one's parent. Finding who held the role is only tested.
-
-**Not proved,** and left to the database's checks and the tests below:
-- That the SQL finds the right rows, such as a shift's earlier approvals, and saves what was decided.
-- That the rules still hold when calls arrive together.
-- That descendants end with a grant that's revoked or shortened, and what a lock-out or a policy ends.
-- Who may call each route, revoke or shorten, and which code a refusal gets.
-
-**Checked by the database on every write** (src/database.stet), and not proved:
-- The saved approvals of a shift never form a circle, whatever their roles, even if they're saved
-  together. Each is saved under the shift that's running then, and comes from one of the role's
-  approvers. It's saved with its grant, unless the role needs several and the request is pending.
-- A grant is made under its role's newest policy, with as many different approvers as that needs, none
-  of whose approvals had lapsed.
-- No grant is made for someone who isn't eligible, and no policy leaves one with them.
-- A grant matches its request and a peer's approval, and is within its role's limit. That peer is an
-  approver, the holder isn't an officer, and only a grant's holder passes it on.
-- No grant is made for someone who's locked out.
-- A child lies within its parent's life, even after a revocation or a shortening.
-- A grant's expiry is only ever brought forward, and never into the past.
-- The broker's saved time only moves forward. A grant starts, is shortened or is revoked, an approval
-  is given and a policy is set at the time that its own transaction moved it to. No shift is changed,
-  added before that time, or deleted once it has started.
-- No person, role, policy, request, approval or grant is deleted or changed, except to replace or remove
-  a token, to close a request or revoke a grant once, or to shorten a grant that hasn't ended.
-
-These don't stop the database's owner from truncating a table or turning a check off. The checks on
-circles, shifts, dates, limits, tokens and kinds of people came later, and didn't look at rows already
-saved.
-
-**Only tested:**
-- Approvals, revocations, shortenings, lock-outs and policies that arrive together take turns
-  (src/clock.stet), in simulation and across two real copies of the server.
-- An audit's answer is final, even if it's given during an approval, a revocation, a shortening or a
-  lock-out.
-- What a read or a refusal has shown to be over stays over when the database's clock is set back.
-  While that's over a minute behind, no route says that a role is held now.
-- Who may ask, which approvals are accepted and shown as waiting, who holds a role now, who may shorten
-  a grant, what a revocation, a shortening, a lock-out or a policy ends, and which grants an audit
-  finds, against a plain model.
-- Which policies are accepted, who may refuse a request, and that a database from before policies or
-  shortening opens.
-- Who may call each route, the operator's included, and what they may see and change. An engineer who's
-  no party to a request or a grant gets the same replies whatever is in it, and so does the operator.
-  How long a reply takes isn't tested.
-- A token that's removed or replaced while its request is on the way gets 401, on every route.
-- Once a token's replacement is answered, no grant is made on an approval that it gave, even if they
-  arrive together. The database checks this too.
-- A lock-out acts whatever its headers.
-- No route ignores a query parameter or a body, and each answers a chunked body as it would a whole one.
-- The commands for moving to a backup, which test/backups.py runs as they're shown above.
-- Calls that wait for a turn, on any route, hold up neither reading a grant nor replacing a token.
-- Crashes and retries. A revocation, a shortening, a lock-out or a policy is all or nothing.
-- Size: the scripts in test/ run a shift of 20,000 approvals, a shortening of as many children, the
-  longest policies, a policy that ends 100,000 requests, a lock-out that ends 200,000, and 1,000 changes
-  that wait together.

@@ -1,19 +1,17 @@
 #!/usr/bin/env python3
 """Moves to a backup by the steps in README.md, just as they're shown there."""
 import os
-import pathlib
 import random
 import re
 import subprocess
 
 from broker import (
-    OPERATOR, PORT, approve, ask, call, hire, must, new_token, open_office, policy, psql, serving,
+    OPERATOR, PORT, approve, ask, call, hire, must, new_token, open_office, policy, psql,
+    readme_block, serving,
 )
 
 URL = os.environ["DATABASE_URL"]
-README = (pathlib.Path(__file__).resolve().parent.parent / "README.md").read_text()
-SECTION = README.split("\n## Moving to a backup\n")[1].split("\n## ")[0]
-STEPS = "".join(re.findall(r"^```bash\n(.*?)^```$", SECTION, re.M | re.S))
+STEPS = readme_block("Moving to a backup", "bash")
 
 
 def back_up():

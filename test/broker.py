@@ -2,6 +2,8 @@
 import contextlib
 import json
 import os
+import pathlib
+import re
 import subprocess
 import time
 import urllib.error
@@ -9,6 +11,7 @@ import urllib.request
 
 OPERATOR = "the-operators-token-for-scripts"
 PORT = int(os.environ["PORT"])
+PROJECT = pathlib.Path(__file__).resolve().parent.parent
 
 
 def call(token, method, path, body=None, copy=0):
@@ -117,3 +120,10 @@ def flood(name, count):
     psql(f"""
         insert into request (role, requester, recipient, minutes, reason, requested_at)
         select 'dba', '{name}', '{name}', 10, 'flood', now() from generate_series(1, {count})""")
+
+
+def readme_block(heading, language):
+    """Returns the one block of that language in a section of README.md."""
+    section = (PROJECT / "README.md").read_text().split(f"## {heading}\n")[1].split("\n##")[0]
+    [block] = re.findall(rf"^```{language}\n(.*?)^```$", section, re.M | re.S)
+    return block
