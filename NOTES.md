@@ -63,10 +63,14 @@ None.
 - A child that would outlast its parent is cut short, and not refused. Its parent's holder keeps the
   role meanwhile.
 - An offer lapses when its grant ends.
+- Nobody can decline an offer, though an approver may refuse it. Once it's approved, its recipient holds
+  the role, as audits will show, and can only revoke it.
 
 ### How grants end
 - A grant is held from its `starts_at` up to, but not at, its `ends_at`. Someone may hold one role by
   several grants, and revoking one leaves the others.
+- A grant still reads as `active` until the call that ends it is saved. If that ends thousands, it can be
+  seconds past its new end, so rule 3 holds from that call's reply on. An audit waits for the call.
 - Revoking a grant that has already ended gets 409. A descendant that had ended keeps its own end.
 - An approver who's no longer among the role's may still revoke or shorten a grant that they counted
   toward. One whose approval had lapsed may not.

@@ -161,6 +161,9 @@ A lock-out removes the person's token, and does these at the same moment:
 Asking to pass a role to them then gets 409 `locked_out`. A new token brings nothing back. A lock-out
 that's retried late removes any token that they've been given since.
 
+An officer's policies stay in force after their lock-out, and the shifts that they scheduled still start.
+Another officer has to find those shifts and cancel them, since a new shift can clear the way for a circle.
+
 ## How sure it is
 ### What's proved
 These hold of the functions that make each decision, whatever facts they're given.
