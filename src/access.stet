@@ -1,5 +1,6 @@
-// Who may touch which rows. A statement takes each table from one of these functions, and each asks
-// for a kind of caller (see callers.stet), so a handler can only touch what its caller may.
+// Who may touch which rows. A statement takes each table from one of these functions. Nearly all
+// ask for a kind of caller (see callers.stet) or for what only one can get, such as a `Loss`, so a
+// handler can only touch what its caller may.
 
 import sql { Row }
 import server/row_ids
@@ -125,9 +126,9 @@ pub fn requests_to_decide(_: Approver, _turn: Turn) -> sql.Writable<Requests, sq
   Requests.rows()
 }
 
-// The requests that a loser made, or would gain by.
+// The requests that someone affected made, or would gain by.
 pub fn lost_requests(loss: Loss, _turn: Turn) -> sql.Writable<Requests, sql.Everyone> {
-  match loss.losers {
+  match loss.affected {
     :locked_out(name) => Requests.rows().where_any(["requester = {name}", "recipient = {name}"])
     :ineligible(role, eligible) => Requests.rows()
       .where("role = {role} and (requester <> all({eligible}) or recipient <> all({eligible}))")
@@ -198,23 +199,24 @@ pub fn grants_to_end_early(
   families.live(Grants.rows(), turn, "id = {grant.id}")
 }
 
-fn held_by_loser(loss: Loss) -> sql.Fragment<Grants> {
-  match loss.losers {
+fn held_by_affected(loss: Loss) -> sql.Fragment<Grants> {
+  match loss.affected {
     :locked_out(name) => "holder = {name}"
     :ineligible(role, eligible) => "role = {role} and holder <> all({eligible})"
   }
 }
 
-// The grants that a loser holds, with their descendants.
+// The grants that someone affected holds, with their descendants.
 pub fn lost_grants(loss: Loss, turn: Turn) -> sql.Writable<Grants, sql.Everyone> {
-  families.live(Grants.rows(), turn, "{held_by_loser(loss)}")
+  families.live(Grants.rows(), turn, "{held_by_affected(loss)}")
 }
 
-pub data Descent is Row { id: Int, parent_id: Int?, is_held_by_loser: Bool }
+pub data Descent is Row { id: Int, parent_id: Int?, is_affected: Bool }
 
-// Just enough of every grant to find where in its chain the loss begins.
+// Just enough of every grant to find where in a chain the loss begins: its parent, and whether
+// someone affected holds it.
 pub fn descents(loss: Loss) -> sql.Rows<Descent> {
-  "select id, parent_id, ({held_by_loser(loss)}) as is_held_by_loser from {Grants.rows()}"
+  "select id, parent_id, ({held_by_affected(loss)}) as is_affected from {Grants.rows()}"
 }
 
 // ## For the clock

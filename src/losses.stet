@@ -6,17 +6,17 @@ import ./callers { Officer, Operator }
 import ./clock { Turn }
 
 // Who is losing access: one person to every role, or to one role all who aren't eligible for it.
-pub type Losers = locked_out(name: Text) | ineligible(role: Text, eligible: List<Text>)
+pub type Affected = locked_out(name: Text) | ineligible(role: Text, eligible: List<Text>)
 
 // Only the operator and an officer can cause one of these. `by` is what history calls them.
-pub check Loss { pub losers: Losers, pub by: Text }
+pub check Loss { pub affected: Affected, pub by: Text }
 
 pub fn by_lock_out(_: Operator, name: Str) -> Loss {
-  Loss { losers: :locked_out(name), by: callers.operator_name }
+  Loss { affected: :locked_out(name), by: callers.operator_name }
 }
 
 pub fn by_policy(officer: Officer, role: Str, eligible: [Text]) -> Loss {
-  Loss { losers: :ineligible(role, eligible), by: officer.person.name }
+  Loss { affected: :ineligible(role, eligible), by: officer.person.name }
 }
 
 pub fn end_access(edit tx: Tx, turn: Turn, loss: Loss) {
@@ -36,7 +36,7 @@ fn withdraw_requests(edit tx: Tx, turn: Turn, loss: Loss) {
     """)
 }
 
-// Each grant goes with the first in its chain that a loser holds, which has the lowest id.
+// Each grant goes with the first in its chain that someone affected holds, which has the lowest id.
 fn revoke_grants(edit tx: Tx, turn: Turn, loss: Loss) {
   descents = access.descents(loss)
   tx.execute("""
@@ -46,6 +46,6 @@ fn revoke_grants(edit tx: Tx, turn: Turn, loss: Loss) {
         select * from {descents} own where own.id = role_grant.id
         union all
         select parent.* from {descents} parent join chain on parent.id = chain.parent_id)
-      select min(chain.id) from chain where chain.is_held_by_loser)
+      select min(chain.id) from chain where chain.is_affected)
     """)
 }
